@@ -1,0 +1,1 @@
+# urls.py uses only Python's standard library.

@@ -1,0 +1,21 @@
+// Resolves addresses with Python's urllib.parse. urls.py answers the port.
+
+// An absolute URL in its one standard spelling, so that `==` says whether two are the same place.
+pub data Url {
+  address: Text,   // everything before the #
+  fragment: Text,  // empty for the top of a page
+}
+
+pub port Urls {
+  // Resolves each href against `base`. An href that isn't a valid address gives none.
+  resolve(base: Str, hrefs: [Text]) readonly -> List<Url?>
+    guarded claim result.size == hrefs.size
+}
+
+pub fn resolve_one(base: Str, href: Str) -> Url? { Urls.resolve(base, [href])[0] }
+
+pub Url is Shown {
+  fn text(self) -> Text {
+    if @fragment.is_empty() { @address } else { "{@address}#{@fragment}" }
+  }
+}

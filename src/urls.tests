@@ -1,0 +1,99 @@
+// These tests call the real Python code, in its sandbox.
+
+const base = "https://intranet.test/hr/leave?year=2027"
+
+fn resolved(href: Str) -> Text {
+  if resolve_one(base, href) is some(url) { "{url}" } else { "none" }
+}
+
+fn expect_all(hrefs: [Str], expected: Str) {
+  for href in hrefs { expect (href, resolved(href)) == (href, expected) }
+}
+
+test "every spelling of a page resolves to one address" {
+  expect_all(
+    [
+      "pay",
+      " ./pay\n",
+      "p\nay",
+      "../hr/pay",
+      "/hr//pay",
+      `\hr\pay`,
+      "%70ay",
+      "pay?",
+      "pay#",
+      "pay#Top",
+      "//intranet.test/hr/pay",
+      "HTTPS://Intranet.TEST:443/it/../hr/./pay",
+      "https://intranet.test/it/%2e%2e/hr/pay",
+    ],
+    "https://intranet.test/hr/pay",
+  )
+  expect_all(["/", "..", "../../..", "https://intranet.test"], "https://intranet.test/")
+}
+
+test "it doesn't matter which characters are percent-encoded" {
+  expect_all(["/café (1)", "/caf%c3%a9%20%281%29"], "https://intranet.test/caf%C3%A9%20(1)")
+  expect_all(["/?q=a b", "/?q=a+b", "/?%71=a%20b"], "https://intranet.test/?q=a%20b")
+  expect_all(["//café.test", "//xn--caf-dma.test"], "https://xn--caf-dma.test/")
+}
+
+test "an href with no path stays on its page" {
+  expect_all(["", "#", "#top", "leave?year=2027"], base)
+  expect_all(["#sick", "#%73ick", "leave?year=2027#sick"], "{base}#sick")
+  expect resolved("?") == "https://intranet.test/hr/leave"
+}
+
+test "addresses that may be different places are kept apart" {
+  for address in [
+    "https://intranet.test/pay/",
+    "https://intranet.test/Pay",
+    "https://intranet.test/a%2Fb",
+    "https://intranet.test/pay?b=1&a=2",
+    "https://intranet.test/pay?a=1%26b%2B",
+    "https://intranet.test/pay#Rates",
+    "https://intranet.test:8443/pay",
+    "http://intranet.test/pay",
+    "http://[::1]:81/",
+    "file://server/share/pay.xlsx",
+    "javascript:show('#A')",
+  ] {
+    expect resolved(address) == address
+  }
+}
+
+test "mail addresses and phone numbers have a standard spelling too" {
+  expect_all(["MAILTO:HR@Corp.test", "mailto:hr%40corp.test"], "mailto:hr@corp.test")
+  expect_all(["tel:+1 (555) 010-0100", "tel:+15550100100"], "tel:+15550100100")
+}
+
+test "an invalid address gives none" {
+  expect_all(["http://[oops", "http://a:port/", "http://a:99999/", "https://", "//a b/"], "none")
+  expect resolve_one("", "relative/path") is none
+}
+
+// Generated text rarely looks like a URL, so it's built from these.
+table Piece | text: Str {
+  scheme    | "http:"
+  mail      | "mailto:"
+  slash     | "/"
+  slashes   | "//"
+  backslash | `\`
+  dot       | "."
+  letter    | "A"
+  accent    | "é"
+  percent   | "%"
+  digits    | "2e"
+  query     | "?"
+  equals    | "="
+  hash      | "#"
+  colon     | ":"
+  at        | "@"
+  bracket   | "["
+  space     | " "
+}
+
+test "a resolved address resolves to itself" (pieces: List<Piece>) {
+  url = resolve_one(base, pieces.map(piece => piece.text).join("")) else return
+  expect resolve_one(base, "{url}") == url
+}
