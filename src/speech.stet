@@ -1,0 +1,77 @@
+// Works out what a screen reader would say for some text, closely enough to compare two wordings.
+import unicode
+
+// Two wordings sound alike if their Sounds are equal.
+pub type Sound = distinct Text
+
+// Returns the words that are spoken, in lower case. A symbol that's read out is a word of its own.
+pub fn words(text: Str) -> List<Text> {
+  chars = text.char_list().filter(char => not unicode.is_default_ignorable(char))
+  var spoken = List<Text>(), word = ""
+  for at, char in chars {
+    if is_word_char(char) or is_decimal_point(chars, at) {
+      word.push_char(char)
+    } else if not is_apostrophe(char) and not is_thousands_comma(chars, at) {
+      if not word.is_empty() { spoken.push(folded(replace(edit word, ""))) }
+      if is_spoken_symbol(char) { spoken.push("{char}") }
+    }
+  }
+
+  if not word.is_empty() { spoken.push(folded(word)) }
+  spoken
+}
+
+// The gaps between words can't be heard, so "Log in" sounds like "Login". Those between numbers
+// can.
+pub fn sound(text: Str) -> Sound {
+  var heard = ""
+  for word in words(text) {
+    said = pronounced(word)
+    if heard.bytes.last() is some('0'..='9') and said.get(0) is some('0'..='9') { heard.push(' ') }
+    heard.add(said)
+  }
+
+  Sound(heard)
+}
+
+pub fn is_silent(text: Str) -> Bool { words(text).is_empty() }
+
+const number_names: List<Text> = [
+  "zero", "one", "two", "three", "four", "five", "six", "seven", "eight", "nine", "ten",
+  "eleven", "twelve",
+]
+
+fn pronounced(word: Str) -> Text {
+  if word == "&" { return "and" }
+  if number_names.find_where(name => name == word) is some(number) { "{number}" } else { word }
+}
+
+fn folded(word: Str) -> Text {
+  if word.is_ascii() {
+    word.lower_ascii()
+  } else {
+    unicode.nfkc(unicode.fold_full(unicode.nfkc(word)))
+  }
+}
+
+// Letters, marks and numbers are the categories L, M and N.
+fn is_word_char(char: Char) -> Bool { unicode.category(char).label[0] is 'L' | 'M' | 'N' }
+
+fn is_apostrophe(char: Char) -> Bool { char is '\'' | '’' }
+
+// Arrows, bullets and icons count as silent, since they don't tell a listener where a link goes.
+fn is_spoken_symbol(char: Char) -> Bool {
+  char is '&' | '+' | '#' | '%' | '@' | '=' or unicode.category(char) is :currency_symbol
+}
+
+fn is_decimal_point(chars: [Char], at: Size) -> Bool {
+  chars[at] == '.' and has_digit(chars, at - 1) and has_digit(chars, at + 1)
+}
+
+fn is_thousands_comma(chars: [Char], at: Size) -> Bool {
+  chars[at] == ','
+    and [-1, 1, 2, 3].all(offset => has_digit(chars, at + offset))
+    and not has_digit(chars, at + 4)
+}
+
+fn has_digit(chars: [Char], at: Int) -> Bool { chars.get(at) is some(char) and char.is_digit() }

@@ -1,0 +1,42 @@
+expect words("What’s new: R&D, v1.2 (£1,000) »")
+  == ["whats", "new", "r", "&", "d", "v1.2", "£", "1000"]
+
+expect is_silent("") and is_silent(" » … ") and is_silent("❤\u{fe0f}") and not is_silent("+")
+
+test "wordings that a listener can't tell apart sound alike" {
+  for (one, other) in [
+    ("Details", " DETAILS\n"),
+    ("Read more", "Read\u{a0}more… →"),
+    ("Log in", "Login"),
+    ("E-mail", "email"),
+    ("Details", "De\u{ad}tails"),
+    ("Café", "CAFE\u{301}"),
+    ("Straße", "STRASSE"),
+    ("Profile", "Ｐroﬁle"),
+    ("Q&A", "Q and A"),
+    ("Step 2", "Step two"),
+    ("Top 1,000", "Top 1000"),
+  ] {
+    expect sound(one) == sound(other)
+  }
+}
+
+test "wordings that a listener can tell apart don't" {
+  for (one, other) in [
+    ("Detail", "Details"),
+    ("Résumé", "Resume"),
+    ("C++", "C#"),
+    ("$5", "£5"),
+    ("Section 1.12", "Section 11.2"),
+    ("1.2", "1 2"),
+    ("Rooms 1,2", "Rooms 12"),
+    ("one two", "12"),
+    ("详情", "更多"),
+  ] {
+    expect sound(one) != sound(other)
+  }
+}
+
+test "joining two texts with a colon keeps the words of both" (first: Text, second: Text) {
+  expect words("{first}: {second}") == words(first) + words(second)
+}
