@@ -19,3 +19,6 @@ pub Url is Shown {
     if @fragment.is_empty() { @address } else { "{@address}#{@fragment}" }
   }
 }
+
+// False for an address such as mailto:… or javascript:…, which does something instead.
+pub fn Url.is_page(self) -> Bool { @address.cut(':').0 is "http" | "https" | "ftp" | "file" }
