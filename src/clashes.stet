@@ -1,0 +1,41 @@
+// Finds the wordings on a page that could send a listener to the wrong place.
+import ./pages { Destination }
+import ./speech { Sound }
+
+// What a listener hears, and where choosing it takes them.
+pub data Choice { sound: Sound, destination: Destination }
+
+pub spec fn clash(one: Choice, other: Choice) -> Bool {
+  one.sound == other.sound and one.destination != other.destination
+}
+
+// Says for each choice whether it sounds like one that leads somewhere else.
+pub fn find(choices: [Choice]) -> List<Bool> {
+  claim result.size == choices.size
+  claim every at in 0..choices.size {
+    result[at] == any other in choices { clash(choices[at], other) }
+  }
+
+  // A sound is ambiguous once one of its choices disagrees with its first.
+  var first = Map<Sound, Size>(), dissenter = Map<Sound, Size>()
+  for at, choice in choices {
+    invariant every sound, index in first { index < at and choices[index].sound == sound }
+    invariant every sound, index in dissenter {
+      index < at and first.has(sound) and clash(choices[first[sound]], choices[index])
+    }
+
+    invariant every seen in choices[..at] {
+      first.has(seen.sound)
+        and (dissenter.has(seen.sound)
+          or seen.destination == choices[first[seen.sound]].destination)
+    }
+
+    if first.get(choice.sound) is some(index) {
+      if choices[index].destination != choice.destination { dissenter[choice.sound] = at }
+    } else {
+      first[choice.sound] = at
+    }
+  }
+
+  choices.map(choice => dissenter.has(choice.sound))
+}

@@ -1,0 +1,13 @@
+import ./speech
+
+fn choice(text: Str, fragment: Str) -> Choice {
+  Choice { sound: speech.sound(text), destination: :jump(fragment) }
+}
+
+expect find([]) == []
+
+expect find([choice("More", "a"), choice("more", "a"), choice("Less", "b")])
+  == [false, false, false]
+
+expect find([choice("More", "a"), choice("More", "a"), choice("more", "b"), choice("Less", "a")])
+  == [true, true, true, false]
