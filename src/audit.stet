@@ -1,0 +1,43 @@
+// Gathers each page's links that sound alike and lead to different places.
+import ./clashes { Choice }
+import ./pages { Destination, Link, Page, Site }
+import ./speech { Sound }
+
+pub data Audit { page_count: Size, link_count: Size, troubled_pages: List<TroubledPage> }
+pub data TroubledPage { address: Text, conflicts: List<Conflict> }
+
+// `wording` is the text of the first link that has this sound.
+pub data Conflict { sound: Sound, wording: Text, places: Map<Destination, List<Finding>> }
+  where places.size >= 2
+
+// `number` counts the page's links from 1.
+pub data Finding { number: Size, link: Link }
+
+pub fn Audit.of(site: Site) -> Audit {
+  var link_count = 0, troubled_pages = List<TroubledPage>()
+  for address, page in site.pages {
+    link_count += page.links.size
+    conflicts = conflicts_on(page)
+    if not conflicts.is_empty() { troubled_pages.push(TroubledPage { address, conflicts }) }
+  }
+
+  Audit { page_count: site.pages.size, link_count, troubled_pages }
+}
+
+fn conflicts_on(page: Page) -> List<Conflict> {
+  is_ambiguous = clashes.find(page.links.map(link => Choice {
+    sound: speech.sound(link.text),
+    destination: link.destination,
+  }))
+
+  var findings = List<Finding>()
+  for at, link in page.links {
+    if is_ambiguous[at] { findings.push(Finding { number: at + 1, link }) }
+  }
+
+  findings.group_by(finding => speech.sound(finding.link.text)).map((sound, alike) => Conflict {
+    sound,
+    wording: alike[0].link.text,
+    places: alike.group_by(finding => finding.link.destination),
+  })
+}

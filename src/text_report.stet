@@ -1,0 +1,56 @@
+// Writes an audit for people to read. It has no tables, so that it reads well in a screen reader.
+import printf
+import unicode
+import ./audit { Audit, Conflict, Finding }
+import ./pages { Destination }
+
+pub fn write(audit: Audit) -> Text {
+  var report = "{summary(audit)}\n"
+  for page in audit.troubled_pages {
+    report.add("\nPage {printable(page.address)}\n")
+    for conflict in page.conflicts { report.add(conflict_lines(conflict)) }
+  }
+
+  report
+}
+
+fn summary(audit: Audit) -> Text {
+  checked = "Checked {count(audit.link_count, "link")} on {count(audit.page_count, "page")}."
+  if audit.troubled_pages.is_empty() { return "{checked} Found no conflicts." }
+
+  conflicts = count(audit.troubled_pages.sum(page => page.conflicts.size), "conflict")
+  "{checked} Found {conflicts} on {count(audit.troubled_pages.size, "page")}."
+}
+
+fn conflict_lines(conflict: Conflict) -> Text {
+  var lines = "  {quoted(conflict.wording)} leads to {conflict.places.size} places:\n"
+  for destination, findings in conflict.places {
+    lines.add("    {printable(place(destination))}\n")
+    for finding in findings { lines.add(finding_lines(finding)) }
+  }
+
+  lines
+}
+
+fn finding_lines(finding: Finding) -> Text {
+  headings = finding.link.headings.map(heading => quoted(heading))
+  context = if headings.is_empty() { "no heading" } else { headings.join(" > ") }
+  "      link {finding.number}, {quoted(finding.link.text)}, under {context}\n"
+}
+
+fn place(destination: Destination) -> Text {
+  match destination {
+    :jump("") => "the top of this page"
+    :jump(fragment) => "#{fragment} within this page"
+    :page(url) => "the page {url}"
+    :action(url) => "the action {url}"
+    :invalid(href) => "the invalid address {href}"
+  }
+}
+
+fn count(number: Int, noun: Str) -> Text { number.with_noun(noun, "{noun}s") }
+
+fn quoted(text: Str) -> Text { "\"{printable(text)}\"" }
+
+// The text comes from other people's pages, so it mustn't start a line or control the terminal.
+fn printable(text: Str) -> Text { printf.replace_control_chars(unicode.words(text).join(" ")) }
