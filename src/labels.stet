@@ -1,0 +1,99 @@
+// Drafts labels for links that sound alike. A draft still has to be checked against the whole page.
+import unicode
+import ./pages { Destination, Link }
+import ./speech { Sound }
+
+data Heading { text: Text, sound: Sound }
+
+// The sounds of some of a link's headings, from the nearest outward.
+type Trail = List<Sound>
+
+// Counts the links that have one trail.
+type Tally { total: Int = 0, by_destination: Map<Destination, Int> = Map() }
+
+// Returns each link's drafts, best first. A link has none if its headings don't set it apart from
+// every link that leads somewhere else.
+pub fn draft(alike: [Link]) -> List<List<Text>> {
+  contexts = alike.map(link => useful_headings(link))
+  tallies = tally_trails(alike, contexts)
+
+  var drafts = List<List<Text>>()
+  for at, link in alike {
+    needed = needed_levels(contexts[at], link.destination, tallies)
+    drafts.push(if needed is some(levels) { drafts_for(link, contexts[at], levels) } else { [] })
+  }
+
+  drafts
+}
+
+// Returns the headings, nearest first, apart from those that would add nothing to the link's text.
+fn useful_headings(link: Link) -> List<Heading> {
+  wording = speech.sound(link.text)
+  link.headings.reversed()
+    .map(text => Heading { text: tidy(text), sound: speech.sound(text) })
+    .filter(heading => heading.sound != "" and heading.sound != wording)
+}
+
+fn tally_trails(alike: [Link], contexts: [List<Heading>]) -> Map<Trail, Tally> {
+  var tallies = Map<Trail, Tally>()
+  for at, link in alike {
+    for depth in 0..=contexts[at].size {
+      edit tally = tallies.get_or_insert(trail(contexts[at], depth), Tally {})
+      tally.total += 1
+      tally.by_destination.increment(link.destination)
+    }
+  }
+
+  tallies
+}
+
+fn trail(context: [Heading], depth: Size) -> Trail {
+  context[..depth].map(heading => heading.sound)
+}
+
+// Walks outward from the link, and keeps each heading that rules out a link to another place.
+// Returns none if one is left that has all the same headings.
+fn needed_levels(context: [Heading], own: Destination, tallies: Map<Trail, Tally>) -> List<Size>? {
+  var levels = List<Size>(), rivals = tallies[trail(context, 0)].rivals_of(own)
+  for level in 0..context.size {
+    remaining = tallies[trail(context, level + 1)].rivals_of(own)
+    if remaining < rivals { levels.push(level) }
+    if remaining == 0 { return levels }
+    rivals = remaining
+  }
+
+  none
+}
+
+fn Tally.rivals_of(self, own: Destination) -> Int { @total - @by_destination[own] }
+
+// The last draft has a heading to spare, in case another link already has the shorter label.
+fn drafts_for(link: Link, context: [Heading], needed: [Size]) -> List<Text> {
+  var drafts: List<Text> = [label(link, needed.map(level => context[level].text))]
+  for spare in 0..context.size {
+    if needed.has(spare) { continue }
+    drafts.push(label(link, (needed + [spare]).sorted().map(level => context[level].text)))
+    break
+  }
+
+  drafts
+}
+
+// The link's own words come first, so that someone who uses voice control can still say them.
+fn label(link: Link, nearest_first: [Text]) -> Text {
+  "{tidy(link.text)}: {nearest_first.reversed().join(", ")}"
+}
+
+// Drops extra spaces, and decoration at either end, as in "» Read more…".
+fn tidy(text: Str) -> Text {
+  tokens = unicode.words(text)
+  first = tokens.find_where(token => not speech.is_silent(token)) else return ""
+  last = tokens.find_last_where(token => not speech.is_silent(token)) else panic("one is spoken")
+  spoken = tokens[first..=last].join(" ")
+  is_quoted = spoken.contains("«")
+  unicode.split_suffix_where(spoken, char => is_trailer(char) or (char == '»' and not is_quoted)).0
+}
+
+fn is_trailer(char: Char) -> Bool {
+  char is '.' | ',' | ':' | ';' | '!' | '?' | '…' | '>' | '›' | '→'
+}

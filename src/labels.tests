@@ -1,0 +1,58 @@
+// Makes a link for each path, such as "HR > Pay", each to a place of its own.
+fn links_under(paths: [Str]) -> List<Link> {
+  var links = List<Link>()
+  for at, path in paths {
+    headings = path.split_text(" > ").map(heading => Text(heading))
+    links.push(Link { text: "Details", headings, destination: :jump("{at}") })
+  }
+
+  links
+}
+
+fn best_drafts(paths: [Str]) -> List<Text> {
+  draft(links_under(paths)).map(drafts => drafts.first() else "none")
+}
+
+expect tidy(" » Read\n more… →") == "Read more" and tidy("More»") == "More"
+expect tidy("Report (PDF).") == "Report (PDF)" and tidy("«Paie»") == "«Paie»" and tidy("…") == ""
+
+test "the nearest heading is used if it's enough" {
+  expect best_drafts(["HR > Dental", "Care > Vision"]) == ["Details: Dental", "Details: Vision"]
+  expect best_drafts(["HR", "HR > Dental"]) == ["Details: HR", "Details: Dental"]
+}
+
+test "a heading that rules nothing out is left out" {
+  expect best_drafts(["Staff > Forms", "Students > FORMS:"])
+    == ["Details: Staff", "Details: Students"]
+  expect best_drafts(["Dental > Details", "Vision > —", "Pay"])
+    == ["Details: Dental", "Details: Vision", "Details: Pay"]
+}
+
+test "headings are combined if one isn't enough" {
+  expect best_drafts(["Pay > 2026 > May", "Pay > 2027 > May", "Pay > 2027 > June"])
+    == ["Details: 2026, May", "Details: 2027, May", "Details: June"]
+}
+
+test "links under the same headings get no draft" {
+  expect best_drafts(["HR > Dental", "hr > Dental!", "HR > Vision", ""])
+    == ["none", "none", "Details: Vision", "none"]
+}
+
+test "a link gets no draft if another has all of its headings in the same places" {
+  expect best_drafts(["Forms", "Staff > Forms"]) == ["none", "Details: Staff"]
+}
+
+test "links to the same place aren't rivals" {
+  var links = links_under(["Dental", "Dental", "Vision"])
+  links[1].destination = links[0].destination
+  expect draft(links) == [["Details: Dental"], ["Details: Dental"], ["Details: Vision"]]
+}
+
+test "a second draft adds the nearest unused heading" {
+  expect draft(links_under(["Home > HR > Dental", "Vision"]))[0]
+    == ["Details: Dental", "Details: HR, Dental"]
+}
+
+test "tidying keeps every word" (text: Text) {
+  expect speech.words(tidy(text)) == speech.words(text)
+}
