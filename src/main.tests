@@ -27,14 +27,18 @@ fn with_tool(scene: fn()) {
 test "a conflict is reported by destination" with scenarios {
   expected = """
     Checked 4 links on 1 page. Found 1 conflict on 1 page.
+    Proposed 2 labels, and left 1 link for a person.
 
     Page http://i.test/hr
       "Details" leads to 2 places:
         the page http://i.test/dental
           link 1, "Details", under "Benefits" > "Dental"
+            Proposed label: "Details: Dental"
           link 4, "DETAILS", under no heading
+            Needs a person: its headings don't set it apart.
         #vision within this page
           link 3, "details »", under "Benefits" > "Vision"
+            Proposed label: "details: Vision"
 
     """
   with_tool(() => {

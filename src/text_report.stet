@@ -19,7 +19,10 @@ fn summary(audit: Audit) -> Text {
   if audit.troubled_pages.is_empty() { return "{checked} Found no conflicts." }
 
   conflicts = count(audit.troubled_pages.sum(page => page.conflicts.size), "conflict")
-  "{checked} Found {conflicts} on {count(audit.troubled_pages.size, "page")}."
+  proposed = audit.count_findings(finding => finding.remedy is :relabel(_))
+  referred = audit.count_findings(finding => finding.remedy is :ask_person(_))
+  "{checked} Found {conflicts} on {count(audit.troubled_pages.size, "page")}.\n"
+    + "Proposed {count(proposed, "label")}, and left {count(referred, "link")} for a person."
 }
 
 fn conflict_lines(conflict: Conflict) -> Text {
@@ -36,6 +39,10 @@ fn finding_lines(finding: Finding) -> Text {
   headings = finding.link.headings.map(heading => quoted(heading))
   context = if headings.is_empty() { "no heading" } else { headings.join(" > ") }
   "      link {finding.number}, {quoted(finding.link.text)}, under {context}\n"
+    + match finding.remedy {
+      :relabel(label) => "        Proposed label: {quoted(label)}\n"
+      :ask_person(reason) => "        Needs a person: {reason.explanation}.\n"
+    }
 }
 
 fn place(destination: Destination) -> Text {

@@ -31,6 +31,7 @@ expect_text out 'Found no conflicts'
 page vision > different
 expect_exit 1 "$PROGRAM" < different
 expect_text out '"Details" leads to 2 places'
+expect_text out 'Proposed label: "Details: Vision"'
 
 expect_exit 2 "$PROGRAM" missing
 expect_text err 'no such file or folder'

@@ -1,0 +1,172 @@
+// Decides what happens to each link on a page. The promises about conflicts and labels are here.
+import ./clashes { Choice }
+import ./labels
+import ./pages { Link }
+import ./speech { sound }
+
+// A link that's in no conflict has no Remedy.
+pub type Remedy = relabel(Text) | ask_person(Reason)
+
+pub table Reason  | explanation: Str {
+  no_wording      | "it has no words to build a label on"
+  invalid_address | "its address isn't valid"
+  same_headings   | "its headings don't set it apart"
+  label_taken     | "the labels that its headings give could mean another link"
+}
+
+// A label that the link at position `at` could have.
+data Draft { at: Size, label: Text }
+
+// Returns a remedy for each link that's in a conflict, and none for the others.
+pub fn decide(links: [Link]) -> List<Remedy?> {
+  claim result.size == links.size
+
+  // A link is reported exactly if it sounds like a link to somewhere else.
+  claim every at in 0..links.size {
+    (result[at] is not none) == any other in links {
+      sound(links[at].text) == sound(other.text) and links[at].destination != other.destination
+    }
+  }
+
+  // A label has no word that its link and that link's headings don't.
+  claim every at in 0..links.size {
+    if result[at] is some(:relabel(label)) { has_only_words_of(links[at], label) }
+  }
+
+  // Whichever proposals are adopted, none of them sounds like a link to somewhere else.
+  claim every at in 0..links.size {
+    every other in 0..links.size {
+      if result[at] is some(:relabel(label)) and links[at].destination != links[other].destination {
+        sound(label) != sound(links[other].text)
+          and (if result[other] is some(:relabel(rival)) { sound(label) != sound(rival) })
+      }
+    }
+  }
+
+  is_ambiguous = ambiguous_links(links)
+  drafts = drafts_for(links, is_ambiguous)
+  chosen = first_labels(links, unambiguous(links, drafts))
+  drafted = Set.of(drafts.map(draft => draft.at))
+
+  List.filled_by(links.size, at => {
+    if is_ambiguous[at] { remedy(links[at], chosen[at], drafted.has(at)) } else { none }
+  })
+}
+
+fn remedy(link: Link, chosen: Text?, had_drafts: Bool) -> Remedy {
+  if chosen is some(label) { return :relabel(label) }
+  :ask_person(obstacle(link) else if had_drafts { :label_taken } else { :same_headings })
+}
+
+fn ambiguous_links(links: [Link]) -> List<Bool> {
+  claim result.size == links.size
+  claim every at in 0..links.size {
+    result[at] == any other in links {
+      sound(links[at].text) == sound(other.text) and links[at].destination != other.destination
+    }
+  }
+
+  clashes.find(present_choices(links))
+}
+
+// Says why no label could mend this link, whatever its headings are.
+fn obstacle(link: Link) -> Reason? {
+  if link.destination is :invalid(_) { return :invalid_address }
+  if speech.is_silent(link.text) { :no_wording } else { none }
+}
+
+// Each link's drafts are in order of preference.
+fn drafts_for(links: [Link], is_ambiguous: [Bool]) -> List<Draft> {
+  ambiguous = List.filled_by(links.size, at => at).filter(at => is_ambiguous[at])
+  var drafts = List<Draft>()
+  for _, positions in ambiguous.group_by(at => sound(links[at].text)) {
+    for index, options in labels.draft(positions.map(at => links[at])) {
+      at = positions[index]
+      if obstacle(links[at]) is none { drafts.append(options.map(label => Draft { at, label })) }
+    }
+  }
+
+  drafts
+}
+
+// Drops each draft that sounds like another destination's wording or draft. If two destinations
+// have the same draft it describes them both, so neither keeps it.
+fn unambiguous(links: [Link], drafts: [Draft]) -> List<Draft> {
+  require every draft in drafts { draft.at < links.size }
+  claim every draft in result { draft.at < links.size }
+  claim every draft in result {
+    every link in links {
+      if links[draft.at].destination != link.destination { sound(draft.label) != sound(link.text) }
+    }
+  }
+
+  claim every draft in result {
+    every rival in result {
+      if links[draft.at].destination != links[rival.at].destination {
+        sound(draft.label) != sound(rival.label)
+      }
+    }
+  }
+
+  var choices = present_choices(links)
+  spec present = choices
+  for index, draft in drafts {
+    invariant choices.size == links.size + index
+    invariant every at in 0..links.size { choices[at] == present[at] }
+    invariant every done in 0..index {
+      choices[links.size + done].sound == sound(drafts[done].label)
+        and choices[links.size + done].destination == links[drafts[done].at].destination
+    }
+
+    choices.push(Choice { sound: sound(draft.label), destination: links[draft.at].destination })
+  }
+
+  is_ambiguous = clashes.find(choices)
+  List
+    .filled_by(drafts.size, index => index)
+    .filter(index => not is_ambiguous[links.size + index])
+    .map(index => drafts[index])
+}
+
+fn present_choices(links: [Link]) -> List<Choice> {
+  claim result.size == links.size
+  claim every at in 0..links.size {
+    result[at].sound == sound(links[at].text) and result[at].destination == links[at].destination
+  }
+
+  links.map(link => Choice { sound: sound(link.text), destination: link.destination })
+}
+
+// Returns each link's first label, if it has one.
+fn first_labels(links: [Link], drafts: [Draft]) -> List<Text?> {
+  claim result.size == links.size
+  claim every at in 0..links.size {
+    if result[at] is some(label) {
+      has_only_words_of(links[at], label)
+        and any draft in drafts { draft.at == at and draft.label == label }
+    }
+  }
+
+  var chosen = List<Text?>.filled(links.size, none)
+  for draft in drafts {
+    invariant chosen.size == links.size
+    invariant every at in 0..links.size {
+      if chosen[at] is some(label) {
+        has_only_words_of(links[at], label)
+          and any source in drafts { source.at == at and source.label == label }
+      }
+    }
+
+    if chosen[draft.at] is not none { continue }
+    if not has_only_words_of(links[draft.at], draft.label) { panic("a draft has a foreign word") }
+    chosen[draft.at] = draft.label
+  }
+
+  chosen
+}
+
+fn has_only_words_of(link: Link, label: Str) -> Bool {
+  var own = Set.of(speech.words(link.text))
+  for heading in link.headings { own.extend(speech.words(heading)) }
+  speech.words(label).all(word => own.has(word))
+}

@@ -1,0 +1,109 @@
+fn link(text: Str, place: Str, headings: [Text] = []) -> Link {
+  Link { text, headings, destination: :jump(place) }
+}
+
+// Gives each link's label, or the name of the reason that it has none, or "" if it's in no
+// conflict.
+fn outcomes(links: [Link]) -> List<Text> {
+  decide(links).map(remedy => match remedy {
+    none => ""
+    some(:relabel(label)) => label
+    some(:ask_person(reason)) => Text(reason.name)
+  })
+}
+
+test "only the links in a conflict are relabeled" {
+  links = [link("More", "a", ["Pay"]), link("Home", "b", ["Pay"]), link("more…", "c", ["Leave"])]
+  expect outcomes(links) == ["More: Pay", "", "more: Leave"]
+}
+
+test "a label that another destination already has isn't proposed" {
+  others = [link("More", "b", ["Leave"]), link("more (pay)", "c")]
+  expect outcomes([link("More", "a", ["HR", "Pay"])] + others)
+    == ["More: HR, Pay", "More: Leave", ""]
+  expect outcomes([link("More", "a", ["Pay"])] + others) == ["label_taken", "More: Leave", ""]
+  expect outcomes([link("More", "c", ["Pay"])] + others) == ["More: Pay", "More: Leave", ""]
+}
+
+test "a label that two conflicts would both give goes to neither" {
+  links = [
+    link("View", "a", ["Pay rates"]),
+    link("View", "b", ["Leave"]),
+    link("View pay", "c", ["Rates"]),
+    link("View pay", "d", ["Dates"]),
+  ]
+  expect outcomes(links) == ["label_taken", "View: Leave", "label_taken", "View pay: Dates"]
+}
+
+test "a person gets the links that no label can mend" {
+  expect outcomes([link("More", "a", ["HR", "Pay"]), link("More", "b", ["HR", "Pay"])])
+    == ["same_headings", "same_headings"]
+  expect outcomes([link("", "a", ["Pay"]), link("»", "b", ["Leave"])])
+    == ["no_wording", "no_wording"]
+
+  broken = Link { text: "More", headings: ["Pay"], destination: :invalid("//[") }
+  expect outcomes([broken, link("More", "b", ["Leave"])]) == ["invalid_address", "More: Leave"]
+}
+
+test "the check on words refuses one from elsewhere, and part of one" {
+  more = link("Read more", "a", ["HR", "Sick pay"])
+  expect has_only_words_of(more, "Read more: HR, PAY")
+  expect not has_only_words_of(more, "Read more about pay")
+  expect not has_only_words_of(more, "Read more: Sic")
+  expect not has_only_words_of(more, "Read more 2")
+}
+
+// With so few phrases and places, generated links often collide.
+table Phrase | text: Str {
+  more       | "More"
+  more_pay   | "more pay"
+  pay        | "Pay"
+  rates      | "Rates"
+  pay_rates  | "Pay rates"
+  silent     | "»"
+}
+
+type Place = a | b | c
+data Sample { text: Phrase, place: Place, headings: List<Phrase> }
+
+fn links_of(samples: [Sample]) -> List<Link> {
+  samples.map(sample => {
+    link(sample.text.text, sample.place.name, sample.headings.map(heading => Text(heading.text)))
+  })
+}
+
+test "once the labels are adopted, only links that went to a person still conflict" (
+  samples: List<Sample>,
+) {
+  var links = links_of(samples)
+  remedies = decide(links)
+  for at, remedy in remedies {
+    if remedy is some(:relabel(label)) { links[at].text = label }
+  }
+
+  for at, remedy in decide(links) {
+    if remedy is not none { expect remedies[at] is some(:ask_person(_)) }
+  }
+}
+
+test "a link goes to a person if its twin leads somewhere else" (
+  samples: List<Sample>,
+  twin: Sample,
+) {
+  remedies =
+    decide(links_of([Sample { ..twin, place: :a }, Sample { ..twin, place: :b }] + samples))
+  expect remedies[0] is some(:ask_person(_)) and remedies[1] is some(:ask_person(_))
+}
+
+test "the order of the links doesn't decide which gets a label" (samples: List<Sample>) {
+  links = links_of(samples)
+  expect outcomes(links.reversed()) == outcomes(links).reversed()
+}
+
+test "any text can be a link's wording or heading" (
+  text: Text,
+  one: List<Text>,
+  other: List<Text>,
+) {
+  expect decide([link(text, "a", one), link(text, "b", other)]).all(remedy => remedy is not none)
+}
