@@ -1,5 +1,6 @@
 // Drafts labels for links that sound alike. A draft still has to be checked against the whole page.
 import unicode
+import ./key_phrases { Vocabulary }
 import ./pages { Destination, Link }
 import ./speech { Sound }
 
@@ -16,11 +17,14 @@ type Tally { total: Int = 0, by_destination: Map<Destination, Int> = Map() }
 pub fn draft(alike: [Link]) -> List<List<Text>> {
   contexts = alike.map(link => useful_headings(link))
   tallies = tally_trails(alike, contexts)
+  vocabulary = Vocabulary.of(contexts.flat_map(context => context.map(heading => heading.text)))
 
   var drafts = List<List<Text>>()
   for at, link in alike {
     needed = needed_levels(contexts[at], link.destination, tallies)
-    drafts.push(if needed is some(levels) { drafts_for(link, contexts[at], levels) } else { [] })
+    drafts.push(
+      if needed is some(levels) { drafts_for(link, contexts[at], levels, vocabulary) } else { [] }
+    )
   }
 
   drafts
@@ -67,9 +71,16 @@ fn needed_levels(context: [Heading], own: Destination, tallies: Map<Trail, Tally
 
 fn Tally.rivals_of(self, own: Destination) -> Int { @total - @by_destination[own] }
 
-// The last draft has a heading to spare, in case another link already has the shorter label.
-fn drafts_for(link: Link, context: [Heading], needed: [Size]) -> List<Text> {
-  var drafts: List<Text> = [label(link, needed.map(level => context[level].text))]
+// Each draft is longer than the one before, in case another link already has the shorter label.
+fn drafts_for(
+  link: Link,
+  context: [Heading],
+  needed: [Size],
+  vocabulary: Vocabulary,
+) -> List<Text> {
+  whole = needed.map(level => context[level].text)
+  var drafts: List<Text> = [label(link, whole.map(heading => vocabulary.shorten(heading)))]
+  drafts.push_unique(label(link, whole))
   for spare in 0..context.size {
     if needed.has(spare) { continue }
     drafts.push(label(link, (needed + [spare]).sorted().map(level => context[level].text)))

@@ -53,6 +53,11 @@ test "a second draft adds the nearest unused heading" {
     == ["Details: Dental", "Details: HR, Dental"]
 }
 
+test "a long heading is tried short, and then whole" {
+  expect draft(links_under(["How to apply for parental leave", "Pay"]))[0]
+    == ["Details: parental leave", "Details: How to apply for parental leave"]
+}
+
 test "tidying keeps every word" (text: Text) {
   expect speech.words(tidy(text)) == speech.words(text)
 }

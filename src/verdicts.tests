@@ -60,6 +60,7 @@ table Phrase | text: Str {
   pay        | "Pay"
   rates      | "Rates"
   pay_rates  | "Pay rates"
+  long       | "A guide to the pay rates"
   silent     | "»"
 }
 
