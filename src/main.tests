@@ -36,7 +36,7 @@ test "a conflict is reported by destination" with scenarios {
             Proposed label: "Details: Dental"
           link 4, "DETAILS", under no heading
             Needs a person: its headings don't set it apart.
-        #vision within this page
+        #vision within the same page
           link 3, "details »", under "Benefits" > "Vision"
             Proposed label: "details: Vision"
 
@@ -44,6 +44,29 @@ test "a conflict is reported by destination" with scenarios {
   with_tool(() => {
     expect run_command("in") == CommandResult { exit_code: 1, stdout: expected }
     expect run_command("-", input: benefits()).stdout == expected
+  })
+}
+
+test "shared problems come before the pages, ranked" with scenarios {
+  footer = [link("More", "/jobs", ["Jobs"]), link("More", "/news", ["News"])]
+  input = page("a", footer + [link("More", "#top")])
+    + page("b", footer + [link("More", "#")])
+    + page("c", [link("More", "/news", ["News"]), link("More", "/pay", ["News"])])
+  expected = """
+    Checked 8 links on 3 pages. Found 3 conflicts on 3 pages.
+    Proposed 4 labels, and left 4 links for a person.
+
+    Shared problems, by how many pages one fix would help
+      1. 3 pages: "More", which leads to the page http://i.test/news
+        Proposed on 2 of them: "More: News". A person should check the rest.
+      2. 2 pages: "More", which leads to the page http://i.test/jobs
+        Proposed on all of them: "More: Jobs"
+      3. 2 pages: "More", which leads to the top of the same page
+        Needs a person: no label was proposed.
+
+    """
+  with_tool(() => {
+    expect run_command("", input: input).stdout.cut_text("\nPage ").0 == expected
   })
 }
 

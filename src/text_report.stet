@@ -3,9 +3,18 @@ import printf
 import unicode
 import ./audit { Audit, Conflict, Finding }
 import ./pages { Destination }
+import ./shared { SharedProblem }
 
 pub fn write(audit: Audit) -> Text {
   var report = "{summary(audit)}\n"
+  for at, problem in shared.ranked(audit) {
+    if at == 0 {
+      report.add("\nShared problems, by how many pages one fix would help\n")
+    }
+
+    report.add(shared_lines(at + 1, problem))
+  }
+
   for page in audit.troubled_pages {
     report.add("\nPage {printable(page.address)}\n")
     for conflict in page.conflicts { report.add(conflict_lines(conflict)) }
@@ -23,6 +32,16 @@ fn summary(audit: Audit) -> Text {
   referred = audit.count_findings(finding => finding.remedy is :ask_person(_))
   "{checked} Found {conflicts} on {count(audit.troubled_pages.size, "page")}.\n"
     + "Proposed {count(proposed, "label")}, and left {count(referred, "link")} for a person."
+}
+
+fn shared_lines(rank: Int, problem: SharedProblem) -> Text {
+  link = "{quoted(problem.wording)}, which leads to {printable(place(problem.destination))}"
+  "  {rank}. {count(problem.pages.size, "page")}: {link}\n" + match problem.favorite {
+    none => "    Needs a person: no label was proposed.\n"
+    some(favorite) if favorite.page_count == problem.pages.size =>
+      "    Proposed on all of them: {quoted(favorite.label)}\n"
+    some(favorite) => "    Proposed on {favorite.page_count} of them: {quoted(favorite.label)}. A person should check the rest.\n"
+  }
 }
 
 fn conflict_lines(conflict: Conflict) -> Text {
@@ -47,8 +66,8 @@ fn finding_lines(finding: Finding) -> Text {
 
 fn place(destination: Destination) -> Text {
   match destination {
-    :jump("") => "the top of this page"
-    :jump(fragment) => "#{fragment} within this page"
+    :jump("") => "the top of the same page"
+    :jump(fragment) => "#{fragment} within the same page"
     :page(url) => "the page {url}"
     :action(url) => "the action {url}"
     :invalid(href) => "the invalid address {href}"

@@ -1,0 +1,102 @@
+import json
+import ./pages { Site }
+
+// A link on the page /`page`, under one heading.
+data Row { page: Text, text: Text, href: Text, heading: Text = "" }
+
+fn problems(rows: [Row]) -> List<SharedProblem> {
+  var site = Site.new()
+  for row in rows {
+    link = json.object()
+      .text("text", row.text)
+      .text("href", row.href)
+      .texts("headings", [row.heading])
+      .finish()
+    site.add_line(
+      json.object().text("url", "http://i.test/{row.page}").raw_list("links", [link]).finish()
+    )
+  }
+
+  ranked(Audit.of(site))
+}
+
+fn more(page: Str, href: Str, heading: Str = "") -> Row {
+  Row { page, text: "More", href, heading }
+}
+
+fn page_at(path: Str) -> Destination {
+  :page(Url { address: "http://i.test/{path}", fragment: "" })
+}
+
+fn reach(rows: [Row]) -> List<(Destination, Int)> {
+  problems(rows).map(problem => (problem.destination, problem.pages.size))
+}
+
+test "the link that conflicts on the most pages is first, and a page counts once" {
+  rows = [
+    more("a", "jobs"),
+    more("a", "jobs"),
+    more("a", "jobs"),
+    more("a", "news"),
+    more("b", "jobs"),
+    more("b", "news"),
+    more("c", "pay"),
+    more("c", "news"),
+    more("d", "news"),
+  ]
+  expect reach(rows) == [(page_at("news"), 3), (page_at("jobs"), 2)]
+}
+
+test "a menu's link counts on the page that it leads to, and a jump on each page that has it" {
+  rows = [more("a", "news"), more("a", "#menu"), more("news", "news"), more("news", "#menu")]
+  expect reach(rows) == [(page_at("news"), 2), (:jump("menu"), 2)]
+}
+
+test "the label that's proposed on the most pages is offered" {
+  rows = [
+    more("a", "news", "Latest"),
+    more("a", "news", "Latest"),
+    more("a", "news", "Latest"),
+    more("a", "jobs"),
+    more("b", "news", "News"),
+    more("b", "jobs"),
+    more("c", "news", "News"),
+    more("c", "jobs"),
+  ]
+  expect problems(rows).map(problem => problem.favorite)
+    == [Favorite { label: "More: News", page_count: 2 }, none]
+}
+
+type Name = a | b | c
+type Wording = more | less
+data Sample { page: Name, text: Wording, target: Name }
+
+test "the pages that a fix helps match a simple model" (samples: List<Sample>) {
+  found = problems(samples.map(sample => Row {
+    page: sample.page.name,
+    text: sample.text.name,
+    href: "to-{sample.target}",
+  }))
+
+  var expected_count = 0
+  for text in Wording.all {
+    for target in Name.all {
+      helped = Name.all.filter(page => {
+        samples.has(Sample { page, text, target })
+          and samples.any(
+            other => other.page == page and other.text == text and other.target != target
+          )
+      })
+
+      if helped.size < 2 { continue }
+      expected_count += 1
+      expect found.any(problem => {
+        problem.wording == text.name
+          and problem.destination == page_at("to-{target}")
+          and problem.pages == Set.of(helped.map(page => "http://i.test/{page}"))
+      })
+    }
+  }
+
+  expect found.size == expected_count
+}
