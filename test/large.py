@@ -1,0 +1,36 @@
+#!/usr/bin/env python3
+"""Runs the built program on a whole intranet, and on one page with very many links alike."""
+import json
+import os
+import subprocess
+
+
+def link(text, href, *headings):
+    return {"text": text, "href": href, "headings": headings}
+
+
+def audit(pages):
+    extract = "".join(
+        json.dumps({"url": f"https://i.test/{path}", "links": links}) + "\n" for path, links in pages
+    )
+    run = subprocess.run([os.environ["PROGRAM"]], input=extract, capture_output=True, text=True)
+    assert (run.returncode, run.stderr) == (1, ""), (run.returncode, run.stderr)
+    return run.stdout.splitlines()
+
+
+menu = [link(f"Team {n}", f"/teams/{n}", "Menu") for n in range(88)]
+footer = [link("More", "/news", "News"), link("More", "/jobs", "Jobs")]
+body = [link("Details", f"grant-{n}", "Grants", f"Grant {n}") for n in range(10)]
+report = audit((f"offices/{n}/", menu + footer + body) for n in range(2_000))
+assert report[:6] == [
+    "Checked 200,000 links on 2,000 pages. Found 4,000 conflicts on 2,000 pages.",
+    "Proposed 24,000 labels, and left 0 links for a person.",
+    "",
+    "Shared problems, by how many pages one fix would help",
+    '  1. 2,000 pages: "More", which leads to the page https://i.test/news',
+    '    Proposed on all of them: "More: News"',
+], report[:6]
+
+archive = [link("Details", f"{n}", f"Box {n // 200}", f"File {n % 200}") for n in range(50_000)]
+labels = {line.strip() for line in audit([("archive/", archive)]) if "Proposed label" in line}
+assert labels == {f'Proposed label: "Details: Box {n // 200}, File {n % 200}"' for n in range(50_000)}
