@@ -12,3 +12,31 @@
 4. A proposed label never sounds like another destination's label on that page, whether that's its present wording or its proposed one.
 5. Links that their headings can't tell apart go to a person, and get no made-up difference.
 6. A shared problem counts each page once, and the fix that helps the most pages comes first.
+
+## Other rules
+The extract
+- Lines for the same page are merged, and its links are numbered from 1 in the order given. A fragment in a page's `url` is ignored.
+- Blank lines and unknown fields are skipped. Any other bad line stops the run, with its number and no report.
+
+Destinations
+- These don't make a different place: the case of a scheme, a host or a mail address, a default port, dot segments, repeated slashes, backslashes for slashes, optional percent-encoding, an empty query, and a phone number's punctuation.
+- These do: http or https, a path's case, a trailing slash, the order of a query, and a fragment. Redirects aren't followed.
+- A link to its own page is a jump, however it's spelled. No fragment, `#` and `#top` all mean the top of a page. So links that all have `href="#"` don't conflict, whatever a script does with them.
+- An href that can't be resolved is a place of its own. It's reported only if it's in a conflict, and then goes to a person.
+
+Sound
+- Case, spacing, invisible characters, Unicode compatibility forms, punctuation, arrows and emoji aren't heard. Accents, the gaps between numbers, decimal points, `& + # % @ =` and currency signs are.
+- "&" sounds like "and", and "zero" to "twelve" like their digits. Those words, and the fillers and negations below, are English only.
+- Links with no spoken words all sound alike. If they conflict, they go to a person.
+
+Labels
+- A label is the link's wording, a colon, and the headings that it needs, outermost first. Going outward from the link, a heading is needed if it rules out a link to another place. One that has no words, or only repeats the wording, is ignored.
+- A link goes to a person if another that sounds alike, and leads elsewhere, has all of its headings in the same order, counting outward from the link.
+- A heading of over five words is cut to a phrase of two to five, between filler words or punctuation, if that phrase has a word that the conflict's other headings lack. A heading with a negation is never cut.
+- If the label is taken, the whole headings are tried, and then one more heading. A label that two destinations could both have goes to neither.
+- Two links to one place may get different labels, since each uses its own headings.
+
+Shared problems
+- A problem is shared if the link is in a conflict on two or more pages. Ties stay in the extract's order.
+- Jumps to the same fragment count as one link across pages. But if other pages' conflicts have that wording for that very page and fragment, the jump counts with those.
+- The label shown is the one proposed on the most pages. It has been checked against only those pages.
