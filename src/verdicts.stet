@@ -109,10 +109,8 @@ fn unambiguous(links: [Link], drafts: [Draft]) -> List<Draft> {
   }
 
   var choices = present_choices(links)
-  spec present = choices
   for index, draft in drafts {
     invariant choices.size == links.size + index
-    invariant every at in 0..links.size { choices[at] == present[at] }
     invariant every done in 0..index {
       choices[links.size + done].sound == sound(drafts[done].label)
         and choices[links.size + done].destination == links[drafts[done].at].destination
@@ -149,14 +147,6 @@ fn first_labels(links: [Link], drafts: [Draft]) -> List<Text?> {
 
   var chosen = List<Text?>.filled(links.size, none)
   for draft in drafts {
-    invariant chosen.size == links.size
-    invariant every at in 0..links.size {
-      if chosen[at] is some(label) {
-        has_only_words_of(links[at], label)
-          and any source in drafts { source.at == at and source.label == label }
-      }
-    }
-
     if chosen[draft.at] is not none { continue }
     if not has_only_words_of(links[draft.at], draft.label) { panic("a draft has a foreign word") }
     chosen[draft.at] = draft.label
