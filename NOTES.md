@@ -37,6 +37,6 @@ Labels
 - Two links to one place may get different labels, since each uses its own headings.
 
 Shared problems
-- A problem is shared if the link is in a conflict on two or more pages. Ties stay in the extract's order.
+- A problem is shared if the link is in a conflict on two or more pages. Ties are in the order that the pages' conflicts first list them.
 - Jumps to the same fragment count as one link across pages. But if other pages' conflicts have that wording for that very page and fragment, the jump counts with those.
 - The label shown is the one proposed on the most pages. It has been checked against only those pages.
