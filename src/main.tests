@@ -70,6 +70,89 @@ test "shared problems come before the pages, ranked" with scenarios {
   })
 }
 
+// Returns the report's lines that show a label, without their indentation.
+fn proposals(report: Str) -> List<Text> {
+  report.lines().filter(line => line.contains("  Proposed ")).map(line => Text(line.trim()))
+}
+
+// Expects these labels for a page that has a "Read more" link under each heading.
+fn expect_labels(headings: [Text], endings: [Text]) {
+  links = List.filled_by(headings.size, at => link("Read more", "n{at}", [headings[at]]))
+  result = run_command("", input: page("news/", links))
+  expect result.exit_code == 1
+  expect proposals(result.stdout)
+    == endings.map(ending => "Proposed label: \"Read more: {ending}\"")
+}
+
+test "a heading with a negation is proposed whole" with scenarios {
+  conflicts: List<List<Text>> = [
+    ["Staff mustn't attempt to reset tripped fire alarms", "Parking"],
+    [
+      "What to do if you didn’t get a pay rise",
+      "WHY YOU SHOULDN'T REPLY TO UNEXPECTED PASSWORD EMAILS",
+      "If you haven't, sign up for annual flu jabs",
+    ],
+    [
+      "Nobody is allowed to prop open fire doors",
+      "None of the staff car parks are open",
+      "Neither of the goods lifts is working today",
+      "Nothing to pay for annual flu jabs",
+    ],
+    ["Nobody's allowed to prop open fire doors", "You shouldn’t've tried to reset fire alarms"],
+  ]
+  with_tool(() => {
+    for headings in conflicts { expect_labels(headings, headings) }
+  })
+}
+
+test "a word that only looks like a negation doesn't stop a cut" with scenarios {
+  negated = "Rules for staff who dont pay into the pension scheme"
+  with_tool(
+    () => expect_labels(
+      [
+        "Notice of payment for the student grant",
+        "Changes to the north entrance from March",
+        negated,
+      ],
+      ["student grant", "north entrance", negated],
+    )
+  )
+}
+
+test "an outer heading with a negation is proposed whole" with scenarios {
+  input = page("hr/", [
+    link("Details", "a", ["Staff who weren't in the company pension scheme", "Forms"]),
+    link("Details", "b", ["Staff who are in the union savings plan", "Forms"]),
+  ])
+  with_tool(() => {
+    expect proposals(run_command("", input: input).stdout) == [
+      `Proposed label: "Details: Staff who weren't in the company pension scheme"`,
+      `Proposed label: "Details: union savings plan"`,
+    ]
+  })
+}
+
+test "a shared problem's label keeps a heading with a negation whole" with scenarios {
+  lifts = "Visitors shouldn't try to use fire lifts during alarms"
+  footer = [
+    link("More", "/lifts", [lifts]),
+    link("More", "/leave", ["How to apply for parental leave"]),
+  ]
+  on_each_page: List<Text> = [
+    "Proposed label: \"More: {lifts}\"",
+    `Proposed label: "More: parental leave"`,
+  ]
+  with_tool(() => {
+    expect proposals(run_command("", input: page("a/", footer) + page("b/", footer)).stdout)
+      == [
+        "Proposed on all of them: \"More: {lifts}\"",
+        `Proposed on all of them: "More: parental leave"`,
+      ]
+        + on_each_page
+        + on_each_page
+  })
+}
+
 test "links to one place, or on different pages, don't conflict" with scenarios {
   input = page("a/", [link("Pay", "pay"), link("Pay", "HTTP://i.test:80/a/pay")])
     + page("b/", [link("Pay", "pay")])
