@@ -1,3 +1,5 @@
+import ./sample_headings { heading_with, negative_words, spellings_of }
+
 fn shortened(headings: [Text]) -> List<Text> {
   vocabulary = Vocabulary.of(headings)
   headings.map(heading => vocabulary.shorten(heading))
@@ -36,5 +38,39 @@ test "a heading is left whole if no phrase could stand for it" {
   ] {
     texts = headings.map(heading => Text(heading))
     expect shortened(texts) == texts
+  }
+}
+
+test "a negation keeps a heading whole, whatever its case and the punctuation next to it" {
+  for word in negative_words + ["mustn't", "didn’t", "n't", "no\u{ad}body", "ｎｏｎｅ", "do'nt"] {
+    for spelling in spellings_of(word) {
+      for position in [0, 3, 7] {
+        heading = heading_with(spelling, u8(position))
+        expect shortened([heading]) == [heading]
+      }
+    }
+  }
+}
+
+test "part of a word isn't a negation, and nor is an nt with no apostrophe" {
+  for word in [
+    "payment",
+    "notice",
+    "north",
+    "nonetheless",
+    "minor",
+    "casino",
+    "no\u{ad}tice",
+    "mustnt",
+    "tenant's",
+    "n'th",
+    "plan t",
+    "plan-t",
+    "plan 't'",
+  ] {
+    for spelling in spellings_of(word) {
+      expect shortened(["How to reset tripped fire alarms safely for {spelling}"])
+        == ["reset tripped fire alarms safely"]
+    }
   }
 }

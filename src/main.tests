@@ -2,6 +2,8 @@
 import json
 import tasks
 import server/scenarios { CommandResult, run_command, start_command }
+import ./sample_headings { Negation, heading_with, spellings_of }
+import ./speech
 
 fn link(text: Str, href: Str, headings: [Text] = []) -> Text {
   json.object().text("text", text).text("href", href).texts("headings", headings).finish()
@@ -151,6 +153,46 @@ test "a shared problem's label keeps a heading with a negation whole" with scena
         + on_each_page
         + on_each_page
   })
+}
+
+type Place = a | b | c
+type Section = negated | long | short
+data SampleLink { is_on_both_pages: Bool, place: Place, sections: List<Section> }
+
+test "any label in the report has all of a heading with a negation, or none of it" (
+  negation: Negation,
+  spelling: u8,
+  position: u8,
+  samples: List<SampleLink>,
+) {
+  spellings = spellings_of(negation.text())
+  heading = heading_with(spellings[Int(spelling) % spellings.size], position)
+  footer: List<Text> = [link("More", "/a", [heading]), link("More", "/b", ["Parking"])]
+  var first = copy footer, second = copy footer
+  for sample in samples {
+    drawn = link("Details", "/{sample.place.name}", sample.sections.map(section => match section {
+      :negated => heading
+      :long => "How we pay for parental leave"
+      :short => "Forms"
+    }))
+
+    first.push(drawn)
+    if sample.is_on_both_pages { second.push(drawn) }
+  }
+
+  var site = Site.new()
+  site.add_line(page("first", first))
+  site.add_line(page("second", second))
+
+  // Punctuation at the end of a heading may be dropped, so this compares words.
+  words = speech.words(heading)
+  whole = words.join(" ")
+  labels = proposals(text_report.write(Audit.of(site)))
+    .map(line => speech.words(line.cut('"').1 else "").join(" "))
+  expect labels.count(label => label == "more {whole}") == 3  // once as shared, and on each page
+  for label in labels {
+    expect not speech.words(label.replace(whole, "")).any(w => words.has(w))
+  }
 }
 
 test "links to one place, or on different pages, don't conflict" with scenarios {
