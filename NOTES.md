@@ -12,6 +12,7 @@
 4. A proposed label never sounds like another destination's label on that page, whether that's its present wording or its proposed one.
 5. Links that their headings can't tell apart go to a person, and get no made-up difference.
 6. A shared problem counts each page once, and the fix that helps the most pages comes first.
+7. A heading with a negation is never cut, in any label that the report shows. It appears whole, or not at all.
 
 ## Other rules
 The extract
@@ -32,7 +33,8 @@ Sound
 Labels
 - A label is the link's wording, a colon, and the headings that it needs, outermost first. Going outward from the link, a heading is needed if it rules out a link to another place. One that has no words, or only repeats the wording, is ignored.
 - A link goes to a person if another that sounds alike, and leads elsewhere, has all of its headings in the same order, counting outward from the link.
-- A heading of over five words is cut to a phrase of two to five, between filler words or punctuation, if that phrase has a word that the conflict's other headings lack. A heading with a negation is never cut.
+- A heading of over five words is cut to a phrase of two to five, between filler words or punctuation, if that phrase has a word that the conflict's other headings lack, and the heading has no negation.
+- A negation is a whole word, in any case, whatever punctuation is next to it, so "Nobody's" and "shouldn't've" each have one. It's either a word that ends in n't or n’t, or one of: arent, cannot, cant, doesnt, dont, except, excluding, isnt, neither, never, no, nobody, non, none, nor, not, nothing, nowhere, unless, without, wont.
 - If the label is taken, the whole headings are tried, and then one more heading. A label that two destinations could both have goes to neither.
 - Two links to one place may get different labels, since each uses its own headings.
 

@@ -55,6 +55,7 @@ Only tested:
 - Reading the extract, and resolving addresses in Python, which decides what the same destination is.
 - Splitting text into words, and deciding what sounds alike.
 - That a link gets a short label when its headings allow one, and goes to a person when they don't.
+- That a heading with a negation is never cut.
 - Grouping the links for the report, finding the pages that share a problem, and printing.
 
-Nothing checks that a label reads well, so read it before you adopt it.
+A long heading is cut to a short phrase unless it has a negation, such as "not", "nobody" or "mustn't". That rule can't catch every negative meaning: a cut can still drop a word such as "avoid" or "cancelled". Nothing checks that a label reads well, so read it before you adopt it.

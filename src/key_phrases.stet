@@ -11,10 +11,11 @@ const fillers: List<Text> = [
   "or", "our", "that", "the", "to", "what", "which", "who", "with", "you", "your",
 ]
 
-// A phrase that's cut away from one of these could say the opposite of its heading.
+// A phrase that's cut away from one of these could say the opposite of its heading. So could
+// one that's cut away from any word that ends in n't.
 const negations: List<Text> = [
-  "arent", "cannot", "cant", "doesnt", "dont", "except", "excluding", "isnt", "never", "no", "non",
-  "not", "unless", "without", "wont",
+  "arent", "cannot", "cant", "doesnt", "dont", "except", "excluding", "isnt", "neither", "never",
+  "no", "nobody", "non", "none", "nor", "not", "nothing", "nowhere", "unless", "without", "wont",
 ]
 
 // Counts how many of a conflict's different headings have each word.
@@ -32,13 +33,34 @@ pub fn Vocabulary.of(headings: [Text]) -> Vocabulary {
 
 // Returns the longest short phrase that has a word which no other heading has, or else the heading.
 pub fn Vocabulary.shorten(self, heading: Str) -> Text {
-  words = speech.words(heading)
-  if words.size <= short_size or words.any(word => negations.has(word)) { return heading }
+  if speech.words(heading).size <= short_size or has_negation(heading) { return heading }
 
   phrases(heading)
       .filter(phrase => stands_alone(phrase) and @has_unique_word(phrase))
       .max_by(phrase => speech.words(phrase).size)
     else heading
+}
+
+// An apostrophe may be inside a negation, as in "can't", or next to one, as in "nobody's" and
+// "shouldn't've".
+fn has_negation(heading: Str) -> Bool {
+  speech.words(heading, keep_apostrophes: true)
+    .any(word => word.ends_with("n't") or word.contains("n't'") or has_listed_negation(word))
+}
+
+// Tries each run of the parts between a word's apostrophes.
+fn has_listed_negation(word: Str) -> Bool {
+  parts = word.split('\'').filter(part => not part.is_empty())
+  for first in 0..parts.size {
+    var run = ""
+    for part in parts[first..] {
+      run.add(part)
+      if not negations.any(negation => negation.starts_with(run)) { break }
+      if negations.has(run) { return true }
+    }
+  }
+
+  false
 }
 
 fn Vocabulary.has_unique_word(self, phrase: Str) -> Bool {

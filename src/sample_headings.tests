@@ -25,7 +25,8 @@ const surroundings: List<(Text, Text)> = [
 ]
 
 pub fn spellings_of(word: Str) -> List<Text> {
-  cases: List<Text> = [word, unicode.upper(word), word[..1].upper_ascii() + word[1..]]
+  initial = unicode.first_graphemes(word, 1)
+  cases: List<Text> = [word, unicode.upper(word), unicode.upper(initial) + word[initial.size..]]
   surroundings.flat_map(((before, after)) => cases.map(cased => "{before}{cased}{after}"))
 }
 

@@ -5,13 +5,16 @@ import unicode
 pub type Sound = distinct Text
 
 // Returns the words that are spoken, in lower case. A symbol that's read out is a word of its own.
-pub fn words(text: Str) -> List<Text> {
+// Apostrophes can't be heard, so they're dropped. If they're kept, they all become straight.
+pub fn words(text: Str, keep_apostrophes: Bool = false) -> List<Text> {
   chars = text.char_list().filter(char => not unicode.is_default_ignorable(char))
   var spoken = List<Text>(), word = ""
   for at, char in chars {
     if is_word_char(char) or is_decimal_point(chars, at) {
       word.push_char(char)
-    } else if not is_apostrophe(char) and not is_thousands_comma(chars, at) {
+    } else if is_apostrophe(char) {
+      if keep_apostrophes { word.push('\'') }
+    } else if not is_thousands_comma(chars, at) {
       if not word.is_empty() { spoken.push(folded(replace(edit word, ""))) }
       if is_spoken_symbol(char) { spoken.push("{char}") }
     }

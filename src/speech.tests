@@ -1,6 +1,8 @@
 expect words("What’s new: R&D, v1.2 (£1,000) »")
   == ["whats", "new", "r", "&", "d", "v1.2", "£", "1000"]
 
+expect words("Mustn’t—it's", keep_apostrophes: true) == ["mustn't", "it's"]
+
 expect is_silent("") and is_silent(" » … ") and is_silent("❤\u{fe0f}") and not is_silent("+")
 
 test "wordings that a listener can't tell apart sound alike" {
