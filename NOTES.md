@@ -1,9 +1,7 @@
 # Notes
 
 ## Open questions
-- **What does the office's extract look like?** SPEC.md gives no format. The program reads JSON Lines, with a page on each line.
-- **How alike is "sound alike"?** It's taken to mean the same spoken words, whatever the case, spacing or silent punctuation. Homophones such as "mail" and "male" count as different.
-- **What is "one fix"?** It's taken to be rewording one link that several pages repeat, as a menu or a footer does. The extract doesn't say which links come from a template, so links with the same sound and destination count as one.
+None.
 
 ## Rules that must always hold
 1. Links that go to the same place are never reported as conflicting with each other.
@@ -26,6 +24,7 @@ Destinations
 - An href that can't be resolved is a place of its own. It's reported only if it's in a conflict, and then goes to a person.
 
 Sound
+- Wordings sound alike if they have the same spoken words. Homophones such as "mail" and "male" differ.
 - Case, spacing, invisible characters, Unicode compatibility forms, punctuation, arrows and emoji aren't heard. Accents, the gaps between numbers, decimal points, `& + # % @ =` and currency signs are.
 - "&" sounds like "and", and "zero" to "twelve" like their digits. Those words, and the fillers and negations below, are English only.
 - Links with no spoken words all sound alike. If they conflict, they go to a person.
@@ -39,6 +38,7 @@ Labels
 - Two links to one place may get different labels, since each uses its own headings.
 
 Shared problems
+- One fix is the rewording of one link that several pages repeat, as a menu or a footer does. Links with the same sound and destination count as one.
 - A problem is shared if the link is in a conflict on two or more pages. Ties are in the order that the pages' conflicts first list them.
 - Jumps to the same fragment count as one link across pages. But if other pages' conflicts have that wording for that very page and fragment, the jump counts with those.
 - The label shown is the one proposed on the most pages. It has been checked against only those pages.
