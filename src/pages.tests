@@ -1,3 +1,5 @@
+import ./sample_addresses { Address, Host, Name, Speller }
+
 fn site_of(lines: [Str]) -> Site {
   var site = Site.new()
   for line in lines { site.add_line(line) }
@@ -48,4 +50,90 @@ test "a line that doesn't describe a page is refused" {
     `{"url":"http://i.test","links":[{"text":"A","href":"a"}]}`,
   )
   expect site_of([line]) fails InvalidLine { .. }
+}
+
+// Expects the hrefs to lead to one valid place, however the page's own address is spelled.
+fn only_destination(edit speller: Speller, page: Address, hrefs: [Text]) -> Destination {
+  url = speller.absolute(page)
+  found = destinations("\"url\":{json.quote(url)}", hrefs.map(href => href[..]))
+  for at, href in hrefs { expect (url, href, found[at]) == (url, href, found[0]) }
+  expect found[0] is not :invalid(_)
+  found[0]
+}
+
+const spelling_count = 8
+
+fn destination_of(edit speller: Speller, target: Address, page: Address) -> Destination {
+  hrefs = List.filled_by(spelling_count, _ => speller.href(target, page))
+  only_destination(edit speller, page, hrefs)
+}
+
+test "respelling an address keeps its destination, which is a jump only on its own page" (
+  page: Address,
+  other: Address,
+  seed: u64,
+) {
+  var speller = Speller.new(seed)
+  nearby = Address {
+    ..other,
+    scheme: page.scheme,
+    host: page.host,
+    has_other_port: page.has_other_port,
+  }
+
+  for target in [other, nearby, Address { ..page, fragment: other.fragment }] {
+    destination = destination_of(edit speller, target, page)
+    expect destination_of(edit speller, target, page) == destination
+    expect if target.is_on(page) { destination is :jump(_) } else { destination is :page(_) }
+  }
+}
+
+test "each difference that makes another place keeps two addresses apart" (
+  page: Address,
+  other: Address,
+  is_own_page: Bool,
+  seed: u64,
+) {
+  var speller = Speller.new(seed)
+  rest = if is_own_page { page } else { other }
+  in_root = Address { ..rest, folders: [], file: Name.lower }
+  for (one, changed) in [
+    (Address { ..rest, scheme: :http }, Address { ..rest, scheme: :https }),
+    (Address { ..rest, host: :plain }, Address { ..rest, host: :accented }),
+    (rest, Address { ..rest, has_other_port: not rest.has_other_port }),
+    (Address { ..rest, file: Name.lower }, Address { ..rest, file: Name.upper }),
+    (Address { ..rest, file: Name.lower }, Address { ..rest, file: Name.semicolon }),
+    (Address { ..rest, folders: [:lower] }, Address { ..rest, folders: [:upper] }),
+    (in_root, Address { ..rest, folders: [:lower], file: none }),
+    (Address { ..rest, query: [:lower, :spaced] }, Address { ..rest, query: [:spaced, :lower] }),
+    (Address { ..rest, query: [:lower] }, Address { ..rest, query: [] }),
+    (Address { ..rest, fragment: Name.lower }, Address { ..rest, fragment: none }),
+    (Address { ..rest, fragment: Name.lower }, Address { ..rest, fragment: Name.upper }),
+  ] {
+    expect destination_of(edit speller, one, page) != destination_of(edit speller, changed, page)
+  }
+}
+
+test "each mailbox and phone number is one action, however it's spelled" (
+  page: Address,
+  seed: u64,
+) {
+  var speller = Speller.new(seed), spellings = List<List<Text>>()
+  for user in ["hr", "h.r", "hr+pay", "rené"] {
+    for host in Host.all {
+      spellings.push(List.filled_by(spelling_count, _ => speller.mail(user, host)))
+    }
+  }
+
+  // A comma is a pause, which comes before an extension.
+  for number in ["+15550100", "15550100", "15550101", "155501,00", "155501;ext=00"] {
+    spellings.push(List.filled_by(spelling_count, _ => speller.phone(number)))
+  }
+
+  var seen = Set<Destination>()
+  for hrefs in spellings {
+    destination = only_destination(edit speller, page, hrefs)
+    expect destination is :action(_) and not seen.has(destination)
+    seen.add(destination)
+  }
 }

@@ -3,8 +3,9 @@ from __future__ import annotations
 
 import posixpath
 import re
+from collections.abc import Callable
 from functools import lru_cache
-from urllib.parse import SplitResult, quote, unquote_to_bytes, urljoin, urlsplit
+from urllib.parse import SplitResult, quote, unquote, unquote_to_bytes, urljoin, urlsplit
 
 # stet writes this package.
 from stet import Url
@@ -14,6 +15,8 @@ DEFAULT_PORTS = {"http": 80, "https": 443, "ftp": 21, "file": None}
 
 SPACE_AND_CONTROLS = "".join(map(chr, range(0x21)))
 PLAIN_PUNCTUATION = "!$'()*,:;@"
+PHONE_PUNCTUATION = re.compile(r"[-./()\s\u2010-\u2015]")
+ENCODED_DOTS = {"%2e": ".", "%2e.": "..", ".%2e": "..", "%2e%2e": ".."}
 
 
 def resolve(base: str, hrefs: list[str]) -> list[Url | None]:
@@ -23,7 +26,7 @@ def resolve(base: str, hrefs: list[str]) -> list[Url | None]:
 def resolve_one(base: str, href: str) -> Url | None:
     try:
         href = re.sub(r"[\t\r\n]", "", href.strip(SPACE_AND_CONTROLS))
-        scheme = urlsplit(href).scheme
+        scheme = urlsplit(href.partition("\\")[0]).scheme  # A backslash ends a host too.
         if scheme and scheme not in DEFAULT_PORTS:
             return Url(f"{scheme}:{standard_action(scheme, href[len(scheme) + 1:])}", "")
         return standard_url(join(base, href))
@@ -33,21 +36,30 @@ def resolve_one(base: str, href: str) -> Url | None:
 
 def join(base: str, href: str) -> str:
     """Calls urljoin, allowing for the common cases in which it differs from a browser."""
-    href = re.sub(r"^[^?#]*", lambda path: path[0].replace("\\", "/"), href)
+    href = re.sub(r"^[^?#]*", lambda start: plain_segments(start[0]), href)
     if re.match(r"(?i)(https?:)?//([/?#]|$)", href):
         raise ValueError("the host is empty")  # urljoin would use the base's host.
     if href.startswith("?"):
         base = base.partition("?")[0]  # urljoin would keep the base's query for a bare "?".
-    return urljoin(base, href)
+    # urljoin would drop a ";" at the end of a path. standard_url decodes it again.
+    return urljoin(base.replace(";", "%3B"), href.replace(";", "%3B"))
+
+
+def plain_segments(start: str) -> str:
+    """Respells an href up to its query, so that a ".." can't cancel an empty segment or a "%2e"."""
+    server, path = re.match(r"((?:[A-Za-z]+:)?//[^/]*|)(.*)", start.replace("\\", "/")).groups()
+    segments = re.split("/+", path)
+    return server + "/".join([ENCODED_DOTS.get(segment.lower(), segment) for segment in segments])
 
 
 def standard_action(scheme: str, rest: str) -> str:
     """Returns the standard spelling of what follows a scheme such as mailto or javascript."""
     if scheme == "mailto":
-        recipients, mark, headers = rest.partition("?")
-        return respell(recipients, "+").lower() + mark + standard_query(headers)
+        recipients, _, headers = rest.partition("?")
+        query = "?" + standard_query(headers) if headers else ""
+        return respell_text(recipients, str.lower, "+").lower() + query
     if scheme == "tel":
-        return re.sub(r"[-.() ]|%20", "", rest)
+        return respell_text(rest, lambda number: PHONE_PUNCTUATION.sub("", number), "#&+=?")
     return rest
 
 
@@ -70,15 +82,21 @@ def standard_authority(parts: SplitResult) -> str:
     host = parts.hostname or ""
     if " " in host or (not host and parts.scheme != "file"):
         raise ValueError("the host isn't valid")
-    if not host.isascii():
-        host = host.encode("idna").decode()
-    if ":" in host:
-        host = f"[{host}]"
+    host = f"[{host}]" if ":" in host else standard_host_name(host)
     if parts.port not in (None, DEFAULT_PORTS[parts.scheme]):
         host += f":{parts.port}"
 
     user, mark, _ = parts.netloc.rpartition("@")
-    return user + mark + host
+    return respell(user, "&+=") + mark + host
+
+
+def standard_host_name(host: str) -> str:
+    name = unquote(host, errors="strict").lower()
+    if not name.isascii():
+        name = name.encode("idna").decode()
+    if re.search(r"[\x00-\x20#%/:?@\[\\\]]", name):  # With one, it could read as another host.
+        raise ValueError("the host isn't valid")
+    return name
 
 
 def standard_path(path: str) -> str:
@@ -100,3 +118,9 @@ def standard_query(query: str) -> str:
 def respell(part: str, also_plain: str) -> str:
     """Percent-encodes the same characters, whichever of them were encoded before."""
     return quote(unquote_to_bytes(part), safe=PLAIN_PUNCTUATION + also_plain)
+
+
+def respell_text(part: str, change: Callable[[str], str], also_plain: str) -> str:
+    """Like respell, but changes the text while it's decoded."""
+    text = change(unquote(part, errors="surrogateescape"))
+    return quote(text, safe=PLAIN_PUNCTUATION + also_plain, errors="surrogateescape")

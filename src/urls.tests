@@ -38,6 +38,27 @@ test "it doesn't matter which characters are percent-encoded" {
   expect_all(["//café.test", "//xn--caf-dma.test"], "https://xn--caf-dma.test/")
 }
 
+test "a .. cancels the same segment in a relative href as in an absolute one" {
+  for path in ["/hr/it//../pay", "/hr/it/%2e/../pay", "/hr/a/b/%2E%2e/../pay"] {
+    expect_all([path, "..{path}", "https://intranet.test{path}"], "https://intranet.test/hr/pay")
+  }
+}
+
+test "a semicolon or a bracket in a path is just a character" {
+  expect_all(["/pay;", "/pay%3b", "//intranet.test/pay;"], "https://intranet.test/pay;")
+  expect_all(["/pay[1]", `//intranet.test\pay[1]`], "https://intranet.test/pay%5B1%5D")
+}
+
+test "a host or a user may be percent-encoded, but can't hide another host that way" {
+  expect_all(["//%69ntranet.TEST", "//intranet%2Etest"], "https://intranet.test/")
+  expect_all(["//caf%C3%89.test"], "https://xn--caf-dma.test/")
+  expect_all(["//ann@i.test", "//%61nn@i.test"], "https://ann@i.test/")
+  expect_all(
+    ["//intranet.test%2Fhr", "//a%40intranet.test", "//a%3A80", "//%2561", "//%ff"],
+    "none",
+  )
+}
+
 test "an href with no path stays on its page" {
   expect_all(["", "#", "#top", "leave?year=2027"], base)
   expect_all(["#sick", "#%73ick", "leave?year=2027#sick"], "{base}#sick")
@@ -65,6 +86,8 @@ test "addresses that may be different places are kept apart" {
 test "mail addresses and phone numbers have a standard spelling too" {
   expect_all(["MAILTO:HR@Corp.test", "mailto:hr%40corp.test"], "mailto:hr@corp.test")
   expect_all(["tel:+1 (555) 010-0100", "tel:+15550100100"], "tel:+15550100100")
+  expect_all(["mailto:RENÉ@corp.test", "mailto:rené@corp.test?"], "mailto:ren%c3%a9@corp.test")
+  expect_all(["tel:%2B1%28555%290100", "tel:+1\u{a0}555/01–00"], "tel:+15550100")
 }
 
 test "an invalid address gives none" {
