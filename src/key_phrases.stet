@@ -18,14 +18,16 @@ const negations: List<Text> = [
   "no", "nobody", "non", "none", "nor", "not", "nothing", "nowhere", "unless", "without", "wont",
 ]
 
-// Counts how many of a conflict's different headings have each word.
+// Counts how many of a conflict's different headings have each word. Headings that sound alike
+// count as one, which has the words of them all, as "Login" and "Log in" have three.
 pub type Vocabulary { heading_counts: Map<Text, Int> }
 
 pub fn Vocabulary.of(headings: [Text]) -> Vocabulary {
-  var heading_counts = Map<Text, Int>(), seen = Set<speech.Sound>()
-  for heading in headings {
-    if not seen.add(speech.sound(heading)) { continue }
-    for word in Set.of(speech.words(heading)) { heading_counts.increment(word) }
+  var heading_counts = Map<Text, Int>()
+  for _, alike in Set.of(headings).keys().group_by(heading => speech.sound(heading)) {
+    for word in Set.of(alike.flat_map(heading => speech.words(heading))) {
+      heading_counts.increment(word)
+    }
   }
 
   Vocabulary { heading_counts }

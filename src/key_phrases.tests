@@ -25,6 +25,12 @@ test "a heading that several links share is still cut" {
   expect shortened([heading, heading]) == ["parking rules", "parking rules"]
 }
 
+test "of two headings that sound alike, the words of both count, whichever is first" {
+  guide = "A guide to the pay rates"
+  expect shortened([guide, "Payrates", "Pay rates"])[0] == guide
+  expect shortened([guide, "Pay rates", "Payrates"])[0] == guide
+}
+
 test "a capital A that names something isn't a filler" {
   expect shortened(["What to do about the Building A lifts", "Parking"])[0] == "Building A lifts"
 }

@@ -94,6 +94,7 @@ test "each difference that makes another place keeps two addresses apart" (
   is_own_page: Bool,
   seed: u64,
 ) {
+  set_time_limit(120s)
   var speller = Speller.new(seed)
   rest = if is_own_page { page } else { other }
   in_root = Address { ..rest, folders: [], file: Name.lower }

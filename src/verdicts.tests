@@ -1,3 +1,5 @@
+import ./label_model { Headings, ModelLink }
+
 fn link(text: Str, place: Str, headings: [Text] = []) -> Link {
   Link { text, headings, destination: :jump(place) }
 }
@@ -107,4 +109,86 @@ test "any text can be a link's wording or heading" (
   other: List<Text>,
 ) {
   expect decide([link(text, "a", one), link(text, "b", other)]).all(remedy => remedy is not none)
+}
+
+fn expect_as_modeled(page: [ModelLink]) {
+  expect (page, outcomes(page.map(drawn => drawn.real())))
+    == (page, page.map(drawn => drawn.outcome(page)))
+}
+
+type ModelPage = List<ModelLink> where it.size <= 12
+
+// On a crowded page most links go to a person, so this also tries the page as it fills up.
+test "each link's label, or its reason for going to a person, matches a model" (page: ModelPage) {
+  for size in 0..=page.size { expect_as_modeled(page[..size]) }
+}
+
+test "three links match the model under every short list of headings" {
+  var lists: List<Headings> = [[], [:pay_rates], [:payrates], [:guide]]
+  for nearest in [label_model.Phrase.pay, :rates] {
+    lists.append([[nearest], [:pay_too, nearest], [:guide, nearest], [:payrates, nearest]])
+  }
+
+  for first in lists {
+    for second in lists {
+      for third in lists {
+        for place in [label_model.Place.a, :c] {
+          expect_as_modeled([
+            ModelLink { wording: :more, place: :a, headings: first },
+            ModelLink { wording: :more_too, place: :b, headings: second },
+            ModelLink { wording: :more, place, headings: third },
+          ])
+        }
+      }
+    }
+  }
+}
+
+table Twins | one: Str                         | other: Str {
+  cased     | "Straße"                         | "STRASSE"
+  spaced    | "Log in"                         | "Login"
+  numbered  | "Step 2"                         | "Step two"
+  joined    | "Q&A"                            | "Q and A"
+  decorated | "Forms"                          | "» Ｆo\u{ad}rms…"
+  long      | "How to set up your work e-mail" | "How to setup your work email"
+}
+
+type FewTwins = List<Twins> where it.size <= 4
+type FewSamples = List<Sample> where it.size <= 8
+
+// Returns the first link's remedy, wherever that link is among the rest.
+fn remedy_among(first: Link, rest: [Link], position: u8) -> Remedy? {
+  at = Int(position) % (rest.size + 1)
+  decide(rest[..at] + [first] + rest[at..])[at]
+}
+
+test "a link goes to a person if another's headings sound like its own, with or without more" (
+  common: FewTwins,
+  further_out: List<Text>,
+  samples: FewSamples,
+  position: u8,
+) {
+  own = link("More", "a", common.map(heading => Text(heading.one)))
+  alike = common.map(heading => Text(heading.other))
+  with_ignored = alike.flat_map(heading => [heading, "—", "More"])
+  for headings in [alike, further_out + alike, with_ignored] {
+    expect remedy_among(own, links_of(samples) + [link("MORE »", "b", headings)], position)
+      == :ask_person(:same_headings)
+  }
+}
+
+test "a link gets a label if a heading of its own is the first that sets it apart" (
+  outer: List<Phrase>,
+  common: FewTwins,
+  samples: FewSamples,
+  position: u8,
+) {
+  inner = common.map(heading => Text(heading.one))
+  own = link("More", "a", outer.map(heading => Text(heading.text)) + ["Dental"] + inner)
+  rest = (links_of(samples) + [link("More", "b")]).map(other => Link {
+    ..other,
+    headings: other.headings + inner,
+  })
+
+  expect remedy_among(own, rest, position) == :relabel("More: Dental")
 }
