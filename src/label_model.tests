@@ -26,10 +26,17 @@ pub table Wording | phrase: Phrase {
   silent          | :silent
 }
 
-pub type Place = a | b | c | broken
+pub table Place | href: Str          | shown: Str {
+  pay           | "/pay"             | "the page http://i.test/pay"
+  own_list      | "#list"            | "#list within the same page"
+  mail          | "mailto:hr@i.test" | "the action mailto:hr@i.test"
+  broken        | "//["              | "the invalid address //["
+}
+
 pub type Headings = List<Phrase> where it.size <= 4
 pub data ModelLink { wording: Wording, place: Place, headings: Headings }
 
+// Labels depend only on which places differ and which are valid, so a jump stands for a valid one.
 pub fn ModelLink.real(self) -> Link {
   destination: Destination = if @place is :broken { :invalid("//[") } else { :jump(@place.name) }
   Link {

@@ -2,6 +2,7 @@
 import json
 import tasks
 import server/scenarios { CommandResult, run_command, start_command }
+import ./report_model { Row }
 import ./sample_headings { Negation, heading_with, spellings_of }
 import ./speech
 
@@ -69,6 +70,20 @@ test "shared problems come before the pages, ranked" with scenarios {
     """
   with_tool(() => {
     expect run_command("", input: input).stdout.cut_text("\nPage ").0 == expected
+  })
+}
+
+type Rows = List<Row> where it.size <= 30
+
+test "the report shows each verdict once, by its link, place and page, and its totals agree" (
+  rows: Rows,
+) with scenarios {
+  expected = report_model.sections(rows)
+  with_tool(() => {
+    result = run_command("", input: report_model.extract(rows))
+    printed = result.stdout.split_text("\n\n").filter(section => not section.starts_with("Shared"))
+    expect printed.join("\n\n") == expected.join("\n")
+    expect result.stderr == "" and result.exit_code == if expected.size > 1 { 1 } else { 0 }
   })
 }
 

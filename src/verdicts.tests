@@ -132,10 +132,10 @@ test "three links match the model under every short list of headings" {
   for first in lists {
     for second in lists {
       for third in lists {
-        for place in [label_model.Place.a, :c] {
+        for place in [label_model.Place.pay, :own_list] {
           expect_as_modeled([
-            ModelLink { wording: :more, place: :a, headings: first },
-            ModelLink { wording: :more_too, place: :b, headings: second },
+            ModelLink { wording: :more, place: :pay, headings: first },
+            ModelLink { wording: :more_too, place: :mail, headings: second },
             ModelLink { wording: :more, place, headings: third },
           ])
         }
