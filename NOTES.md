@@ -43,4 +43,4 @@ Shared problems
 - One fix is the rewording of one link that several pages repeat, as a menu or a footer does. Links with the same sound and destination count as one.
 - A problem is shared if the link is in a conflict on two or more pages. Ties are in the order that the pages' conflicts first list them.
 - Jumps to the same fragment count as one link across pages. But if other pages' conflicts have that wording for that very page and fragment, the jump counts with those.
-- The label shown is the one proposed on the most pages. It has been checked against only those pages.
+- The label shown is the one proposed on the most pages, and the first listed if several tie. It has been checked against only those pages.

@@ -106,7 +106,7 @@ fn Verdict.lines(self) -> Text {
   "      link {@number}, {quoted(@link.wording.phrase.text)}, under {under}\n        {advice}\n"
 }
 
-fn each_once<T: Equal + Copy>(items: [T]) -> List<T> {
+pub fn each_once<T: Equal + Copy>(items: [T]) -> List<T> {
   var found = List<T>()
   for item in items { found.push_unique(item) }
   found

@@ -1,5 +1,8 @@
 import json
 import ./pages { Site }
+import ./report_model { PageName }
+import ./shared_model { Heading, Mention }
+import ./text_report
 
 // A link on the page /`page`, under one heading.
 data Row { page: Text, text: Text, href: Text, heading: Text = "" }
@@ -99,4 +102,41 @@ test "the pages that a fix helps match a simple model" (samples: List<Sample>) {
   }
 
   expect found.size == expected_count
+}
+
+// Other pages repeat a link, as they would a menu's, though some put it under another heading.
+data Repeat { page: PageName, other_heading: Heading? }
+data MenuLink { first: Mention, repeats: List<Repeat> } where repeats.size <= 3
+type Menu = List<MenuLink> where it.size <= 10
+
+test "shared problems match a model, with their jumps, ties, labels and counts" (menu: Menu) {
+  mentions = menu.flat_map(
+    link => [link.first] + link.repeats.map(repeat => {
+      Mention {
+        ..link.first,
+        page: repeat.page,
+        heading: repeat.other_heading else link.first.heading,
+      }
+    })
+  )
+
+  var site = Site.new()
+  for mention in mentions { site.add_line(mention.line()) }
+  result = Audit.of(site)
+
+  expected = shared_model.problems(mentions)
+  expect ranked(result).map(problem => problem.pages)
+    == expected.map(problem => Set.of(problem.pages.map(page => "http://i.test/{page}")))
+
+  var section = ""
+  for at, problem in expected {
+    if at == 0 {
+      section.add("Shared problems, by how many pages one fix would help\n")
+    }
+
+    section.add("  {at + 1}. {problem.lines}")
+  }
+
+  report = text_report.write(result)
+  expect (report.cut_text("\nPage ").0.cut_text("\n\n").1 else "") == section
 }
