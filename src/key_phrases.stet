@@ -1,7 +1,7 @@
 // Shortens a long heading to the phrase that sets it apart, such as "parental leave" in "How to
 // apply for parental leave".
-import unicode
 import ./speech
+import ./tokens
 
 // A heading of up to this many words is short enough as it is.
 const short_size = 5
@@ -79,18 +79,18 @@ fn stands_alone(phrase: Str) -> Bool {
 
 // Splits a heading at its filler words and its punctuation.
 fn phrases(heading: Str) -> List<Text> {
-  var found = List<Text>(), run = List<Str>()
-  for token in unicode.words(heading) {
+  var found = List<Text>(), run = List<Text>()
+  for token in tokens.split(heading) {
     is_name = token == "A" and not run.is_empty()  // as in "Building A"
     is_gap = not is_name and speech.words(token).all(word => fillers.has(word))
-    bare = unicode.split_suffix_where(token, char => char is ',' | ':' | ';' | '?' | '!').0
+    bare = tokens.trim_end(token, char => char is ',' | ':' | ';' | '?' | '!')
     if not is_gap { run.push(bare) }
     if (is_gap or bare != token) and not run.is_empty() {
-      found.push(run.join(" "))
+      found.push(tokens.join(run))
       run.clear()
     }
   }
 
-  if not run.is_empty() { found.push(run.join(" ")) }
+  if not run.is_empty() { found.push(tokens.join(run)) }
   found
 }

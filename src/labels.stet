@@ -1,8 +1,8 @@
 // Drafts labels for links that sound alike. A draft still has to be checked against the whole page.
-import unicode
 import ./key_phrases { Vocabulary }
 import ./pages { Destination, Link }
 import ./speech { Sound }
+import ./tokens
 
 data Heading { text: Text, sound: Sound }
 
@@ -92,19 +92,15 @@ fn drafts_for(
 
 // The link's own words come first, so that someone who uses voice control can still say them.
 fn label(link: Link, nearest_first: [Text]) -> Text {
-  "{tidy(link.text)}: {nearest_first.reversed().join(", ")}"
+  tokens.join([tidy(link.text), tokens.join(nearest_first.reversed(), ',')], ':')
 }
 
 // Drops extra spaces, and decoration at either end, as in "» Read more…".
 fn tidy(text: Str) -> Text {
-  tokens = unicode.words(text)
-  first = tokens.find_where(token => not speech.is_silent(token)) else return ""
-  last = tokens.find_last_where(token => not speech.is_silent(token)) else panic("one is spoken")
-  spoken = tokens[first..=last].join(" ")
+  pieces = tokens.split(text)
+  first = pieces.find_where(token => not speech.is_silent(token)) else return ""
+  last = pieces.find_last_where(token => not speech.is_silent(token)) else panic("one is spoken")
+  spoken = tokens.join(pieces[first..=last])
   is_quoted = spoken.contains("«")
-  unicode.split_suffix_where(spoken, char => is_trailer(char) or (char == '»' and not is_quoted)).0
-}
-
-fn is_trailer(char: Char) -> Bool {
-  char is '.' | ',' | ':' | ';' | '!' | '?' | '…' | '>' | '›' | '→'
+  tokens.trim_end(spoken, char => char != '»' or not is_quoted)
 }

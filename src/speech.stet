@@ -1,5 +1,6 @@
 // Works out what a screen reader would say for some text, closely enough to compare two wordings.
 import unicode
+import ./tokens
 
 // Two wordings sound alike if their Sounds are equal.
 pub type Sound = distinct Text
@@ -7,7 +8,32 @@ pub type Sound = distinct Text
 // Returns the words that are spoken, in lower case. A symbol that's read out is a word of its own.
 // Apostrophes can't be heard, so they're dropped. If they're kept, they all become straight.
 pub fn words(text: Str, keep_apostrophes: Bool = false) -> List<Text> {
-  chars = text.char_list().filter(char => not unicode.is_default_ignorable(char))
+  // Each word comes from one stem, whatever is around it. The proof about a label's words needs
+  // that.
+  claim result == tokens.stems(text).flat_map(stem => words_in_any(stem, keep_apostrophes))
+
+  chars = text.char_list()
+  tokens.find_stems(chars).flat_map(stem => words_in(stem, keep_apostrophes))
+}
+
+// A proof's stems can be of any size, and code's can't.
+spec fn words_in_any(stem: [Char], keep_apostrophes: Bool) -> List<Text> {
+  if stem.size <= Size.max_items() and words_in(stem, keep_apostrophes) returns _ {
+    words_in(stem, keep_apostrophes)
+  } else {
+    []
+  }
+}
+
+fn words_in(stem: [Char], keep_apostrophes: Bool) -> List<Text> {
+  // Most stems are plain words, so this saves much of the time.
+  if stem.all(char => char is 'a'..='z' | 'A'..='Z' | '0'..='9') {
+    var plain = Text.from_chars(stem)
+    plain.lower_from(0)
+    return [plain]
+  }
+
+  chars = stem.filter(char => not unicode.is_default_ignorable(char))
   var spoken = List<Text>(), word = ""
   for at, char in chars {
     if is_word_char(char) or is_decimal_point(chars, at) {
