@@ -47,9 +47,8 @@ NOTES.md says what counts as the same place and the same sound, and how labels a
 Proved, for any page, given its links' destinations and how each wording sounds:
 - A link gets a label or goes to a person exactly if it sounds like a link to a different destination on its page. So links that share a destination never put each other in conflict, and no conflict is missed.
 - A proposed label doesn't sound like the present wording or the proposed label of any link to another destination on its page. So any of a page's proposals can be adopted without the others.
+- A proposed label has only words from its link and that link's headings, spelled as they are there. That follows from how labels are cut and joined, so no check on it can stop a report.
 - Shared problems are in order of how many pages they list, and each lists at least two.
-
-Checked on every run: a proposed label has only words from its link and that link's headings. The program stops with no report if one doesn't.
 
 Only tested:
 - Reading the extract, and resolving addresses in Python, which decides what the same destination is.

@@ -1,7 +1,7 @@
 // Shortens a long heading to the phrase that sets it apart, such as "parental leave" in "How to
 // apply for parental leave".
 import ./speech
-import ./tokens
+import ./tokens { is_cut_from }
 
 // A heading of up to this many words is short enough as it is.
 const short_size = 5
@@ -35,6 +35,9 @@ pub fn Vocabulary.of(headings: [Text]) -> Vocabulary {
 
 // Returns the longest short phrase that has a word which no other heading has, or else the heading.
 pub fn Vocabulary.shorten(self, heading: Str) -> Text {
+  claim is_cut_from(result, heading)
+  claim if has_negation(heading) { result == heading }
+
   if speech.words(heading).size <= short_size or has_negation(heading) { return heading }
 
   phrases(heading)
@@ -79,8 +82,13 @@ fn stands_alone(phrase: Str) -> Bool {
 
 // Splits a heading at its filler words and its punctuation.
 fn phrases(heading: Str) -> List<Text> {
+  claim every phrase in result { is_cut_from(phrase, heading) }
+
   var found = List<Text>(), run = List<Text>()
   for token in tokens.split(heading) {
+    invariant every phrase in found { is_cut_from(phrase, heading) }
+    invariant every piece in run { is_cut_from(piece, heading) }
+
     is_name = token == "A" and not run.is_empty()  // as in "Building A"
     is_gap = not is_name and speech.words(token).all(word => fillers.has(word))
     bare = tokens.trim_end(token, char => char is ',' | ':' | ';' | '?' | '!')

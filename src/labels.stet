@@ -2,7 +2,7 @@
 import ./key_phrases { Vocabulary }
 import ./pages { Destination, Link }
 import ./speech { Sound }
-import ./tokens
+import ./tokens { is_cut_from, stems }
 
 data Heading { text: Text, sound: Sound }
 
@@ -12,15 +12,33 @@ type Trail = List<Sound>
 // Counts the links that have one trail.
 type Tally { total: Int = 0, by_destination: Map<Destination, Int> = Map() }
 
+// Each of the text's tokens is written in the link or in one of its headings, apart from the
+// punctuation at that token's end.
+pub spec fn is_taken_from(text: Str, link: Link) -> Bool {
+  every stem in stems(text) {
+    stems(link.text).has(stem) or any heading in link.headings { stems(heading).has(stem) }
+  }
+}
+
 // Returns each link's drafts, best first. A link has none if its headings don't set it apart from
 // every link that leads somewhere else.
 pub fn draft(alike: [Link]) -> List<List<Text>> {
+  claim result.size == alike.size
+  claim every at in 0..alike.size {
+    every text in result[at] { is_taken_from(text, alike[at]) }
+  }
+
   contexts = alike.map(link => useful_headings(link))
   tallies = tally_trails(alike, contexts)
   vocabulary = Vocabulary.of(contexts.flat_map(context => context.map(heading => heading.text)))
 
   var drafts = List<List<Text>>()
   for at, link in alike {
+    invariant drafts.size == at
+    invariant every done in 0..at {
+      every text in drafts[done] { is_taken_from(text, alike[done]) }
+    }
+
     needed = needed_levels(contexts[at], link.destination, tallies)
     drafts.push(
       if needed is some(levels) { drafts_for(link, contexts[at], levels, vocabulary) } else { [] }
@@ -32,6 +50,8 @@ pub fn draft(alike: [Link]) -> List<List<Text>> {
 
 // Returns the headings, nearest first, apart from those that would add nothing to the link's text.
 fn useful_headings(link: Link) -> List<Heading> {
+  claim every heading in result { is_taken_from(heading.text, link) }
+
   wording = speech.sound(link.text)
   link.headings.reversed()
     .map(text => Heading { text: tidy(text), sound: speech.sound(text) })
@@ -78,6 +98,9 @@ fn drafts_for(
   needed: [Size],
   vocabulary: Vocabulary,
 ) -> List<Text> {
+  proved require every heading in context { is_taken_from(heading.text, link) }
+  claim every text in result { is_taken_from(text, link) }
+
   whole = needed.map(level => context[level].text)
   var drafts: List<Text> = [label(link, whole.map(heading => vocabulary.shorten(heading)))]
   drafts.push_unique(label(link, whole))
@@ -92,11 +115,16 @@ fn drafts_for(
 
 // The link's own words come first, so that someone who uses voice control can still say them.
 fn label(link: Link, nearest_first: [Text]) -> Text {
+  proved require every heading in nearest_first { is_taken_from(heading, link) }
+  claim is_taken_from(result, link)
+
   tokens.join([tidy(link.text), tokens.join(nearest_first.reversed(), ',')], ':')
 }
 
 // Drops extra spaces, and decoration at either end, as in "» Read more…".
 fn tidy(text: Str) -> Text {
+  claim is_cut_from(result, text)
+
   pieces = tokens.split(text)
   first = pieces.find_where(token => not speech.is_silent(token)) else return ""
   last = pieces.find_last_where(token => not speech.is_silent(token)) else panic("one is spoken")

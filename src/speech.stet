@@ -11,13 +11,20 @@ pub fn words(text: Str, keep_apostrophes: Bool = false) -> List<Text> {
   // Each word comes from one stem, whatever is around it. The proof about a label's words needs
   // that.
   claim result == tokens.stems(text).flat_map(stem => words_in_any(stem, keep_apostrophes))
+  claim every word in result {
+    any stem in tokens.stems(text) { words_in_any(stem, keep_apostrophes).has(word) }
+  }
+
+  claim every stem in tokens.stems(text) {
+    every word in words_in_any(stem, keep_apostrophes) { result.has(word) }
+  }
 
   chars = text.char_list()
   tokens.find_stems(chars).flat_map(stem => words_in(stem, keep_apostrophes))
 }
 
 // A proof's stems can be of any size, and code's can't.
-spec fn words_in_any(stem: [Char], keep_apostrophes: Bool) -> List<Text> {
+pub spec fn words_in_any(stem: [Char], keep_apostrophes: Bool) -> List<Text> {
   if stem.size <= Size.max_items() and words_in(stem, keep_apostrophes) returns _ {
     words_in(stem, keep_apostrophes)
   } else {

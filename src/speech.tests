@@ -42,3 +42,8 @@ test "wordings that a listener can tell apart don't" {
 test "joining two texts with a colon keeps the words of both" (first: Text, second: Text) {
   expect words("{first}: {second}") == words(first) + words(second)
 }
+
+// With the space in front, words_in can't take its shortcut for a plain word.
+test "a text has the same words by stems as when it's read whole" (text: Text, keep: Bool) {
+  expect words(text, keep) == words_in(" {text}".char_list(), keep)
+}

@@ -1,8 +1,9 @@
 // Decides what happens to each link on a page. The promises about conflicts and labels are here.
 import ./clashes { Choice }
-import ./labels
+import ./labels { is_taken_from }
 import ./pages { Link }
 import ./speech { sound }
+import ./tokens
 
 // A link that's in no conflict has no Remedy.
 pub type Remedy = relabel(Text) | ask_person(Reason)
@@ -31,6 +32,11 @@ pub fn decide(links: [Link]) -> List<Remedy?> {
   // A label has no word that its link and that link's headings don't.
   claim every at in 0..links.size {
     if result[at] is some(:relabel(label)) { has_only_words_of(links[at], label) }
+  }
+
+  // Nor is any of its words respelled, or split, or run together with another.
+  claim every at in 0..links.size {
+    if result[at] is some(:relabel(label)) { is_taken_from(label, links[at]) }
   }
 
   // Whichever proposals are adopted, none of them sounds like a link to somewhere else.
@@ -77,10 +83,22 @@ fn obstacle(link: Link) -> Reason? {
 
 // Each link's drafts are in order of preference.
 fn drafts_for(links: [Link], is_ambiguous: [Bool]) -> List<Draft> {
+  claim every draft in result {
+    draft.at < links.size and is_taken_from(draft.label, links[draft.at])
+  }
+
   ambiguous = List.filled_by(links.size, at => at).filter(at => is_ambiguous[at])
   var drafts = List<Draft>()
   for _, positions in ambiguous.group_by(at => sound(links[at].text)) {
+    invariant every draft in drafts {
+      draft.at < links.size and is_taken_from(draft.label, links[draft.at])
+    }
+
     for index, options in labels.draft(positions.map(at => links[at])) {
+      invariant every draft in drafts {
+        draft.at < links.size and is_taken_from(draft.label, links[draft.at])
+      }
+
       at = positions[index]
       if obstacle(links[at]) is none { drafts.append(options.map(label => Draft { at, label })) }
     }
@@ -93,7 +111,7 @@ fn drafts_for(links: [Link], is_ambiguous: [Bool]) -> List<Draft> {
 // have the same draft it describes them both, so neither keeps it.
 fn unambiguous(links: [Link], drafts: [Draft]) -> List<Draft> {
   require every draft in drafts { draft.at < links.size }
-  claim every draft in result { draft.at < links.size }
+  claim every draft in result { draft.at < links.size and drafts.has(draft) }
   claim every draft in result {
     every link in links {
       if links[draft.at].destination != link.destination { sound(draft.label) != sound(link.text) }
@@ -137,26 +155,44 @@ fn present_choices(links: [Link]) -> List<Choice> {
 
 // Returns each link's first label, if it has one.
 fn first_labels(links: [Link], drafts: [Draft]) -> List<Text?> {
+  proved require every draft in drafts {
+    draft.at < links.size and is_taken_from(draft.label, links[draft.at])
+  }
+
   claim result.size == links.size
   claim every at in 0..links.size {
     if result[at] is some(label) {
-      has_only_words_of(links[at], label)
+      is_taken_from(label, links[at])
         and any draft in drafts { draft.at == at and draft.label == label }
     }
   }
 
   var chosen = List<Text?>.filled(links.size, none)
   for draft in drafts {
-    if chosen[draft.at] is not none { continue }
-    if not has_only_words_of(links[draft.at], draft.label) { panic("a draft has a foreign word") }
-    chosen[draft.at] = draft.label
+    if chosen[draft.at] is none { chosen[draft.at] = draft.label }
   }
 
   chosen
 }
 
+// Only claims and tests call this, since it's true of every label by the way that labels are built.
 fn has_only_words_of(link: Link, label: Str) -> Bool {
+  claim if is_taken_from(label, link) { result }
+
   var own = Set.of(speech.words(link.text))
-  for heading in link.headings { own.extend(speech.words(heading)) }
+  for at, heading in link.headings {
+    invariant has_words_of(own, link.text)
+    invariant every done in 0..at { has_words_of(own, link.headings[done]) }
+
+    own.extend(speech.words(heading))
+  }
+
+  prove if is_taken_from(label, link) { has_words_of(own, label) }
   speech.words(label).all(word => own.has(word))
+}
+
+spec fn has_words_of(words: Set<Text>, text: Str) -> Bool {
+  every stem in tokens.stems(text) {
+    every word in speech.words_in_any(stem, false) { words.has(word) }
+  }
 }

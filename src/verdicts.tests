@@ -192,3 +192,28 @@ test "a link gets a label if a heading of its own is the first that sets it apar
 
   expect remedy_among(own, rest, position) == :relabel("More: Dental")
 }
+
+// Cutting or joining these carelessly would make a word, such as "1000" or "1.1".
+table Scrap  | text: Str {
+  digit      | "1"
+  zeros      | "000"
+  point      | "."
+  comma      | ","
+  space      | " "
+  filler     | " for the "
+  word       | "pay"
+  apostrophe | "’"
+  invisible  | "\u{ad}"
+  arrow      | "»"
+}
+
+test "a label has only its own words, wherever the punctuation falls" (
+  wording: List<Scrap>,
+  outer: List<Scrap>,
+  inner: List<Scrap>,
+) {
+  texts = [wording, outer, inner].map(scraps => scraps.map(scrap => scrap.text).join(""))
+  (text, far, near) = ("Go {texts[0]}", "{texts[1]} far {texts[1]}", "{texts[2]} near {texts[2]}")
+  links = [link(text, "a", [far, near]), link(text, "b", [near]), link(text, "c")]
+  expect decide(links)[0] is some(:relabel(label)) and has_only_words_of(links[0], label)
+}
