@@ -14,8 +14,28 @@ pub data Conflict { sound: Sound, wording: Text, places: Map<Destination, List<F
 pub data Finding { number: Size, link: Link, remedy: Remedy }
 
 pub fn Audit.of(site: Site) -> Audit {
+  claim result.page_count == site.pages.size
+  claim result.link_count == site.pages.entry_list().sum(entry => entry.value.links.size)
+
+  // The pages that have conflicts are listed, each once, with its own conflicts.
+  claim every troubled in result.troubled_pages {
+    site.pages.get(troubled.address) is some(page)
+      and not troubled.conflicts.is_empty()
+      and identical(troubled.conflicts, conflicts_on(page))
+  }
+
+  claim every address, page in site.pages {
+    conflicts_on(page).is_empty()
+      or any troubled in result.troubled_pages { troubled.address == address }
+  }
+
+  claim result.troubled_pages.all_distinct(troubled => troubled.address)
+
   var link_count = 0, troubled_pages = List<TroubledPage>()
   for address, page in site.pages {
+    invariant every done in troubled_pages { not _rest.has(done.address) }
+    invariant troubled_pages.all_distinct(troubled => troubled.address)
+
     link_count += page.links.size
     conflicts = conflicts_on(page)
     if not conflicts.is_empty() { troubled_pages.push(TroubledPage { address, conflicts }) }
@@ -36,15 +56,112 @@ pub fn Audit.count_findings(self, matches: fn(Finding) -> Bool) -> Int {
 }
 
 fn conflicts_on(page: Page) -> List<Conflict> {
-  var findings = List<Finding>()
-  for at, verdict in verdicts.decide(page.links) {
-    remedy = verdict else continue
-    findings.push(Finding { number: at + 1, link: page.links[at], remedy })
+  spec remedies = verdicts.decide(page.links)
+
+  // Each finding has the link with its number and that link's verdict, under its sound and place.
+  claim every conflict in result { conflict.is_true_to(page.links, remedies) }
+
+  // No verdict is left out.
+  claim every at, link in page.links {
+    if remedies[at] is not none {
+      any conflict in result { conflict.lists(at + 1, link.destination) }
+    }
   }
 
-  findings.group_by(finding => speech.sound(finding.link.text)).map((sound, alike) => Conflict {
+  // None is repeated, since a sound has one conflict, and the numbers under a place go up.
+  claim result.all_distinct(conflict => conflict.sound)
+  claim every conflict in result { conflict.has_numbers_in_order() }
+
+  findings = findings_of(page.links, verdicts.decide(page.links))
+  by_sound = findings.group_by(finding => speech.sound(finding.link.text))
+  var conflicts = List<Conflict>()
+  for sound, alike in by_sound {
+    invariant every done in conflicts { not _rest.has(done.sound) }
+    invariant conflicts.all_distinct(conflict => conflict.sound)
+    invariant every done in conflicts { done.is_true_to(page.links, remedies) }
+    invariant every done in conflicts { done.has_numbers_in_order() }
+    invariant every finding in findings {
+      _rest.has(speech.sound(finding.link.text))
+        or any done in conflicts { done.lists(finding.number, finding.link.destination) }
+    }
+
+    prove is_in_order(alike)
+    prove every finding in alike {
+      finding.is_true_to(page.links, remedies) and speech.sound(finding.link.text) == sound
+    }
+
+    prove every finding in findings {
+      if speech.sound(finding.link.text) == sound { alike.has(finding) }
+    }
+
+    conflicts.push(conflict_of(sound, alike))
+  }
+
+  conflicts
+}
+
+spec fn Conflict.is_true_to(self, links: [Link], remedies: [Remedy?]) -> Bool {
+  every place, findings in @places {
+    every finding in findings {
+      finding.is_true_to(links, remedies)
+        and speech.sound(finding.link.text) == @sound
+        and finding.link.destination == place
+    }
+  }
+}
+
+spec fn Finding.is_true_to(self, links: [Link], remedies: [Remedy?]) -> Bool {
+  links.get(@number - 1) == @link
+    and remedies.get(@number - 1) is some(some(remedy))
+    and remedy == @remedy
+}
+
+spec fn Conflict.has_numbers_in_order(self) -> Bool {
+  every _, findings in @places { is_in_order(findings) }
+}
+
+spec fn Conflict.lists(self, number: Int, place: Destination) -> Bool {
+  @places.get(place) is some(findings) and any finding in findings { finding.number == number }
+}
+
+spec fn is_in_order(findings: [Finding]) -> Bool {
+  every later in 0..findings.size {
+    every at in 0..later { findings[at].number < findings[later].number }
+  }
+}
+
+fn findings_of(links: [Link], remedies: [Remedy?]) -> List<Finding> {
+  claim is_in_order(result)
+  claim every finding in result { finding.is_true_to(links, remedies) }
+  claim every at in 0..remedies.size {
+    if remedies[at] is not none {
+      any finding in result { finding.number == at + 1 }
+    }
+  }
+
+  var findings = List<Finding>()
+  for at, verdict in remedies {
+    remedy = verdict else continue
+    findings.push(Finding { number: at + 1, link: links[at], remedy })
+  }
+
+  findings
+}
+
+fn conflict_of(sound: Sound, alike: [Finding]) -> Conflict {
+  claim result.sound == sound
+  claim every finding in alike { result.lists(finding.number, finding.link.destination) }
+  claim every place, findings in result.places {
+    every finding in findings { alike.has(finding) and finding.link.destination == place }
+  }
+
+  claim if is_in_order(alike) {
+    every _, findings in result.places { is_in_order(findings) }
+  }
+
+  Conflict {
     sound,
     wording: alike[0].link.text,
     places: alike.group_by(finding => finding.link.destination),
-  })
+  }
 }
