@@ -73,6 +73,13 @@ fn conflicts_on(page: Page) -> List<Conflict> {
   claim every conflict in result { conflict.has_numbers_in_order() }
 
   findings = findings_of(page.links, verdicts.decide(page.links))
+  prove every finding in findings {
+    any other in findings {
+      speech.sound(other.link.text) == speech.sound(finding.link.text)
+        and other.link.destination != finding.link.destination
+    }
+  }
+
   by_sound = findings.group_by(finding => speech.sound(finding.link.text))
   var conflicts = List<Conflict>()
   for sound, alike in by_sound {
@@ -94,6 +101,8 @@ fn conflicts_on(page: Page) -> List<Conflict> {
       if speech.sound(finding.link.text) == sound { alike.has(finding) }
     }
 
+    prove findings.has(alike[0])
+    prove any other in alike { other.link.destination != alike[0].link.destination }
     conflicts.push(conflict_of(sound, alike))
   }
 
@@ -149,6 +158,8 @@ fn findings_of(links: [Link], remedies: [Remedy?]) -> List<Finding> {
 }
 
 fn conflict_of(sound: Sound, alike: [Finding]) -> Conflict {
+  // So no conflict has just one place, and making one can't stop the report.
+  proved require has_two_places(alike)
   claim result.sound == sound
   claim every finding in alike { result.lists(finding.number, finding.link.destination) }
   claim every place, findings in result.places {
@@ -159,9 +170,13 @@ fn conflict_of(sound: Sound, alike: [Finding]) -> Conflict {
     every _, findings in result.places { is_in_order(findings) }
   }
 
-  Conflict {
-    sound,
-    wording: alike[0].link.text,
-    places: alike.group_by(finding => finding.link.destination),
+  places = alike.group_by(finding => finding.link.destination)
+  prove places.size >= 2  // This is Conflict's `where`, which would otherwise only be guarded.
+  Conflict { sound, wording: alike[0].link.text, places }
+}
+
+spec fn has_two_places(findings: [Finding]) -> Bool {
+  any one in findings {
+    any other in findings { one.link.destination != other.link.destination }
   }
 }
