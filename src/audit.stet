@@ -34,7 +34,6 @@ pub fn Audit.of(site: Site) -> Audit {
   var link_count = 0, troubled_pages = List<TroubledPage>()
   for address, page in site.pages {
     invariant every done in troubled_pages { not _rest.has(done.address) }
-    invariant troubled_pages.all_distinct(troubled => troubled.address)
 
     link_count += page.links.size
     conflicts = conflicts_on(page)

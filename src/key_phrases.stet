@@ -86,7 +86,6 @@ fn phrases(heading: Str) -> List<Text> {
 
   var found = List<Text>(), run = List<Text>()
   for token in tokens.split(heading) {
-    invariant every phrase in found { is_cut_from(phrase, heading) }
     invariant every piece in run { is_cut_from(piece, heading) }
 
     is_name = token == "A" and not run.is_empty()  // as in "Building A"

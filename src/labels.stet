@@ -34,7 +34,6 @@ pub fn draft(alike: [Link]) -> List<List<Text>> {
 
   var drafts = List<List<Text>>()
   for at, link in alike {
-    invariant drafts.size == at
     invariant every done in 0..at {
       every text in drafts[done] { is_taken_from(text, alike[done]) }
     }

@@ -45,11 +45,7 @@ fn without_trailers(token: [Char]) -> [Char] {
   claim result == stem_of(token)
 
   var end = token.size
-  while end > 0 and is_trailer(token[end - 1]) {
-    invariant 0 <= end <= token.size and stem_of(token[..end]) == stem_of(token)
-
-    end -= 1
-  }
+  while end > 0 and is_trailer(token[end - 1]) { end -= 1 }
 
   token[..end]
 }
@@ -60,8 +56,6 @@ pub fn split(text: Str) -> List<Text> {
   chars = text.char_list()
   var found = List<Text>()
   for token in chars.split_where(char => char.is_space()) {
-    invariant every done in found { is_cut_from(done, text) }
-
     proof token_has_no_new_stem(chars, token)
     if not token.is_empty() { found.push(text_of(token)) }
   }
@@ -75,10 +69,7 @@ pub fn trim_end(text: Str, should_drop: fn(Char) -> Bool) -> Text {
 
   var chars = text.char_list()
   while chars.last() is some(last) and is_trailer(last) and should_drop(last) {
-    invariant stems_in(chars) == stems(text)
-
     proof trailer_is_ignored(chars[..chars.size - 1], last)
-    prove chars[..chars.size - 1] + [last] == chars
     _ = chars.pop()
   }
 

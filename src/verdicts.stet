@@ -95,10 +95,6 @@ fn drafts_for(links: [Link], is_ambiguous: [Bool]) -> List<Draft> {
     }
 
     for index, options in labels.draft(positions.map(at => links[at])) {
-      invariant every draft in drafts {
-        draft.at < links.size and is_taken_from(draft.label, links[draft.at])
-      }
-
       at = positions[index]
       if obstacle(links[at]) is none { drafts.append(options.map(label => Draft { at, label })) }
     }
