@@ -79,7 +79,7 @@ fn conflicts_on(page: Page) -> List<Conflict> {
     }
   }
 
-  by_sound = findings.group_by(finding => speech.sound(finding.link.text))
+  by_sound = group_by_sound(findings)
   var conflicts = List<Conflict>()
   for sound, alike in by_sound {
     invariant every done in conflicts { not _rest.has(done.sound) }
@@ -91,7 +91,6 @@ fn conflicts_on(page: Page) -> List<Conflict> {
         or any done in conflicts { done.lists(finding.number, finding.link.destination) }
     }
 
-    prove is_in_order(alike)
     prove every finding in alike {
       finding.is_true_to(page.links, remedies) and speech.sound(finding.link.text) == sound
     }
@@ -156,8 +155,16 @@ fn findings_of(links: [Link], remedies: [Remedy?]) -> List<Finding> {
   findings
 }
 
+fn group_by_sound(findings: [Finding]) -> Map<Sound, List<Finding>> {
+  claim if is_in_order(findings) {
+    every _, alike in result { is_in_order(alike) }
+  }
+
+  findings.group_by(finding => speech.sound(finding.link.text))
+}
+
 fn conflict_of(sound: Sound, alike: [Finding]) -> Conflict {
-  // So no conflict has just one place, and making one can't stop the report.
+  // A conflict with just one place would panic, and cost the whole report.
   proved require has_two_places(alike)
   claim result.sound == sound
   claim every finding in alike { result.lists(finding.number, finding.link.destination) }
