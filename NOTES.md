@@ -23,7 +23,7 @@ Destinations
 - A phone number's punctuation is its spaces, dashes, dots, slashes and round brackets. Any action but mailto: and tel: is compared as it's written after its scheme.
 - These do: http or https, a path's case, a trailing slash, the order of a query, and a fragment. Redirects aren't followed.
 - A link to its own page is a jump, however it's spelled. No fragment, `#` and `#top` all mean the top of a page. So links that all have `href="#"` don't conflict, whatever a script does with them.
-- An href that can't be resolved is a place of its own. It's reported only if it's in a conflict, and then goes to a person.
+- An href that can't be resolved, such as one whose host has a stray `%` or an encoded `/`, is a place of its own. It's reported only if it's in a conflict, and then goes to a person.
 
 Sound
 - Wordings sound alike if they have the same spoken words. Homophones such as "mail" and "male" differ.
@@ -34,7 +34,7 @@ Sound
 Labels
 - A label is the link's wording, a colon, and the headings that it needs, outermost first. Going outward from the link, a heading is needed if it rules out a link to another place. One that has no words, or only repeats the wording, is ignored.
 - A link goes to a person if another that sounds alike, and leads elsewhere, has all of its headings in the same order, counting outward from the link.
-- A heading of over five words is cut to a phrase of two to five, between filler words or punctuation, if that phrase has a word that the conflict's other headings lack, and the heading has no negation.
+- A heading of over five words is cut to a phrase of two to five, between filler words or punctuation, if that phrase has a word that the conflict's other headings lack, and the heading has no negation. Headings that sound alike count as one, with the words of them all.
 - A negation is a whole word, in any case, whatever punctuation is next to it, so "Nobody's" and "shouldn't've" each have one. It's either a word that ends in n't or n’t, or one of: arent, cannot, cant, doesnt, dont, except, excluding, isnt, neither, never, no, nobody, non, none, nor, not, nothing, nowhere, unless, without, wont.
 - If the label is taken, the whole headings are tried, and then one more heading. A label that two destinations could both have goes to neither.
 - Two links to one place may get different labels, since each uses its own headings.
