@@ -31,6 +31,13 @@ test "under a base, a bare fragment leads to another page, as it does in a brows
     == [:page(Url { address: "http://i.test/it/", fragment: "pay" }), :jump("pay")]
 }
 
+test "a .. cancels the gap between two slashes, in an href, a page's address or its base" {
+  pay = Destination.page(Url { address: "http://i.test/hr/pay", fragment: "" })
+  expect destinations(`"url":"http://i.test/"`, ["/hr//../pay"]) == [pay]
+  expect destinations(`"url":"http://i.test/hr//leave"`, ["../pay"]) == [pay]
+  expect destinations(`"url":"http://i.test/","base":"hr//"`, ["../pay"]) == [pay]
+}
+
 test "lines for one page are merged, and blank lines and unknown fields are skipped" {
   site = site_of([
     `{"url":"http://i.test","links":[{"text":"A","href":"a","headings":["H"],"id":7}]}`,
