@@ -145,3 +145,44 @@ test "each mailbox and phone number is one action, however it's spelled" (
     seen.add(destination)
   }
 }
+
+table Segment | text: Str {
+  hr          | "hr"
+  pay         | "pay;"
+  empty       | ""
+  here        | "."
+  up          | ".."
+}
+
+type Segments = List<Segment> where 1 <= it.size <= 5
+
+// Walks a path as the URL Standard does, in which an empty segment is a folder like any other.
+fn walk(from_page: [Segment], steps: [Segment]) -> List<Segment> {
+  var path = copy from_page
+  _ = path.pop()
+  for step in steps {
+    if step is :up { _ = path.pop() } else if step is not :here { path.push(step) }
+  }
+
+  if steps.last() is some(:here | :up) { path.push(:empty) }
+  path
+}
+
+fn written(path: [Segment]) -> Text { path.map(segment => "/{segment.text}").join("") }
+
+test "a path leads where a browser goes, from any page and base" (
+  page: Segments,
+  base: Segments,
+  href: Segments,
+) {
+  members = "\"url\":\"http://i.test{written(page)}\",\"base\":\".{written(base)}\""
+  for start in [".", "/.", "//i.test", "http://i.test"] {
+    from_page = if start == "." { walk(walk([], page), base) } else { [] }
+    var path = written(walk(from_page, href))
+    while path.contains("//") { path = path.replace("//", "/") }
+
+    // The query keeps the link from being a jump.
+    expect destinations(members, ["{start}{written(href)}?q"])
+      == [:page(Url { address: "http://i.test{path}?q", fragment: "" })]
+  }
+}
