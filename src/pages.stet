@@ -31,9 +31,9 @@ pub fn Site.new() -> Site { Site {} }
 pub fn Site.add_line(edit self, line: [u8]) {
   if line.trim().is_empty() { return }
   extracted = json.decode<ExtractedPage>(line) catch e { fail InvalidLine { reason: "{e}" } }
-  address = page_address("", extracted.url)
+  address = page_address(extracted.url)
     else fail InvalidLine { reason: `"url": must be a page's absolute address` }
-  base = page_address(address, extracted.base else "")
+  base = Urls.resolve_base(extracted.url, extracted.base else "")
     else fail InvalidLine { reason: `"base": must be a page's address` }
 
   targets = Urls.resolve(base, extracted.links.map(link => link.href))
@@ -44,8 +44,8 @@ pub fn Site.add_line(edit self, line: [u8]) {
   }
 }
 
-fn page_address(base: Str, href: Str) -> Text? {
-  url = try urls.resolve_one(base, href)
+fn page_address(absolute: Str) -> Text? {
+  url = try urls.resolve_one("", absolute)
   if url.is_page() { url.address } else { none }
 }
 

@@ -54,7 +54,8 @@ pub fn Speller.href(edit self, target: Address, page: Address) -> Text {
   if not is_same_server or @sometimes() { return @from_host(target) }
   if target.is_on(page) and @sometimes() { return @fragment(target) }
 
-  start = if @sometimes() { @slash() } else { "./" + "../".repeat(page.folders.size) }
+  // Each slash in the page's path may have been doubled.
+  start = if @sometimes() { @slash() } else { "./" + "../".repeat(2 * page.folders.size + 1) }
   start + @path(target) + @ending(target)
 }
 
@@ -98,7 +99,7 @@ fn Speller.path(edit self, address: Address) -> Text {
 fn Speller.separator(edit self) -> Text {
   var separator = @slash()
   if not @sometimes() { return separator }
-  for segment in @one_of(["", ".", "x/..", "x//..", "x/./..", "x/y/../.."]).split('/') {
+  for segment in @one_of(["", ".", "x/..", "x//../..", "x/./..", "x/y/../.."]).split('/') {
     separator.add(@any_encoding(segment) + @slash())
   }
 

@@ -1,7 +1,6 @@
 """The Python side of urls.stet."""
 from __future__ import annotations
 
-import posixpath
 import re
 from collections.abc import Callable
 from functools import lru_cache
@@ -25,7 +24,7 @@ def resolve(base: str, hrefs: list[str]) -> list[Url | None]:
 
 def resolve_one(base: str, href: str) -> Url | None:
     try:
-        href = re.sub(r"[\t\r\n]", "", href.strip(SPACE_AND_CONTROLS))
+        href = trim(href)
         scheme = urlsplit(href.partition("\\")[0]).scheme  # A backslash ends a host too.
         if scheme and scheme not in DEFAULT_PORTS:
             return Url(f"{scheme}:{standard_action(scheme, href[len(scheme) + 1:])}", "")
@@ -34,22 +33,39 @@ def resolve_one(base: str, href: str) -> Url | None:
         return None
 
 
+def resolve_base(page: str, href: str) -> str | None:
+    try:
+        own = standard_url(join("", trim(page)), keep_slashes=True).address
+        return standard_url(join(own, trim(href)), keep_slashes=True).address
+    except ValueError:
+        return None
+
+
+def trim(href: str) -> str:
+    return re.sub(r"[\t\r\n]", "", href.strip(SPACE_AND_CONTROLS))
+
+
 def join(base: str, href: str) -> str:
     """Calls urljoin, allowing for the common cases in which it differs from a browser."""
-    href = re.sub(r"^[^?#]*", lambda start: plain_segments(start[0]), href)
+    base, href = for_urljoin(base), for_urljoin(href)
     if re.match(r"(?i)(https?:)?//([/?#]|$)", href):
         raise ValueError("the host is empty")  # urljoin would use the base's host.
     if href.startswith("?"):
         base = base.partition("?")[0]  # urljoin would keep the base's query for a bare "?".
-    # urljoin would drop a ";" at the end of a path. standard_url decodes it again.
-    return urljoin(base.replace(";", "%3B"), href.replace(";", "%3B"))
+    return urljoin(base, href).replace(";", "")
 
 
-def plain_segments(start: str) -> str:
-    """Respells an href up to its query, so that a ".." can't cancel an empty segment or a "%2e"."""
+@lru_cache(maxsize=4096)  # A page's base comes up again for each of its links.
+def for_urljoin(href: str) -> str:
+    """Respells an href so that urljoin sees the segments that a browser does.
+
+    urljoin would drop a ";" at the end of a path, so each is encoded. That frees ";" to stand for
+    an empty segment, which urljoin would drop before a ".." could cancel it.
+    """
+    start, rest = re.match(r"([^?#]*)(.*)", href.replace(";", "%3B")).groups()
     server, path = re.match(r"((?:[A-Za-z]+:)?//[^/]*|)(.*)", start.replace("\\", "/")).groups()
-    segments = re.split("/+", path)
-    return server + "/".join([ENCODED_DOTS.get(segment.lower(), segment) for segment in segments])
+    segments = re.sub("/(?=/)", "/;", path).split("/")
+    return server + "/".join([ENCODED_DOTS.get(name.lower(), name) for name in segments]) + rest
 
 
 def standard_action(scheme: str, rest: str) -> str:
@@ -64,12 +80,16 @@ def standard_action(scheme: str, rest: str) -> str:
 
 
 @lru_cache(maxsize=4096)  # A menu's links come up again on every page.
-def standard_url(absolute: str) -> Url:
+def standard_url(absolute: str, keep_slashes: bool = False) -> Url:
     parts = urlsplit(absolute)
     if parts.scheme not in DEFAULT_PORTS:
         raise ValueError("the address isn't absolute")
 
-    address = f"{parts.scheme}://{standard_authority(parts)}{standard_path(parts.path)}"
+    path = standard_path(parts.path)
+    if not keep_slashes:
+        path = re.sub("//+", "/", path)
+
+    address = f"{parts.scheme}://{standard_authority(parts)}{path}"
     if parts.query:
         address += "?" + standard_query(parts.query)
 
@@ -100,11 +120,17 @@ def standard_host_name(host: str) -> str:
 
 
 def standard_path(path: str) -> str:
-    # urljoin removes dot segments and repeated slashes only from some hrefs, so it's done for all.
-    segments = [respell(segment, "&+=") for segment in path.split("/")]
-    standard = posixpath.normpath("/" + "/".join(segments).lstrip("/"))
-    is_folder = segments[-1] in ("", ".", "..")
-    return standard + "/" if is_folder and standard != "/" else standard
+    # urljoin removes dot segments only from some hrefs, so it's done for all.
+    kept: list[str] = []
+    segments = [respell(segment, "&+=") for segment in path.removeprefix("/").split("/")]
+    for segment in segments:
+        if segment == "..":
+            del kept[-1:]
+        elif segment != ".":
+            kept.append(segment)
+    if segments[-1] in (".", ".."):
+        kept.append("")
+    return "/" + "/".join(kept)
 
 
 def standard_query(query: str) -> str:

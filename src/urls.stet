@@ -10,6 +10,10 @@ pub port Urls {
   // Resolves each href against `base`. An href that isn't a valid address gives none.
   resolve(base: Str, hrefs: [Text]) readonly -> List<Url?>
     guarded claim result.size == hrefs.size
+
+  // Resolves a page's `<base href>`, or gives none if that isn't a page's address. Unlike a Url,
+  // the result keeps repeated slashes, since a ".." in a link cancels just one of them.
+  resolve_base(page: Str, href: Str) readonly -> Text?
 }
 
 pub fn resolve_one(base: Str, href: Str) -> Url? { Urls.resolve(base, [href])[0] }

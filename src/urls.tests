@@ -39,7 +39,7 @@ test "it doesn't matter which characters are percent-encoded" {
 }
 
 test "a .. cancels the same segment in a relative href as in an absolute one" {
-  for path in ["/hr/it//../pay", "/hr/it/%2e/../pay", "/hr/a/b/%2E%2e/../pay"] {
+  for path in ["/hr/it//../../pay", "/hr/it/%2e/../pay", "/hr/a/b/%2E%2e/../pay"] {
     expect_all([path, "..{path}", "https://intranet.test{path}"], "https://intranet.test/hr/pay")
   }
 }
