@@ -90,6 +90,11 @@ test "mail addresses and phone numbers have a standard spelling too" {
   expect_all(["tel:%2B1%28555%290100", "tel:+1\u{a0}555/01–00"], "tel:+15550100")
 }
 
+test "in a mail link's headers, a plus is a plus, and an address has no case" {
+  expect_all(["mailto:?subject=C++", "mailto:?Subject=C%2B%2B"], "mailto:?subject=C++")
+  expect_all(["mailto:?cc=hr+pay@i.test", "mailto:?CC=HR+Pay@I.test"], "mailto:?cc=hr+pay@i.test")
+}
+
 test "an invalid address gives none" {
   expect_all(["http://[oops", "http://a:port/", "http://a:99999/", "https://", "//a b/"], "none")
   expect resolve_one("", "relative/path") is none
