@@ -133,6 +133,14 @@ test "each mailbox and phone number is one action, however it's spelled" (
     }
   }
 
+  for header in ["to", "cc", "bcc", "subject", "body"] {
+    for value in ["hr+pay@i.test", "hr pay@i.test", "rené@i.test"] {
+      spellings.push(List.filled_by(spelling_count, _ => speller.mail_with(header, value)))
+    }
+  }
+
+  spellings.push([speller.mail_with("subject", "René@i.test")])
+
   // A comma is a pause, which comes before an extension.
   for number in ["+15550100", "15550100", "15550101", "155501,00", "155501;ext=00"] {
     spellings.push(List.filled_by(spelling_count, _ => speller.phone(number)))

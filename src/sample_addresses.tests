@@ -64,6 +64,11 @@ pub fn Speller.mail(edit self, user: Str, host: Host) -> Text {
   @any_case("mailto:") + @any_encoding(recipient) + @one_of(["", "?"])
 }
 
+pub fn Speller.mail_with(edit self, header: Str, value: Str) -> Text {
+  cased = if header is "subject" | "body" { Text(value) } else { @any_case(value) }
+  "mailto:?{@any_encoding(@any_case(header))}={@any_encoding(cased)}"
+}
+
 pub fn Speller.phone(edit self, number: Str) -> Text {
   var written = ""
   for char in number.chars {
