@@ -20,6 +20,7 @@ The extract
 Destinations
 - These don't make a different place: the case of a scheme, a host or a mail address, a default port, dot segments, repeated slashes in a path, backslashes for slashes, optional percent-encoding, an empty query, and a phone number's punctuation.
 - Dot segments are followed as in a browser, before repeated slashes are merged, so `/a//../b` is `/a/b`.
+- In a mail link, a header's name has no case, and a `+` isn't a space.
 - A phone number's punctuation is its spaces, dashes, dots, slashes and round brackets. Any action but mailto: and tel: is compared as it's written after its scheme.
 - These do: http or https, a path's case, a trailing slash, the order of a query, and a fragment. Redirects aren't followed.
 - A link to its own page is a jump, however it's spelled. No fragment, `#` and `#top` all mean the top of a page. So links that all have `href="#"` don't conflict, whatever a script does with them.

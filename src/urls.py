@@ -72,11 +72,24 @@ def standard_action(scheme: str, rest: str) -> str:
     """Returns the standard spelling of what follows a scheme such as mailto or javascript."""
     if scheme == "mailto":
         recipients, _, headers = rest.partition("?")
-        query = "?" + standard_query(headers) if headers else ""
-        return respell_text(recipients, str.lower, "+").lower() + query
+        query = "?" + "&".join(map(standard_mail_header, headers.split("&"))) if headers else ""
+        return standard_recipients(recipients) + query
     if scheme == "tel":
         return respell_text(rest, lambda number: PHONE_PUNCTUATION.sub("", number), "#&+=?")
     return rest
+
+
+def standard_recipients(recipients: str) -> str:
+    return respell_text(recipients, str.lower, "+").lower()
+
+
+def standard_mail_header(header: str) -> str:
+    """Unlike a page's query, this has names with no case, and a "+" that isn't a space."""
+    name, mark, value = header.partition("=")
+    name = respell_text(name, str.lower, "+")
+    if name in ("to", "cc", "bcc"):
+        return name + mark + standard_recipients(value)
+    return name + mark + respell(value, "+/?=")
 
 
 @lru_cache(maxsize=4096)  # A menu's links come up again on every page.
