@@ -59,6 +59,17 @@ test "a host or a user may be percent-encoded, but can't hide another host that 
   )
 }
 
+test "a host with a sharp s or a final sigma keeps it" {
+  expect_all(["//straße.test", "//xn--strae-oqa.test"], "https://xn--strae-oqa.test/")
+  expect_all(["//βόλος.test"], "https://xn--nxasmm1c.test/")
+  expect_all(["//i.βόλοσ", "//i.ΒΌΛΟΣ"], "https://i.xn--nxasmq6b/")
+}
+
+test "an IPv6 host has one spelling" {
+  expect_all(["//[fd00::1]", "//[FD00:0:0:0:0:0:0:0001]"], "https://[fd00::1]/")
+  expect_all(["//[v1.test]"], "none")
+}
+
 test "an href with no path stays on its page" {
   expect_all(["", "#", "#top", "leave?year=2027"], base)
   expect_all(["#sick", "#%73ick", "leave?year=2027#sick"], "{base}#sick")
