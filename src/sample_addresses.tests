@@ -59,6 +59,8 @@ pub fn Speller.href(edit self, target: Address, page: Address) -> Text {
   start + @path(target) + @ending(target)
 }
 
+pub fn Speller.host(edit self, name: Str) -> Text { @any_encoding(@any_case(name)) }
+
 pub fn Speller.mail(edit self, user: Str, host: Host) -> Text {
   recipient = @any_case("{user}@{host.text}")
   @any_case("mailto:") + @any_encoding(recipient) + @one_of(["", "?"])
@@ -82,7 +84,7 @@ pub fn Speller.phone(edit self, number: Str) -> Text {
 }
 
 fn Speller.from_host(edit self, address: Address) -> Text {
-  host = @any_case(address.host.text)
+  host = @host(address.host.text)
   port = if address.has_other_port {
     ":8080"
   } else {
@@ -91,7 +93,7 @@ fn Speller.from_host(edit self, address: Address) -> Text {
 
   is_root = address.folders.is_empty() and address.file is none
   path = if is_root and @sometimes() { "" } else { @separator() + @path(address) }
-  @slash() + @slash() + @any_encoding(host) + port + path + @ending(address)
+  @slash() + @slash() + host + port + path + @ending(address)
 }
 
 fn Speller.path(edit self, address: Address) -> Text {

@@ -1,4 +1,5 @@
 // These tests call the real Python code, in its sandbox.
+import ./sample_addresses { Speller }
 
 const base = "https://intranet.test/hr/leave?year=2027"
 
@@ -135,4 +136,24 @@ table Piece | text: Str {
 test "a resolved address resolves to itself" (pieces: List<Piece>) {
   url = resolve_one(base, pieces.map(piece => piece.text).join("")) else return
   expect resolve_one(base, "{url}") == url
+}
+
+test "a host's name is kept apart from its look-alikes, and not from its respellings" (seed: u64) {
+  var speller = Speller.new(seed), seen = Set<Text>()
+  for letters in ["ss", "ß", "ßß", "sß", "e", "é", "éß", "éss", "σ", "例"] {
+    for name in ["{letters}.test", "ü.a{letters}"] {
+      standard = resolved("//{name}")
+      expect standard != "none" and standard.is_ascii() and not seen.has(standard)
+      expect_all([standard, "//{speller.host(name)}"], standard)
+      seen.add(standard)
+    }
+  }
+}
+
+test "an IPv6 host is the same with or without its zeros" (first: u16, last: u16) {
+  (start, end) = (Int(first).hex(1), Int(last).hex(1))
+  standard = resolved("//[{start}::{end}]")
+  padded = "//[{Int(first).hex(4)}:0:0:0:0:0:0:{Int(last).hex(4)}]"
+  expect_all([padded, padded.upper_ascii(), "//[{start}:0::0:{end}]"], standard)
+  expect standard != resolved("//[{start}::1:{end}]")
 }
