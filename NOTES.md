@@ -18,11 +18,11 @@ The extract
 - Blank lines and unknown fields are skipped. Any other bad line stops the run, with its number and no report.
 
 Destinations
-- These don't make a different place: the case of a scheme, a host or a mail address, a default port, dot segments, repeated slashes in a path, backslashes for slashes, optional percent-encoding, an empty query, and a phone number's punctuation.
+- These don't make a different place: the case of a scheme, a host or a mail address, a default port, dot segments, repeated slashes in a path, backslashes for slashes, optional percent-encoding, an empty query, the zeros in an IPv6 host, and a phone number's punctuation.
 - Dot segments are followed as in a browser, before repeated slashes are merged, so `/a//../b` is `/a/b`.
 - In a mail link, a header's name has no case, and a `+` isn't a space.
 - A phone number's punctuation is its spaces, dashes, dots, slashes and round brackets. Any action but mailto: and tel: is compared as it's written after its scheme.
-- These do: http or https, a path's case, a trailing slash, the order of a query, and a fragment. Redirects aren't followed.
+- These do: http or https, ß or ss in a host, a path's case, a trailing slash, the order of a query, and a fragment. Redirects aren't followed.
 - A link to its own page is a jump, however it's spelled. No fragment, `#` and `#top` all mean the top of a page. So links that all have `href="#"` don't conflict, whatever a script does with them.
 - An href that can't be resolved, such as one whose host has a stray `%` or an encoded `/`, is a place of its own. It's reported only if it's in a conflict, and then goes to a person.
 

@@ -3,7 +3,9 @@ from __future__ import annotations
 
 import re
 from collections.abc import Callable
+from encodings.idna import nameprep
 from functools import lru_cache
+from ipaddress import IPv6Address
 from urllib.parse import SplitResult, quote, unquote, unquote_to_bytes, urljoin, urlsplit
 
 # stet writes this package.
@@ -15,6 +17,7 @@ DEFAULT_PORTS = {"http": 80, "https": 443, "ftp": 21, "file": None}
 SPACE_AND_CONTROLS = "".join(map(chr, range(0x21)))
 PLAIN_PUNCTUATION = "!$'()*,:;@"
 PHONE_PUNCTUATION = re.compile(r"[-./()\s\u2010-\u2015]")
+HOST_DOTS = re.compile(r"[.\u3002\uff0e\uff61]")
 ENCODED_DOTS = {"%2e": ".", "%2e.": "..", ".%2e": "..", "%2e%2e": ".."}
 
 
@@ -112,24 +115,37 @@ def standard_url(absolute: str, keep_slashes: bool = False) -> Url:
 
 
 def standard_authority(parts: SplitResult) -> str:
-    host = parts.hostname or ""
-    if " " in host or (not host and parts.scheme != "file"):
+    if not parts.hostname and parts.scheme != "file":
         raise ValueError("the host isn't valid")
-    host = f"[{host}]" if ":" in host else standard_host_name(host)
+
+    user, mark, server = parts.netloc.rpartition("@")
+    if server.startswith("["):
+        host = f"[{IPv6Address(parts.hostname)}]"
+    else:
+        host = standard_host_name(server.partition(":")[0])  # hostname may turn a Σ into a ς.
     if parts.port not in (None, DEFAULT_PORTS[parts.scheme]):
         host += f":{parts.port}"
 
-    user, mark, _ = parts.netloc.rpartition("@")
     return respell(user, "&+=") + mark + host
 
 
 def standard_host_name(host: str) -> str:
-    name = unquote(host, errors="strict").lower()
-    if not name.isascii():
-        name = name.encode("idna").decode()
+    name = unquote(host, errors="strict")
+    name = name.lower() if name.isascii() else international_name(name)
     if re.search(r"[\x00-\x20#%/:?@\[\\\]]", name):  # With one, it could read as another host.
         raise ValueError("the host isn't valid")
     return name
+
+
+def international_name(name: str) -> str:
+    encoded = ".".join(map(international_label, HOST_DOTS.split(name)))
+    return encoded.encode("idna").decode()  # This refuses a label that's empty or too long.
+
+
+def international_label(label: str) -> str:
+    """Like the idna codec, but keeps ß and ς as a browser does, since ss and σ are other hosts."""
+    label = re.sub("[^ßς]+", lambda run: nameprep(run[0].lower()), label.replace("ẞ", "ß"))
+    return label if label.isascii() else "xn--" + label.encode("punycode").decode()
 
 
 def standard_path(path: str) -> str:
