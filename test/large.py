@@ -1,5 +1,5 @@
 #!/usr/bin/env python3
-"""Runs the built program on a whole intranet, and on one page with very many links alike."""
+"""Runs the built program on a whole intranet, and on pages with very many or very large links."""
 import json
 import os
 import subprocess
@@ -9,11 +9,13 @@ def link(text, href, *headings):
     return {"text": text, "href": href, "headings": headings}
 
 
-def audit(pages):
+def audit(pages, timeout=None):
     extract = "".join(
         json.dumps({"url": f"https://i.test/{path}", "links": links}) + "\n" for path, links in pages
     )
-    run = subprocess.run([os.environ["PROGRAM"]], input=extract, capture_output=True, text=True)
+    run = subprocess.run(
+        [os.environ["PROGRAM"]], input=extract, capture_output=True, text=True, timeout=timeout
+    )
     assert (run.returncode, run.stderr) == (1, ""), (run.returncode, run.stderr)
     return run.stdout.splitlines()
 
@@ -34,3 +36,7 @@ assert report[:6] == [
 archive = [link("Details", f"{n}", f"Box {n // 200}", f"File {n % 200}") for n in range(50_000)]
 labels = {line.strip() for line in audit([("archive/", archive)]) if "Proposed label" in line}
 assert labels == {f'Proposed label: "Details: Box {n // 200}, File {n % 200}"' for n in range(50_000)}
+
+host = "".join(chr(0x4E00 + n % 20_000) for n in range(100_000))
+report = audit([("odd/", [link("Go", f"//{host}", "Far"), link("Go", "near")])], timeout=20)
+assert "        Needs a person: its address isn't valid." in report
