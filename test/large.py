@@ -37,6 +37,11 @@ archive = [link("Details", f"{n}", f"Box {n // 200}", f"File {n % 200}") for n i
 labels = {line.strip() for line in audit([("archive/", archive)]) if "Proposed label" in line}
 assert labels == {f'Proposed label: "Details: Box {n // 200}, File {n % 200}"' for n in range(50_000)}
 
-host = "".join(chr(0x4E00 + n % 20_000) for n in range(100_000))
-report = audit([("odd/", [link("Go", f"//{host}", "Far"), link("Go", "near")])], timeout=20)
+pasted = "".join(chr(0x4E00 + n % 20_000) for n in range(100_000))
+report = audit([("odd/", [link("Go", f"//{pasted}", "Far"), link("Go", "near")])], timeout=20)
 assert "        Needs a person: its address isn't valid." in report
+
+starts = ["//", "//a:", "//[", "//a@", "/", "?", "#", "mailto:", "mailto:?cc=", "tel:", "data:"]
+for filling in [pasted] + [piece * 100_000 for piece in ["a", "é.", "%C3%9F", "/..", "/", "&"]]:
+    links = [link("Go", start + filling, filling) for start in starts] + [link(filling, "a")]
+    assert audit([("odd/", links)], timeout=20)[0].startswith("Checked 12 links")
