@@ -17,6 +17,7 @@ DEFAULT_PORTS = {"http": 80, "https": 443, "ftp": 21, "file": None}
 SPACE_AND_CONTROLS = "".join(map(chr, range(0x21)))
 PLAIN_PUNCTUATION = "!$'()*,:;@"
 PHONE_PUNCTUATION = re.compile(r"[-./()\s\u2010-\u2015]")
+MAX_HOST_LENGTH = 254  # This is the limit in DNS, with a final dot.
 HOST_DOTS = re.compile(r"[.\u3002\uff0e\uff61]")
 ENCODED_DOTS = {"%2e": ".", "%2e.": "..", ".%2e": "..", "%2e%2e": ".."}
 
@@ -138,6 +139,8 @@ def standard_host_name(host: str) -> str:
 
 
 def international_name(name: str) -> str:
+    if len(name) > MAX_HOST_LENGTH:  # Encoding it would take quadratic time.
+        raise ValueError("the host is too long")
     encoded = ".".join(map(international_label, HOST_DOTS.split(name)))
     return encoded.encode("idna").decode()  # This refuses a label that's empty or too long.
 
