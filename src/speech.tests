@@ -23,6 +23,13 @@ test "wordings that a listener can't tell apart sound alike" {
   }
 }
 
+test "a symbol or a point is heard in its compatibility form, and an emoji isn't heard" {
+  expect sound("Q＆A") == sound("Q&A") and sound("＄１，０００．５") == sound("$1000.5")
+  expect sound("C＋＋") != sound("C") and sound("Plan Ⓐ") != sound("Plan Ⓑ")
+  expect sound("ℹ\u{fe0f} Details") == sound("Details") and sound("Teams™") == sound("Teams")
+  expect sound("Step 1\u{fe0f}\u{20e3}") == sound("Step 1")
+}
+
 test "wordings that a listener can tell apart don't" {
   for (one, other) in [
     ("Detail", "Details"),
