@@ -54,3 +54,33 @@ test "joining two texts with a colon keeps the words of both" (first: Text, seco
 test "a text has the same words by stems as when it's read whole" (text: Text, keep: Bool) {
   expect words(text, keep) == words_in(" {text}".char_list(), keep)
 }
+
+fn chars_with(property: Str) -> List<Char> {
+  ranges = unicode.property_ranges(property) else panic("Unicode has the property")
+  var chars = List<Char>()
+  for range in ranges.chunks(2) {
+    for code in range[0]..=range[1] {
+      chars.push(Char.of(u32(code)) else panic("it isn't a surrogate"))
+    }
+  }
+
+  chars
+}
+
+test "no emoji is heard" {
+  for emoji in chars_with("Extended_Pictographic") + chars_with("Emoji_Modifier") {
+    expect (emoji, words("{emoji} Pay{emoji}\u{fe0f}")) == (emoji, ["pay"])
+  }
+}
+
+test "every other character is heard as its compatibility form is" {
+  emoji = Set.of(chars_with("Extended_Pictographic"))
+  for code in 0..0x30000 {
+    char = Char.of(u32(code)) else continue
+    plain = unicode.nfkd("{char}")
+    if plain == "{char}" or emoji.has(char) { continue }
+    for (before, after) in [("", ""), ("a", "b"), ("1", "000")] {
+      expect (char, words("{before}{char}{after}")) == (char, words("{before}{plain}{after}"))
+    }
+  }
+}
