@@ -40,10 +40,10 @@ fn words_in(stem: [Char], keep_apostrophes: Bool) -> List<Text> {
     return [plain]
   }
 
-  chars = stem.filter(char => not unicode.is_default_ignorable(char))
+  chars = plain_form(stem)
   var spoken = List<Text>(), word = ""
   for at, char in chars {
-    if is_word_char(char) or is_decimal_point(chars, at) {
+    if is_word_char(char, is_first: word.is_empty()) or is_decimal_point(chars, at) {
       word.push_char(char)
     } else if is_apostrophe(char) {
       if keep_apostrophes { word.push('\'') }
@@ -82,16 +82,33 @@ fn pronounced(word: Str) -> Text {
   if number_names.find_where(name => name == word) is some(number) { "{number}" } else { word }
 }
 
-fn folded(word: Str) -> Text {
-  if word.is_ascii() {
-    word.lower_ascii()
-  } else {
-    unicode.nfkc(unicode.fold_full(unicode.nfkc(word)))
-  }
+// Emoji become gaps first, since some have letters as their compatibility form, as ℹ and ™ do.
+fn plain_form(stem: [Char]) -> List<Char> {
+  if stem.all(char => Int(char) < 128) { return stem }
+
+  visible = stem.filter(char => not unicode.is_default_ignorable(char))
+  without_emoji = visible.map(char => if is_emoji(char) { ' ' } else { char })
+  unicode.nfkc(Text.from_chars(without_emoji)).char_list()
 }
 
-// Letters, marks and numbers are the categories L, M and N.
-fn is_word_char(char: Char) -> Bool { unicode.category(char).label[0] is 'L' | 'M' | 'N' }
+// The first and last code point of each range, in order.
+const emoji_ranges: List<Int> =
+  unicode.property_ranges("Extended_Pictographic") else panic("Unicode has the property")
+
+fn is_emoji(char: Char) -> Bool {
+  at = emoji_ranges.partition_point(edge => edge < Int(char))
+  at % 2 == 1 or emoji_ranges.get(at) == Int(char)
+}
+
+fn folded(word: Str) -> Text {
+  if word.is_ascii() { word.lower_ascii() } else { unicode.nfkc(unicode.fold_full(word)) }
+}
+
+// Letters and numbers are the categories L and N. An accent needs one of those to sit on.
+fn is_word_char(char: Char, is_first: Bool) -> Bool {
+  category = unicode.category(char)
+  category.label[0] is 'L' | 'N' or (not is_first and category is :nonspacing_mark | :spacing_mark)
+}
 
 fn is_apostrophe(char: Char) -> Bool { char is '\'' | '’' }
 
