@@ -18,6 +18,8 @@ test "wordings that a listener can't tell apart sound alike" {
     ("Q&A", "Q and A"),
     ("Step 2", "Step two"),
     ("Top 1,000", "Top 1000"),
+    ("OneDrive", "One Drive"),
+    ("Q1", "Q one"),
   ] {
     expect sound(one) == sound(other)
   }
@@ -40,6 +42,9 @@ test "wordings that a listener can tell apart don't" {
     ("1.2", "1 2"),
     ("Rooms 1,2", "Rooms 12"),
     ("one two", "12"),
+    ("20 30", "2030"),
+    ("١ ٢", "١٢"),
+    ("१.२", "१ २"),
     ("详情", "更多"),
   ] {
     expect sound(one) != sound(other)
