@@ -89,3 +89,17 @@ test "every other character is heard as its compatibility form is" {
     }
   }
 }
+
+type Syllable = drive | one | two | ten | on | e | t | en
+
+test "a gap is heard only between two numbers" (syllables: List<Syllable>, first: u8, second: u8) {
+  names = syllables.map(syllable => syllable.name)
+  expect sound("{first} {names.join(" ")} x {second}") == sound("{first}{names.join("")}x{second}")
+  expect sound("{first} {second}") != sound("{first}{second}")
+}
+
+test "a gap or a point is heard between the digits of any script" {
+  for digit in chars_with("Nd") {
+    expect Set.of(["", " ", "."].map(gap => sound("{digit}{gap}{digit}"))).size == 3
+  }
+}
