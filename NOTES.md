@@ -29,7 +29,7 @@ Destinations
 Sound
 - Wordings sound alike if they have the same spoken words. Homophones such as "mail" and "male" differ.
 - Case, spacing, invisible characters, Unicode compatibility forms, punctuation, arrows and emoji aren't heard. Accents, the gaps between numbers, decimal points, `& + # % @ =` and currency signs are. So is the digit on a keycap emoji.
-- "&" sounds like "and", and "zero" to "twelve" like their digits. Those words, and the fillers and negations below, are English only.
+- "&" sounds like "and", and "zero" to "twelve" like their digits. Spacing isn't heard there either, so "D1", "D one" and "Done" sound alike. Those words, and the fillers and negations below, are English only.
 - Links with no spoken words all sound alike. If they conflict, they go to a person.
 
 Labels

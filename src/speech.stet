@@ -60,11 +60,16 @@ fn words_in(stem: [Char], keep_apostrophes: Bool) -> List<Text> {
 // The gaps between words can't be heard, so "Log in" sounds like "Login". Those between numbers
 // can.
 pub fn sound(text: Str) -> Sound {
-  var heard = ""
+  var heard = "", is_after_digits = false
   for word in words(text) {
-    said = pronounced(word)
-    if heard.bytes.last() is some('0'..='9') and said.get(0) is some('0'..='9') { heard.push(' ') }
-    heard.add(said)
+    for run in word.char_list().chunks_by(char => unicode.is_digit(char) or char == '.') {
+      written = Text.from_chars(run)
+      name = name_of(written)
+      is_digits = name is none and has_digit(run, 0)
+      if is_digits and is_after_digits { heard.push(' ') }
+      heard.add(name else written)
+      is_after_digits = is_digits
+    }
   }
 
   Sound(heard)
@@ -77,9 +82,12 @@ const number_names: List<Text> = [
   "eleven", "twelve",
 ]
 
-fn pronounced(word: Str) -> Text {
-  if word == "&" { return "and" }
-  if number_names.find_where(name => name == word) is some(number) { "{number}" } else { word }
+// Digits become names, and not the reverse, since a name can be part of a word, as in "OneDrive".
+fn name_of(written: Str) -> Text? {
+  if written == "&" { return "and" }
+  number = try written.to_int()
+  if written != "{number}" { return none }  // as in "007"
+  try number_names.get(number)
 }
 
 // Emoji become gaps first, since some have letters as their compatibility form, as ℹ and ™ do.
@@ -127,4 +135,6 @@ fn is_thousands_comma(chars: [Char], at: Size) -> Bool {
     and not has_digit(chars, at + 4)
 }
 
-fn has_digit(chars: [Char], at: Int) -> Bool { chars.get(at) is some(char) and char.is_digit() }
+fn has_digit(chars: [Char], at: Int) -> Bool {
+  chars.get(at) is some(char) and unicode.is_digit(char)
+}
