@@ -58,6 +58,13 @@ test "a negation keeps a heading whole, whatever its case and the punctuation ne
   }
 }
 
+test "a negation is found with any curly apostrophe" {
+  for word in ["mustnʼt", "mustn‘t"] {
+    heading = "Staff {word} try to reset tripped fire alarms safely"
+    expect shortened([heading]) == [heading]
+  }
+}
+
 test "part of a word isn't a negation, and nor is an nt with no apostrophe" {
   for word in [
     "payment",

@@ -20,6 +20,7 @@ test "wordings that a listener can't tell apart sound alike" {
     ("Top 1,000", "Top 1000"),
     ("OneDrive", "One Drive"),
     ("Q1", "Q one"),
+    ("What's new", "Whatʼs new"),
   ] {
     expect sound(one) == sound(other)
   }
