@@ -38,13 +38,21 @@ pub fn heading_with(word: Str, position: u8) -> Text {
   words.join(" ")
 }
 
+pub table Apostrophe | text: Str {
+  straight | "'"
+  closing | "’"
+  opening | "‘"
+  letter | "ʼ"
+  wide | "＇"
+}
+
 pub type Letter = u8 where it < 26
-pub type Negation = word(choice: u8) | contraction(stem: List<Letter>, is_curly: Bool)
+pub type Negation = word(choice: u8) | contraction(stem: List<Letter>, apostrophe: Apostrophe)
 
 pub fn Negation.text(self) -> Text {
   match self {
     :word(choice) => negative_words[Int(choice) % negative_words.size]
-    :contraction(stem, is_curly) => stem.map(letter => "{Char('a' + letter)}").join("")
-      + if is_curly { "n’t" } else { "n't" }
+    :contraction(stem, apostrophe) => stem.map(letter => "{Char('a' + letter)}").join("")
+      + "n{apostrophe.text}t"
   }
 }

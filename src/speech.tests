@@ -1,3 +1,5 @@
+import ./sample_headings { Apostrophe }
+
 expect words("What’s new: R&D, v1.2 (£1,000) »")
   == ["whats", "new", "r", "&", "d", "v1.2", "£", "1000"]
 
@@ -102,5 +104,11 @@ test "a gap is heard only between two numbers" (syllables: List<Syllable>, first
 test "a gap or a point is heard between the digits of any script" {
   for digit in chars_with("Nd") {
     expect Set.of(["", " ", "."].map(gap => sound("{digit}{gap}{digit}"))).size == 3
+  }
+}
+
+test "every apostrophe is heard as a straight one is" (before: Text, after: Text, keep: Bool) {
+  for apostrophe in Apostrophe.all {
+    expect words("{before}{apostrophe.text}{after}", keep) == words("{before}'{after}", keep)
   }
 }
