@@ -39,11 +39,11 @@ pub fn heading_with(word: Str, position: u8) -> Text {
 }
 
 pub table Apostrophe | text: Str {
-  straight | "'"
-  closing | "’"
-  opening | "‘"
-  letter | "ʼ"
-  wide | "＇"
+  straight           | "'"
+  closing            | "’"
+  opening            | "‘"
+  letter             | "ʼ"
+  wide               | "＇"
 }
 
 pub type Letter = u8 where it < 26
@@ -52,7 +52,7 @@ pub type Negation = word(choice: u8) | contraction(stem: List<Letter>, apostroph
 pub fn Negation.text(self) -> Text {
   match self {
     :word(choice) => negative_words[Int(choice) % negative_words.size]
-    :contraction(stem, apostrophe) => stem.map(letter => "{Char('a' + letter)}").join("")
-      + "n{apostrophe.text}t"
+    :contraction(stem, apostrophe) =>
+      stem.map(letter => "{Char('a' + letter)}").join("") + "n{apostrophe.text}t"
   }
 }

@@ -43,10 +43,10 @@ fn words_in(stem: [Char], keep_apostrophes: Bool) -> List<Text> {
   chars = plain_form(stem)
   var spoken = List<Text>(), word = ""
   for at, char in chars {
-    if is_word_char(char, is_first: word.is_empty()) or is_decimal_point(chars, at) {
-      word.push_char(char)
-    } else if is_apostrophe(char) {
+    if is_apostrophe(char) {  // This comes first, since Unicode counts ʼ as a letter.
       if keep_apostrophes { word.push('\'') }
+    } else if is_word_char(char, is_first: word.is_empty()) or is_decimal_point(chars, at) {
+      word.push_char(char)
     } else if not is_thousands_comma(chars, at) {
       if not word.is_empty() { spoken.push(folded(replace(edit word, ""))) }
       if is_spoken_symbol(char) { spoken.push("{char}") }
@@ -118,7 +118,7 @@ fn is_word_char(char: Char, is_first: Bool) -> Bool {
   category.label[0] is 'L' | 'N' or (not is_first and category is :nonspacing_mark | :spacing_mark)
 }
 
-fn is_apostrophe(char: Char) -> Bool { char is '\'' | '’' }
+fn is_apostrophe(char: Char) -> Bool { char is '\'' | '’' | '‘' | 'ʼ' }
 
 // Arrows, bullets and icons count as silent, since they don't tell a listener where a link goes.
 fn is_spoken_symbol(char: Char) -> Bool {
