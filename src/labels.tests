@@ -58,6 +58,17 @@ test "a long heading is tried short, and then whole" {
     == ["Details: parental leave", "Details: How to apply for parental leave"]
 }
 
+// Returns the best draft for a link whose only rival has no heading.
+fn best_draft(text: Str, heading: Str) -> Text {
+  rival = Link { text, headings: [], destination: :jump("other") }
+  draft([Link { text, headings: [heading], destination: :jump("own") }, rival])[0][0]
+}
+
+test "a heading isn't cut to a phrase that only repeats the link" {
+  expect best_draft("Annual report", "About the annual report for 2026")
+    == "Annual report: About the annual report for 2026"
+}
+
 test "tidying keeps every word" (text: Text) {
   expect speech.words(tidy(text)) == speech.words(text)
 }
