@@ -69,6 +69,24 @@ test "a heading isn't cut to a phrase that only repeats the link" {
     == "Annual report: About the annual report for 2026"
 }
 
+type Word = pay | rates | payrates | online | the
+type Words = List<Word> where 1 <= it.size <= 4
+
+test "a label adds something to its link if its heading does" (wording: Words, phrase: Words) {
+  own = wording.map(word => word.name)
+  text = own.join(" ")
+  for middle in [
+    text,
+    text.replace("payrates", "pay rates"),
+    own.reversed().join(" "),
+    phrase.map(word => word.name).join(" "),
+  ] {
+    added = best_draft(text, "What to do about {middle} for 2026")[text.size + 2..]
+    expect added.words().any(word => not own.has(word))
+    expect not own.join("").contains(added.replace(" ", ""))
+  }
+}
+
 test "tidying keeps every word" (text: Text) {
   expect speech.words(tidy(text)) == speech.words(text)
 }
