@@ -1,6 +1,6 @@
 // Shortens a long heading to the phrase that sets it apart, such as "parental leave" in "How to
 // apply for parental leave".
-import ./speech
+import ./speech { Sound }
 import ./tokens { is_cut_from }
 
 // A heading of up to this many words is short enough as it is.
@@ -33,15 +33,17 @@ pub fn Vocabulary.of(headings: [Text]) -> Vocabulary {
   Vocabulary { heading_counts }
 }
 
-// Returns the longest short phrase that has a word which no other heading has, or else the heading.
-pub fn Vocabulary.shorten(self, heading: Str) -> Text {
+// Returns the longest short phrase that has a word which no other heading has, and says more than
+// the link's wording does. If there's none, returns the heading.
+pub fn Vocabulary.shorten(self, heading: Str, wording: Str) -> Text {
   claim is_cut_from(result, heading)
   claim if has_negation(heading) { result == heading }
 
   if speech.words(heading).size <= short_size or has_negation(heading) { return heading }
 
+  said = Wording { sound: speech.sound(wording), words: Set.of(speech.words(wording)) }
   phrases(heading)
-      .filter(phrase => stands_alone(phrase) and @has_unique_word(phrase))
+      .filter(phrase => stands_alone(phrase) and @has_unique_word(phrase) and not said.has(phrase))
       .max_by(phrase => speech.words(phrase).size)
     else heading
 }
@@ -70,6 +72,14 @@ fn has_listed_negation(word: Str) -> Bool {
 
 fn Vocabulary.has_unique_word(self, phrase: Str) -> Bool {
   speech.words(phrase).any(word => @heading_counts.get(word) == 1)
+}
+
+data Wording { sound: Sound, words: Set<Text> }
+
+// The phrase may be there with other gaps, or in another order.
+fn Wording.has(self, phrase: Str) -> Bool {
+  Text(@sound).contains(Text(speech.sound(phrase)))
+    or speech.words(phrase).all(word => @words.has(word))
 }
 
 // One word is too little to go on, and a phrase with a bracket or a quote may have only half a

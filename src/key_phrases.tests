@@ -2,7 +2,7 @@ import ./sample_headings { heading_with, negative_words, spellings_of }
 
 fn shortened(headings: [Text]) -> List<Text> {
   vocabulary = Vocabulary.of(headings)
-  headings.map(heading => vocabulary.shorten(heading))
+  headings.map(heading => vocabulary.shorten(heading, "Details"))
 }
 
 expect phrases("Pay day: a guide to tax codes — 2027 edition")

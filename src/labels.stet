@@ -101,7 +101,9 @@ fn drafts_for(
   claim every text in result { is_taken_from(text, link) }
 
   whole = needed.map(level => context[level].text)
-  var drafts: List<Text> = [label(link, whole.map(heading => vocabulary.shorten(heading)))]
+  var drafts: List<Text> = [
+    label(link, whole.map(heading => vocabulary.shorten(heading, link.text))),
+  ]
   drafts.push_unique(label(link, whole))
   for spare in 0..context.size {
     if needed.has(spare) { continue }
