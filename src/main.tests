@@ -230,6 +230,10 @@ test "a page's text can't control the terminal or forge a line" with scenarios {
   })
 }
 
+test "an invisible direction mark doesn't show up in a label" with scenarios {
+  with_tool(() => expect_labels(["Den\u{200e}tal", "\u{202b}שכר\u{202c}"], ["Dental", "שכר"]))
+}
+
 test "bad input gives no report, and says where it is" with scenarios {
   with_tool(() => {
     expect run_command("x")
