@@ -39,6 +39,7 @@ Labels
 - A negation is a whole word, in any case, whatever punctuation is next to it, so "Nobody's" and "shouldn't've" each have one. It's either a word that ends in n't, with a straight or a curly apostrophe (’ ‘ ʼ), or one of: arent, cannot, cant, doesnt, dont, except, excluding, isnt, neither, never, no, nobody, non, none, nor, not, nothing, nowhere, unless, without, wont.
 - If the label is taken, the whole headings are tried, and then one more heading. A label that two destinations could both have goes to neither.
 - Two links to one place may get different labels, since each uses its own headings.
+- The report leaves direction marks out of wordings, headings and labels, and shows a control character as U+FFFD.
 
 Shared problems
 - One fix is the rewording of one link that several pages repeat, as a menu or a footer does. Links with the same sound and destination count as one.

@@ -76,7 +76,15 @@ fn place(destination: Destination) -> Text {
 
 fn count(number: Int, noun: Str) -> Text { number.with_noun(noun, "{noun}s") }
 
-fn quoted(text: Str) -> Text { "\"{printable(text)}\"" }
+// Direction marks are left out, since `printable` would make them visible, and split a word.
+fn quoted(text: Str) -> Text {
+  kept = text.char_list().filter(char => not is_direction_mark(char))
+  "\"{printable(Text.from_chars(kept))}\""
+}
+
+fn is_direction_mark(char: Char) -> Bool {
+  char.is_unsafe_to_print() and unicode.is_default_ignorable(char)
+}
 
 // The text comes from other people's pages, so it mustn't start a line or control the terminal.
 fn printable(text: Str) -> Text { printf.replace_control_chars(unicode.words(text).join(" ")) }
