@@ -1,3 +1,5 @@
+import tasks
+
 // Makes a link for each path, such as "HR > Pay", each to a place of its own.
 fn links_under(paths: [Str]) -> List<Link> {
   var links = List<Link>()
@@ -89,4 +91,20 @@ test "a label adds something to its link if its heading does" (wording: Words, p
 
 test "tidying keeps every word" (text: Text) {
   expect speech.words(tidy(text)) == speech.words(text)
+}
+
+fn best_drafts_in_small_memory(paths: [Text]) -> List<Text> {
+  tasks.isolated(
+    limits: tasks.Limits { memory: 1 << 25 },
+    () => best_drafts(paths.map(path => path[..])),
+  )
+}
+
+fn long_path(name: Str, size: Size) -> Text {
+  List.filled_by(size, at => "{name} {at}").join(" > ")
+}
+
+test "a link with thousands of headings takes little memory" {
+  expect best_drafts_in_small_memory([long_path("Pay", 3000), "Leave"])
+    == ["Details: Pay 2999", "Details: Leave"]
 }
