@@ -108,3 +108,12 @@ test "a link with thousands of headings takes little memory" {
   expect best_drafts_in_small_memory([long_path("Pay", 3000), "Leave"])
     == ["Details: Pay 2999", "Details: Leave"]
 }
+
+test "memory depends on the number of headings, however they're spread over the links" {
+  link_count = each(2, 10, 100)
+  common = long_path("Part", 10_000 / link_count)
+  (outer, inner) = each((common, ""), ("", common))
+  paths = List.filled_by(link_count, at => "{outer} > Team {at} > {inner}")
+  expect best_drafts_in_small_memory(paths)
+    == List.filled_by(link_count, at => "Details: Team {at}")
+}
