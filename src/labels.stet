@@ -6,8 +6,8 @@ import ./tokens { is_cut_from, stems }
 
 data Heading { text: Text, sound: Sound }
 
-// The sounds of some of a link's headings, from the nearest outward.
-type Trail = List<Sound>
+// Stands for the sounds of some of a link's headings, from the nearest outward.
+type Trail = distinct Int
 
 // Counts the links that have one trail.
 type Tally { total: Int = 0, by_destination: Map<Destination, Int> = Map() }
@@ -29,7 +29,8 @@ pub fn draft(alike: [Link]) -> List<List<Text>> {
   }
 
   contexts = alike.map(link => useful_headings(link))
-  tallies = tally_trails(alike, contexts)
+  trails = number_trails(contexts)
+  tallies = tally_trails(alike, trails)
   vocabulary = Vocabulary.of(contexts.flat_map(context => context.map(heading => heading.text)))
 
   var drafts = List<List<Text>>()
@@ -38,7 +39,7 @@ pub fn draft(alike: [Link]) -> List<List<Text>> {
       every text in drafts[done] { is_taken_from(text, alike[done]) }
     }
 
-    needed = needed_levels(contexts[at], link.destination, tallies)
+    needed = needed_levels(trails[at], link.destination, tallies)
     drafts.push(
       if needed is some(levels) { drafts_for(link, contexts[at], levels, vocabulary) } else { [] }
     )
@@ -57,11 +58,27 @@ fn useful_headings(link: Link) -> List<Heading> {
     .filter(heading => heading.sound != "" and heading.sound != wording)
 }
 
-fn tally_trails(alike: [Link], contexts: [List<Heading>]) -> Map<Trail, Tally> {
+// Returns each link's trails: with no heading, with its nearest, with its nearest two, and so on.
+fn number_trails(contexts: [List<Heading>]) -> List<List<Trail>> {
+  var longer = Map<(Trail, Sound), Trail>(), trails = List<List<Trail>>()
+  for context in contexts {
+    var own: List<Trail> = [Trail(0)]
+    for level, heading in context {
+      unused = Trail(longer.size + 1)
+      own.push(longer.get_or_insert((own[level], heading.sound), unused))
+    }
+
+    trails.push(own)
+  }
+
+  trails
+}
+
+fn tally_trails(alike: [Link], trails: [List<Trail>]) -> Map<Trail, Tally> {
   var tallies = Map<Trail, Tally>()
   for at, link in alike {
-    for depth in 0..=contexts[at].size {
-      edit tally = tallies.get_or_insert(trail(contexts[at], depth), Tally {})
+    for trail in trails[at] {
+      edit tally = tallies.get_or_insert(trail, Tally {})
       tally.total += 1
       tally.by_destination.increment(link.destination)
     }
@@ -70,16 +87,12 @@ fn tally_trails(alike: [Link], contexts: [List<Heading>]) -> Map<Trail, Tally> {
   tallies
 }
 
-fn trail(context: [Heading], depth: Size) -> Trail {
-  context[..depth].map(heading => heading.sound)
-}
-
 // Walks outward from the link, and keeps each heading that rules out a link to another place.
 // Returns none if one is left that has all the same headings.
-fn needed_levels(context: [Heading], own: Destination, tallies: Map<Trail, Tally>) -> List<Size>? {
-  var levels = List<Size>(), rivals = tallies[trail(context, 0)].rivals_of(own)
-  for level in 0..context.size {
-    remaining = tallies[trail(context, level + 1)].rivals_of(own)
+fn needed_levels(trails: [Trail], own: Destination, tallies: Map<Trail, Tally>) -> List<Size>? {
+  var levels = List<Size>(), rivals = tallies[trails[0]].rivals_of(own)
+  for level, trail in trails[1..] {
+    remaining = tallies[trail].rivals_of(own)
     if remaining < rivals { levels.push(level) }
     if remaining == 0 { return levels }
     rivals = remaining
