@@ -71,6 +71,12 @@ test "an IPv6 host has one spelling" {
   expect_all(["//[v1.test]"], "none")
 }
 
+test "a link to a local file doesn't take its page's server" {
+  for href in ["file:///C:/pay.xlsx", "///C:/pay.xlsx"] {
+    expect resolve_one("file://server/hr/", href)?.address == "file:///C:/pay.xlsx"
+  }
+}
+
 test "an href with no path stays on its page" {
   expect_all(["", "#", "#top", "leave?year=2027"], base)
   expect_all(["#sick", "#%73ick", "leave?year=2027#sick"], "{base}#sick")
