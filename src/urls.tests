@@ -144,6 +144,16 @@ test "a resolved address resolves to itself" (pieces: List<Piece>) {
   expect resolve_one(base, "{url}") == url
 }
 
+test "an absolute address is the same place from every page" (pieces: List<Piece>) {
+  schemes = ["http", "https", "ftp", "file"]
+  for scheme in schemes {
+    href = "{scheme}://{pieces.map(piece => piece.text).join("")}"
+    for own in schemes {
+      expect resolve_one("{own}://server/hr/leave?all", href) == resolve_one("", href)
+    }
+  }
+}
+
 test "a host's name is kept apart from its look-alikes, and not from its respellings" (seed: u64) {
   var speller = Speller.new(seed), seen = Set<Text>()
   for letters in ["ss", "ß", "ßß", "sß", "e", "é", "éß", "éss", "σ", "例"] {
