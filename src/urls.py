@@ -52,8 +52,8 @@ def trim(href: str) -> str:
 def join(base: str, href: str) -> str:
     """Calls urljoin, allowing for the common cases in which it differs from a browser."""
     base, href = for_urljoin(base), for_urljoin(href)
-    if re.match(r"(?i)(https?:)?//([/?#]|$)", href):
-        raise ValueError("the host is empty")  # urljoin would use the base's host.
+    if re.match(r"([A-Za-z]+:)?//([/?#]|$)", href):
+        base = base.partition("//")[0]  # urljoin would use the base's host for an empty one.
     if href.startswith("?"):
         base = base.partition("?")[0]  # urljoin would keep the base's query for a bare "?".
     return urljoin(base, href).replace(";", "")
