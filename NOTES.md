@@ -1,7 +1,11 @@
 # Notes
 
 ## Open questions
-None.
+- **Should a comparison sign be heard, and kept in a label?** `< > ≤ ≥` count as silent decoration, since "More >" is common. So "< 5 years" sounds like "> 5 years", and the heading "≤ 5 years" gives "More: 5 years", which means something else. A sign before a number could count as a word.
+- **Should ´, ` and ′ count as apostrophes?** The rule names straight and curly ones, so a heading with "mustn´t" can still be cut, and lose its negation.
+- **Should more labels be tried before a link goes to a person?** At most three are. So "More" under "Staff" > "HR" > "Pay" goes to a person if other links say "More pay" and "More HR pay", though "More: Staff, HR, Pay" is free. Another link's unused fallback also counts as taken: a link under "Pay rates" goes to a person beside one under "Pay" > "Rates". Trying more would give fewer referrals, but labels that are easier to confuse.
+- **Should a cut compare headings by sound?** It compares their written words, so beside "Phase 2 for staff", "Guide to phase two for managers" is cut to "phase two", which describes both. Comparing by sound would leave more headings whole.
+- **Does the intranet have links that only a script tells apart?** Six "Details" links that all have `href="#"` count as one place, and aren't reported. They could go to a person. And pages whose addresses differ only after a `#`, such as `/#/hr` and `/#/it`, are merged into one.
 
 ## Rules that must always hold
 1. Links that go to the same place are never reported as conflicting with each other.
@@ -22,7 +26,7 @@ Destinations
 - Dot segments are followed as in a browser, before repeated slashes are merged, so `/a//../b` is `/a/b`.
 - In a mail link, a header's name has no case, and a `+` isn't a space.
 - A phone number's punctuation is its spaces, dashes, dots, slashes and round brackets. Any action but mailto: and tel: is compared as it's written after its scheme.
-- These do: http or https, ß or ss in a host, a path's case, a trailing slash, the order of a query, and a fragment. Redirects aren't followed.
+- These do: http or https, ß or ss in a host, a dot at its end, a path's case, a trailing slash, the order of a query, and a fragment. Redirects aren't followed.
 - A link to its own page is a jump, however it's spelled. No fragment, `#` and `#top` all mean the top of a page. So links that all have `href="#"` don't conflict, whatever a script does with them.
 - An href that can't be resolved, such as one whose host has a stray `%` or an encoded `/`, is a place of its own. It's reported only if it's in a conflict, and then goes to a person.
 

@@ -8,7 +8,7 @@ Building needs Python 3.11 or later and a C compiler. Keep the folder out/ toget
     stet release -o out/links-heard
     out/links-heard examples/intranet.jsonl
 
-With no file, it reads standard input. It exits with 0 if there are no conflicts, 1 if there are some, 2 for bad input, and 3 if the report couldn't be written. It fetches nothing. A million links on 10,000 pages take about half a minute and 500 MB.
+With no file, it reads standard input. It exits with 0 if there are no conflicts, 1 if there are some, 2 for bad input, 3 if the report couldn't be written, and 141 if its reader closed the pipe. It fetches nothing. A million links on 10,000 pages take about half a minute and 500 MB.
 
 The extract has one line of JSON for each page:
 
@@ -47,7 +47,7 @@ NOTES.md says what counts as the same place and the same sound, and how labels a
 Proved, for any site, given its links' destinations and how each wording sounds:
 - A link gets a label or goes to a person exactly if it sounds like a link to a different destination on its page. So links that share a destination never put each other in conflict, and no conflict is missed.
 - A proposed label doesn't sound like the present wording or the proposed label of any link to another destination on its page. So any of a page's proposals can be adopted without the others.
-- A proposed label has only words from its link and that link's headings, spelled as they are there. That follows from how labels are cut and joined, so no check on it can stop a report.
+- A proposed label has only words from its link and that link's headings, spelled as they are there. That follows from how labels are cut and joined, so no check on it can stop a report. That a label begins with its link's wording, and adds something to it, is only tested.
 - The audit that the report is printed from has each of those verdicts once, with its own link and number, under its own page, sound and place. Each conflict has at least two places, and the counts of links and pages checked are right. The proof stops before the audit is turned into text.
 - Shortening leaves a heading whole if a negation is found in it. Finding one is only tested.
 - Shared problems are in order of how many pages they list, and each lists at least two.
@@ -55,11 +55,11 @@ Proved, for any site, given its links' destinations and how each wording sounds:
 These proofs are about runs that finish. They don't rule out a crash, as from running out of memory. Indexes and sums are checked at run time, and so is that Python gives one answer for each href.
 
 Only tested, on examples and on generated inputs:
-- Reading the extract, and resolving addresses in Python, which decides what the same destination is. Generated addresses are respelled and changed in each way that NOTES.md lists.
-- Finding the spoken words between a text's spaces, and deciding what sounds alike.
+- Reading the extract, and resolving addresses in Python, which decides what the same destination is. Generated addresses are respelled and changed in the ways that NOTES.md lists, and their paths are compared with a model of how a browser follows them.
+- Finding the spoken words between a text's spaces, and deciding what sounds alike. Every emoji, compatibility character and digit is tried.
 - That a link gets a short label when its headings allow one, and goes to a person when they don't. This is compared with a plain model of the rules in NOTES.md. Those try at most three labels for a link, so it can go to a person though a longer one is free.
 - That every label in the report has all of a heading with a negation, or none of it.
-- The printed report, with its totals of conflicts, labels and links for a person, and the exit code. These are compared with a plain model.
+- The printed report, with its totals of conflicts, labels and links for a person, and the exit code. These are compared with a plain model. That printing a label keeps its words is tested too.
 - Which pages share a problem, the order of ties, and the label shown with its count of pages. These are compared with a plain model too.
 
 A long heading is cut to a short phrase unless it has a negation, such as "not", "nobody" or "mustn't". That rule can't catch every negative meaning: a cut can still drop a word such as "avoid" or "cancelled". Nothing checks that a label reads well, so read it before you adopt it.

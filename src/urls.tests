@@ -92,6 +92,7 @@ test "addresses that may be different places are kept apart" {
     "https://intranet.test/pay?a=1%26b%2B",
     "https://intranet.test/pay#Rates",
     "https://intranet.test:8443/pay",
+    "https://intranet.test./pay",
     "http://intranet.test/pay",
     "http://[::1]:81/",
     "file://server/share/pay.xlsx",
