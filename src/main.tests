@@ -210,6 +210,102 @@ test "any label in the report has all of a heading with a negation, or none of i
   }
 }
 
+test "a label keeps the comparison sign at the start of its heading" with scenarios {
+  input = page("hr/", [link("More", "/p1", ["≤ 5 years"]), link("More", "/p2", ["Parking"])])
+  expected = """
+    Checked 2 links on 1 page. Found 1 conflict on 1 page.
+    Proposed 2 labels, and left 0 links for a person.
+
+    Page http://i.test/hr/
+      "More" leads to 2 places:
+        the page http://i.test/p1
+          link 1, "More", under "≤ 5 years"
+            Proposed label: "More: ≤ 5 years"
+        the page http://i.test/p2
+          link 2, "More", under "Parking"
+            Proposed label: "More: Parking"
+
+    """
+  with_tool(() => {
+    expect run_command("", input: input) == CommandResult { exit_code: 1, stdout: expected }
+  })
+}
+
+test "a comparison sign sets a heading apart" with scenarios {
+  bands: List<Text> = ["< 5 years", "> 5 years", "5 years", "Orders > £500", "Orders < £500"]
+  with_tool(() => expect_labels(bands + ["» ≥ grade C"], bands + ["≥ grade C"]))
+}
+
+test "links that differ by a comparison sign don't conflict" with scenarios {
+  input = page("hr/", [
+    link("< 5 years", "short"),
+    link("> 5 years", "long"),
+    link("5 years", "five"),
+    link("≤ 5 years", "up-to"),
+  ])
+  with_tool(() => {
+    expect run_command("", input: input)
+      == CommandResult { stdout: "Checked 4 links on 1 page. Found no conflicts.\n" }
+  })
+}
+
+test "a sign sounds the same however it's written, and is kept as it's written" with scenarios {
+  input = page("hr/", [
+    link("<5 years", "pay", ["Pay"]),
+    link("< 5 years", "leave", ["Leave"]),
+    link("Details", "a", ["<= 10 days"]),
+    link("Details", "b", ["≤ 10 days"]),
+    link("Details", "c", [">= 10 days"]),
+  ])
+  with_tool(() => {
+    report = run_command("", input: input).stdout
+    expect report.starts_with("Checked 5 links on 1 page. Found 2 conflicts on 1 page.")
+    expect report.count("Needs a person: its headings don't set it apart.") == 2
+    expect proposals(report) == [
+      `Proposed label: "<5 years: Pay"`,
+      `Proposed label: "< 5 years: Leave"`,
+      `Proposed label: "Details: >= 10 days"`,
+    ]
+  })
+}
+
+test "a heading with a comparison sign is proposed whole" with scenarios {
+  whole: List<Text> = ["Approval for > 10 days of annual leave", "Rules for service of ≤ 5 years"]
+  with_tool(
+    () => expect_labels(whole + ["How to apply for parental leave"], whole + ["parental leave"])
+  )
+}
+
+test "an arrow, or an angle before no number, is still decoration" with scenarios {
+  input = page("hr/", [
+    link("More >", "a", ["-> 2027 calendar"]),
+    link("> More", "b", [">> 2026 calendar"]),
+    link("More", "c", ["> Parking >"]),
+  ])
+  with_tool(() => {
+    expect proposals(run_command("", input: input).stdout) == [
+      `Proposed label: "More: 2027 calendar"`,
+      `Proposed label: "More: 2026 calendar"`,
+      `Proposed label: "More: Parking"`,
+    ]
+  })
+}
+
+test "a shared problem's label keeps its comparison sign" with scenarios {
+  band = link("More", "/p1", ["> £500"])
+  input = page("hr/", [band, link("More", "/p2", ["Parking"])])
+    + page("finance/", [band, link("More", "/p3", ["Travel"])])
+  with_tool(() => {
+    expect proposals(run_command("", input: input).stdout) == [
+      `Proposed on all of them: "More: > £500"`,
+      `Proposed label: "More: > £500"`,
+      `Proposed label: "More: Parking"`,
+      `Proposed label: "More: > £500"`,
+      `Proposed label: "More: Travel"`,
+    ]
+  })
+}
+
 test "links to one place, or on different pages, don't conflict" with scenarios {
   input = page("a/", [link("Pay", "pay"), link("Pay", "HTTP://i.test:80/a/pay")])
     + page("b/", [link("Pay", "pay")])
