@@ -15,6 +15,11 @@ pub table Phrase | text: Str                  | tidied: Str                | hea
   step_two       | "Step two"                 | "Step two"                 | "step2"               | ""
   guide          | "A guide to the pay rates" | "A guide to the pay rates" | "aguidetothepayrates" | "pay rates"
   sick           | "How to ask for sick pay?" | "How to ask for sick pay"  | "howtoaskforsickpay"  | "sick pay"
+  under          | "» < 5"                    | "< 5"                      | "<5"                  | ""
+  at_most        | "≤5 >"                     | "≤5"                       | "≤5"                  | ""
+  at_most_too    | "<= 5"                     | "<= 5"                     | "≤5"                  | ""
+  arrow          | "-> 5"                     | "5"                        | "5"                   | ""
+  band           | "Sick pay for > 5 days"    | "Sick pay for > 5 days"    | "sickpayfor>5days"    | ""
   silent         | "»"                        | ""                         | ""                    | ""
 }
 

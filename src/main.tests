@@ -4,6 +4,7 @@ import tasks
 import server/scenarios { CommandResult, run_command, start_command }
 import ./report_model { Row }
 import ./sample_headings { Negation, heading_with, spellings_of }
+import ./sign_model { Scrap, signs_in }
 import ./speech
 
 fn link(text: Str, href: Str, headings: [Text] = []) -> Text {
@@ -304,6 +305,36 @@ test "a shared problem's label keeps its comparison sign" with scenarios {
       `Proposed label: "More: Travel"`,
     ]
   })
+}
+
+// Returns the printed label of a link that needs both of its headings.
+fn label_under(wording: Str, outer: Str, inner: Str) -> Text {
+  links = [link(wording, "a", [outer, inner]), link(wording, "b", [inner]), link(wording, "c")]
+  var site = Site.new()
+  site.add_line(page("", links))
+  [proposal] = proposals(text_report.write(Audit.of(site))) else panic("only it has a label")
+  proposal.trim_prefix(`Proposed label: "`).trim_suffix(`"`)
+}
+
+type Ends = (List<Scrap>, List<Scrap>)
+
+fn between(ends: Ends, middle: Str) -> Text {
+  "{sign_model.text_of(ends.0)} {middle} {sign_model.text_of(ends.1)}"
+}
+
+test "a label has just the signs of its wording and headings, as written, and cuts none off" (
+  wording_ends: Ends,
+  outer_ends: Ends,
+  inner_ends: Ends,
+) {
+  wording = between(wording_ends, "Go")
+  outer = between(outer_ends, "Rules for the annual leave of staff")
+  inner = between(inner_ends, "How to claim for rail fares")
+  label = label_under(wording, outer, inner)
+  expect signs_in(label) == signs_in(wording) + signs_in(outer) + signs_in(inner)
+  for whole in [wording] + [outer, inner].filter(heading => not signs_in(heading).is_empty()) {
+    expect speech.words(label).join(" ").contains(speech.words(whole).join(" "))
+  }
 }
 
 test "links to one place, or on different pages, don't conflict" with scenarios {

@@ -1,4 +1,5 @@
 import ./sample_headings { Apostrophe }
+import ./sign_model { Scrap, Sign }
 
 expect words("What’s new: R&D, v1.2 (£1,000) »")
   == ["whats", "new", "r", "&", "d", "v1.2", "£", "1000"]
@@ -87,7 +88,9 @@ test "every other character is heard as its compatibility form is" {
     char = Char.of(u32(code)) else continue
     plain = unicode.nfkd("{char}")
     if plain == "{char}" or emoji.has(char) { continue }
-    for (before, after) in [("", ""), ("a", "b"), ("1", "000")] {
+    for (before, after) in [("", ""), ("a", "b"), ("1", "000"), ("<", " 5"), ("", "> 5")] {
+      // ₨ is heard as "Rs", but unlike those letters it makes a sign of an angle before it.
+      if before == "<" and unicode.category(char) is :currency_symbol { continue }
       expect (char, words("{before}{char}{after}")) == (char, words("{before}{plain}{after}"))
     }
   }
@@ -110,5 +113,39 @@ test "a gap or a point is heard between the digits of any script" {
 test "every apostrophe is heard as a straight one is" (before: Text, after: Text, keep: Bool) {
   for apostrophe in Apostrophe.all {
     expect words("{before}{apostrophe.text}{after}", keep) == words("{before}'{after}", keep)
+  }
+}
+
+fn expect_signs_as_modeled(text: Str) {
+  (signs, stretches) = sign_model.cut_at_signs(text)
+  var expected = List<Text>()
+  for at, stretch in stretches {
+    expected.append(words(stretch.replace("<", " ").replace(">", " ")))
+    if signs.get(at) is some(sign) { expected.push(sign.heard) }
+  }
+
+  expect (text, words(text)) == (text, expected)
+}
+
+test "each comparison sign is a word, and no other angle is heard" (scraps: List<Scrap>) {
+  expect_signs_as_modeled(sign_model.text_of(scraps))
+}
+
+test "every short text has the signs that the model finds" {
+  var texts: List<Text> = [""]
+  for _ in 0..5 {
+    texts = texts.flat_map(text => Scrap.all[..10].map(scrap => text + scrap.text))
+    for text in texts { expect_signs_as_modeled(text) }
+  }
+}
+
+test "two bands sound alike exactly if their signs mean the same" {
+  (one, other) = (each(Sign.all), each(Sign.all))
+  for amount in ["5", "20", "£500", "₨500", "٥", "½"] {
+    band = sound("Grade 20 {one.written} {amount}")
+    expect (band == sound("Grade 20{other.written}{amount}")) == (one.heard == other.heard)
+    for phrase in ["", "=", "less than", "more than", "greater than", "at most", "at least"] {
+      expect band != sound("Grade 20 {phrase} {amount}")
+    }
   }
 }
