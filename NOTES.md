@@ -1,7 +1,6 @@
 # Notes
 
 ## Open questions
-- **Should a comparison sign be heard, and kept in a label?** `< > ≤ ≥` count as silent decoration, since "More >" is common. So "< 5 years" sounds like "> 5 years", and the heading "≤ 5 years" gives "More: 5 years", which means something else. A sign before a number could count as a word.
 - **Should ´, ` and ′ count as apostrophes?** The rule names straight and curly ones, so a heading with "mustn´t" can still be cut, and lose its negation.
 - **Should more labels be tried before a link goes to a person?** At most three are. So "More" under "Staff" > "HR" > "Pay" goes to a person if other links say "More pay" and "More HR pay", though "More: Staff, HR, Pay" is free. Another link's unused fallback also counts as taken: a link under "Pay rates" goes to a person beside one under "Pay" > "Rates". Trying more would give fewer referrals, but labels that are easier to confuse.
 - **Should a cut compare headings by sound?** It compares their written words, so beside "Phase 2 for staff", "Guide to phase two for managers" is cut to "phase two", which describes both. Comparing by sound would leave more headings whole.
@@ -10,11 +9,12 @@
 ## Rules that must always hold
 1. Links that go to the same place are never reported as conflicting with each other.
 2. No conflict is missed: every link that sounds like a link to somewhere else on its page gets a proposed label, or goes to a person.
-3. A proposed label uses only words from its link and that link's headings.
+3. A proposed label uses only words from its link and that link's headings. Comparison signs count as words.
 4. A proposed label never sounds like another destination's label on that page, whether that's its present wording or its proposed one.
 5. Links that their headings can't tell apart go to a person, and get no made-up difference.
 6. A shared problem counts each page once, and the fix that helps the most pages comes first.
 7. A heading with a negation is never cut, in any label that the report shows. It appears whole, or not at all.
+8. No label in the report drops a comparison sign from its wording, or from a heading that it uses. Each is kept as it's written there, and a heading that has one is never cut.
 
 ## Other rules
 The extract
@@ -32,14 +32,17 @@ Destinations
 
 Sound
 - Wordings sound alike if they have the same spoken words. Homophones such as "mail" and "male" differ.
-- Case, spacing, invisible characters, Unicode compatibility forms, punctuation, arrows and emoji aren't heard. Accents, the gaps between numbers, decimal points, `& + # % @ =` and currency signs are. So is the digit on a keycap emoji.
+- Case, spacing, invisible characters, Unicode compatibility forms, punctuation, arrows and emoji aren't heard. Accents, the gaps between numbers, decimal points, `& + # % @ =`, currency signs and comparison signs are. So is the digit on a keycap emoji.
 - "&" sounds like "and", and "zero" to "twelve" like their digits. Spacing isn't heard there either, so "D1", "D one" and "Done" sound alike. Those words, and the fillers and negations below, are English only.
+- `≤` and `≥` are always comparison signs. `<`, `>`, `<=` and `>=` are if the next thing in the same wording or heading, after any spaces, is a digit or a currency sign, unless they come directly after `<`, `>`, `-` or `=`, as in "-> 2027". Any other `<` or `>` is silent.
+- Invisible characters and compatibility forms make no difference to that either, so "＜５" has a sign, and so has "< ½ day".
+- A comparison sign is a word of its own. `<=` sounds like `≤`, and `>=` like `≥`. Otherwise they all differ, and none sounds like words such as "less than".
 - Links with no spoken words all sound alike. If they conflict, they go to a person.
 
 Labels
 - A label is the link's wording, a colon, and the headings that it needs, outermost first. Going outward from the link, a heading is needed if it rules out a link to another place. One that has no words, or only repeats the wording, is ignored.
 - A link goes to a person if another that sounds alike, and leads elsewhere, has all of its headings in the same order, counting outward from the link.
-- A heading of over five words is cut to a phrase of two to five, between filler words or punctuation, if that phrase has a word that the conflict's other headings lack and doesn't just repeat the link's wording, and the heading has no negation. Headings that sound alike count as one, with the words of them all.
+- A heading of over five words is cut to a phrase of two to five, between filler words or punctuation, if that phrase has a word that the conflict's other headings lack and doesn't just repeat the link's wording, and the heading has no negation and no comparison sign. Headings that sound alike count as one, with the words of them all.
 - A negation is a whole word, in any case, whatever punctuation is next to it, so "Nobody's" and "shouldn't've" each have one. It's either a word that ends in n't, with a straight or a curly apostrophe (’ ‘ ʼ), or one of: arent, cannot, cant, doesnt, dont, except, excluding, isnt, neither, never, no, nobody, non, none, nor, not, nothing, nowhere, unless, without, wont.
 - If the label is taken, the whole headings are tried, and then one more heading. A label that two destinations could both have goes to neither.
 - Two links to one place may get different labels, since each uses its own headings.

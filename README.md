@@ -63,3 +63,5 @@ Only tested, on examples and on generated inputs:
 - Which pages share a problem, the order of ties, and the label shown with its count of pages. These are compared with a plain model too.
 
 A long heading is cut to a short phrase unless it has a negation, such as "not", "nobody" or "mustn't". That rule can't catch every negative meaning: a cut can still drop a word such as "avoid" or "cancelled". Nothing checks that a label reads well, so read it before you adopt it.
+
+A comparison sign is heard, and a label keeps it, as in "More: ≤ 5 years". Since "More >" is common, `<` and `>` only count as signs before a digit or a currency sign. That's a guess: "< five years" and "< -5 °C" still lose their sign, and a decorative one before a number, as in "< 2026 archive", is heard and kept. Other symbols, such as ≠ and ⩽, are silent.

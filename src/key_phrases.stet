@@ -39,7 +39,10 @@ pub fn Vocabulary.shorten(self, heading: Str, wording: Str) -> Text {
   claim is_cut_from(result, heading)
   claim if has_negation(heading) { result == heading }
 
-  if speech.words(heading).size <= short_size or has_negation(heading) { return heading }
+  words = speech.words(heading)
+  if words.size <= short_size or words.any(word => speech.is_sign(word)) or has_negation(heading) {
+    return heading
+  }
 
   said = Wording { sound: speech.sound(wording), words: Set.of(speech.words(wording)) }
   phrases(heading)
@@ -94,20 +97,24 @@ fn stands_alone(phrase: Str) -> Bool {
 fn phrases(heading: Str) -> List<Text> {
   claim every phrase in result { is_cut_from(phrase, heading) }
 
-  var found = List<Text>(), run = List<Text>()
-  for token in tokens.split(heading) {
-    invariant every piece in run { is_cut_from(piece, heading) }
-
-    is_name = token == "A" and not run.is_empty()  // as in "Building A"
-    is_gap = not is_name and speech.words(token).all(word => fillers.has(word))
-    bare = tokens.trim_end(token, char => char is ',' | ':' | ';' | '?' | '!')
-    if not is_gap { run.push(bare) }
-    if (is_gap or bare != token) and not run.is_empty() {
-      found.push(tokens.join(run))
-      run.clear()
+  chars = heading.char_list()
+  pieces = tokens.split(chars)
+  var found = List<Text>(), start = 0
+  for at in 0..pieces.size() {
+    token = pieces.text(at)
+    is_name = token == "A" and start < at  // as in "Building A"
+    if not is_name and speech.words(token).all(word => fillers.has(word)) {
+      if start < at { found.push(pieces.excerpt(start, at)) }
+      start = at + 1
+    } else if without_pause(token) != token or at + 1 == pieces.size() {
+      found.push(without_pause(pieces.excerpt(start, at + 1)))
+      start = at + 1
     }
   }
 
-  if not run.is_empty() { found.push(tokens.join(run)) }
   found
+}
+
+fn without_pause(text: Str) -> Text {
+  tokens.trim_end(text, char => char is ',' | ':' | ';' | '?' | '!')
 }

@@ -139,10 +139,15 @@ fn label(link: Link, nearest_first: [Text]) -> Text {
 fn tidy(text: Str) -> Text {
   claim is_cut_from(result, text)
 
-  pieces = tokens.split(text)
-  first = pieces.find_where(token => not speech.is_silent(token)) else return ""
-  last = pieces.find_last_where(token => not speech.is_silent(token)) else panic("one is spoken")
-  spoken = tokens.join(pieces[first..=last])
+  chars = text.char_list()
+  pieces = tokens.split(chars)
+  heard = List.filled_by(
+    pieces.size(),
+    at => pieces.ends_in_sign(at) or not speech.is_silent(pieces.text(at)),
+  )
+  first = heard.find(true) else return ""
+  last = heard.find_last_where(is_heard => is_heard) else panic("one is spoken")
+  spoken = pieces.excerpt(first, last + 1)
   is_quoted = spoken.contains("«")
   tokens.trim_end(spoken, char => char != '»' or not is_quoted)
 }

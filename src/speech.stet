@@ -1,6 +1,7 @@
 // Works out what a screen reader would say for some text, closely enough to compare two wordings.
 import unicode
-import ./tokens
+import ./signs
+import ./tokens { Stem }
 
 // Two wordings sound alike if their Sounds are equal.
 pub type Sound = distinct Text
@@ -20,27 +21,29 @@ pub fn words(text: Str, keep_apostrophes: Bool = false) -> List<Text> {
   }
 
   chars = text.char_list()
-  tokens.find_stems(chars).flat_map(stem => words_in(stem, keep_apostrophes))
+  tokens.find_stems(chars).flat_map(stem => words_of(stem, keep_apostrophes))
 }
 
 // A proof's stems can be of any size, and code's can't.
-pub spec fn words_in_any(stem: [Char], keep_apostrophes: Bool) -> List<Text> {
-  if stem.size <= Size.max_items() and words_in(stem, keep_apostrophes) returns _ {
-    words_in(stem, keep_apostrophes)
-  } else {
-    []
-  }
+pub spec fn words_in_any(stem: Stem, keep_apostrophes: Bool) -> List<Text> {
+  if words_of(stem, keep_apostrophes) returns _ { words_of(stem, keep_apostrophes) } else { [] }
+}
+
+fn words_of(stem: Stem, keep_apostrophes: Bool) -> List<Text> {
+  var spoken = words_in(stem.chars, keep_apostrophes)
+  if stem.closing_sign is some(sign) { spoken.push("{sign}") }
+  spoken
 }
 
 fn words_in(stem: [Char], keep_apostrophes: Bool) -> List<Text> {
   // Most stems are plain words, so this saves much of the time.
-  if stem.all(char => char is 'a'..='z' | 'A'..='Z' | '0'..='9') {
+  if not stem.is_empty() and stem.all(char => char is 'a'..='z' | 'A'..='Z' | '0'..='9') {
     var plain = Text.from_chars(stem)
     plain.lower_from(0)
     return [plain]
   }
 
-  chars = plain_form(stem)
+  chars = plain_form(signs.as_heard(stem))
   var spoken = List<Text>(), word = ""
   for at, char in chars {
     if is_apostrophe(char) {  // This comes first, since Unicode counts ʼ as a letter.
@@ -76,6 +79,8 @@ pub fn sound(text: Str) -> Sound {
 }
 
 pub fn is_silent(text: Str) -> Bool { words(text).is_empty() }
+
+pub fn is_sign(word: Str) -> Bool { word is "<" | ">" | "≤" | "≥" }
 
 const number_names: List<Text> = [
   "zero", "one", "two", "three", "four", "five", "six", "seven", "eight", "nine", "ten",
@@ -122,7 +127,9 @@ fn is_apostrophe(char: Char) -> Bool { char is '\'' | '’' | '‘' | 'ʼ' }
 
 // Arrows, bullets and icons count as silent, since they don't tell a listener where a link goes.
 fn is_spoken_symbol(char: Char) -> Bool {
-  char is '&' | '+' | '#' | '%' | '@' | '=' or unicode.category(char) is :currency_symbol
+  char is '&' | '+' | '#' | '%' | '@' | '='
+    or signs.is_sign(char)
+    or unicode.category(char) is :currency_symbol
 }
 
 fn is_decimal_point(chars: [Char], at: Size) -> Bool {

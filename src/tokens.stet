@@ -1,11 +1,33 @@
 // Cuts texts up and joins them, in ways that are proved to make no new word. A token is what's
 // between a text's spaces, and its stem is the token without the punctuation at its end.
+import ./signs { Sign }
+
 part proofs/tokens
 
-pub spec fn stems(text: Str) -> List<List<Char>> { stems_in(text.chars.remaining()) }
+// Only the next token can show that a token ends in a comparison sign, so its stem records that.
+pub data Stem { chars: [Char], closing_sign: Sign? }
 
-pub spec fn stems_in(chars: [Char]) -> List<List<Char>> {
-  tokens_in(chars).map(token => stem_of(token)).filter(stem => stem.size > 0)
+pub spec fn stems(text: Str) -> List<Stem> { stems_in(text.chars.remaining()) }
+
+pub spec fn stems_in(chars: [Char]) -> List<Stem> { stems_of(tokens_in(chars), false) }
+
+spec fn stems_of(parts: [List<Char>], is_before_number: Bool) -> List<Stem> {
+  last = parts.last() else return []
+  earlier = stems_of(parts[..parts.size - 1], is_number_next([last], is_before_number))
+  earlier + token_stems(last, is_before_number)
+}
+
+spec fn token_stems(token: [Char], is_before_number: Bool) -> List<Stem> {
+  if is_before_number and signs.closing_angle(token) is some(angle) {
+    return [Stem { chars: token[..angle.start], closing_sign: angle.sign }]
+  }
+
+  if stem_of(token).size == 0 { [] } else { [Stem { chars: stem_of(token), closing_sign: none }] }
+}
+
+spec fn is_number_next(parts: [List<Char>], is_before_number: Bool) -> Bool {
+  first = parts.first_where(token => not signs.is_blank(token)) else return is_before_number
+  signs.starts_with_number(first)
 }
 
 spec fn tokens_in(chars: [Char]) -> List<List<Char>> { chars.split_where(char => char.is_space()) }
@@ -26,19 +48,31 @@ fn is_trailer(char: Char) -> Bool {
   char is '.' | ',' | ':' | ';' | '!' | '?' | '…' | '>' | '›' | '→' | '»'
 }
 
-pub fn find_stems(chars: [Char]) -> List<[Char]> {
+pub fn find_stems(chars: [Char]) -> List<Stem> {
   claim result == stems_in(chars)
 
-  var found = List<[Char]>()
-  for at, token in chars.split_where(char => char.is_space()) {
-    invariant found
-      == tokens_in(chars)[..at].map(done => stem_of(done)).filter(kept => kept.size > 0)
-
-    stem = without_trailers(token)
-    if not stem.is_empty() { found.push(stem) }
+  parts = chars.split_where(char => char.is_space())
+  var found = List<Stem>()
+  for at, token in parts {
+    if closing_sign(parts, at) is some(angle) {
+      found.push(Stem { chars: token[..angle.start], closing_sign: angle.sign })
+    } else {
+      stem = without_trailers(token)
+      if not stem.is_empty() { found.push(Stem { chars: stem, closing_sign: none }) }
+    }
   }
 
   found
+}
+
+fn closing_sign(parts: [[Char]], at: Size) -> signs.Angle? {
+  angle = try signs.closing_angle(parts[at])
+  if starts_with_number(parts[at + 1..]) { angle } else { none }
+}
+
+fn starts_with_number(parts: [[Char]]) -> Bool {
+  parts.first_where(token => not signs.is_blank(token)) is some(first)
+    and signs.starts_with_number(first)
 }
 
 fn without_trailers(token: [Char]) -> [Char] {
@@ -50,18 +84,28 @@ fn without_trailers(token: [Char]) -> [Char] {
   token[..end]
 }
 
-pub fn split(text: Str) -> List<Text> {
-  claim every token in result { is_cut_from(token, text) }
+pub type Tokens { parts: List<[Char]> }
 
-  chars = text.char_list()
-  var found = List<Text>()
-  for token in chars.split_where(char => char.is_space()) {
-    proof token_has_no_new_stem(chars, token)
-    if not token.is_empty() { found.push(text_of(token)) }
+pub fn split(chars: [Char]) -> Tokens {
+  Tokens { parts: chars.split_where(char => char.is_space()).filter(token => not token.is_empty()) }
+}
+
+pub fn Tokens.size(self) -> Size { @parts.size }
+
+pub fn Tokens.ends_in_sign(self, at: Size) -> Bool { closing_sign(@parts, at) is not none }
+
+// Puts one space between each token and the next.
+pub fn Tokens.excerpt(self, start: Size, end: Size) -> Text {
+  var chars = List<Char>()
+  for at in start..end {
+    if at > start { chars.push(' ') }
+    chars.extend(@parts[at])
   }
 
-  found
+  text_of(chars)
 }
+
+pub fn Tokens.text(self, at: Size) -> Text { text_of(@parts[at]) }
 
 // Drops the punctuation at the end, as far back as `should_drop` accepts it.
 pub fn trim_end(text: Str, should_drop: fn(Char) -> Bool) -> Text {
@@ -78,8 +122,9 @@ pub fn trim_end(text: Str, should_drop: fn(Char) -> Bool) -> Text {
 
 pub type Mark = Char where it == ':' or it == ','
 
-// Puts the mark, if there is one, and a space between each piece and the next.
-pub fn join(pieces: [Text], mark: Mark? = none) -> Text {
+// Puts the mark and a space between each piece and the next. The mark keeps an angle at the end of
+// one piece from becoming a sign.
+pub fn join(pieces: [Text], mark: Mark) -> Text {
   claim every stem in stems(result) {
     any piece in pieces { stems(piece).has(stem) }
   }
@@ -92,11 +137,8 @@ pub fn join(pieces: [Text], mark: Mark? = none) -> Text {
     }
 
     if at > 0 {
-      if mark is some(trailer) {
-        proof trailer_is_ignored(chars, trailer)
-        chars.push(trailer)
-      }
-
+      proof trailer_is_ignored(chars, mark)
+      chars.push(mark)
       proof space_splits_stems(chars, piece.chars.remaining())
       chars.push(' ')
     }

@@ -1,12 +1,16 @@
 import unicode
 
-expect find_stems("» Pay: 1,000?! (v1.2)".char_list()).map(stem => Text.from_chars(stem))
+expect find_stems("» Pay: 1,000?! (v1.2)".char_list()).map(stem => Text.from_chars(stem.chars))
   == ["Pay", "1,000", "(v1.2)"]
 
 expect trim_end("Pay!?", char => char == '?') == "Pay!" and trim_end("Pay!?", _ => true) == "Pay"
-expect join([]) == "" and join(["a", "b"]) == "a b" and join(["a", "b", "c"], ',') == "a, b, c"
+expect join([], ':') == "" and join(["a", "b", "c"], ',') == "a, b, c"
 
 test "a text is split at any kind of space" (first: Text, second: Text) {
   text = "{first}\u{a0}\n{second}"
-  expect split(text) == unicode.words(text).map(token => Text(token))
+  chars = text.char_list()
+  pieces = split(chars)
+  expected = unicode.words(text).map(token => Text(token))
+  expect List.filled_by(pieces.size(), at => pieces.text(at)) == expected
+  expect pieces.excerpt(0, pieces.size()) == expected.join(" ")
 }

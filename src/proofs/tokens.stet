@@ -22,8 +22,3 @@ proof fn trailer_is_ignored(chars: [Char], trailer: Char) {
 
   trailer_joins_last_token(chars, trailer)
 }
-
-proof fn token_has_no_new_stem(chars: [Char], token: [Char]) {
-  require tokens_in(chars).has(token), not token.any(char => char.is_space())
-  claim every stem in stems_in(token) { stems_in(chars).has(stem) }
-}
