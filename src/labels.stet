@@ -2,7 +2,7 @@
 import ./key_phrases { Vocabulary }
 import ./pages { Destination, Link }
 import ./speech { Sound }
-import ./tokens { is_cut_from, stems }
+import ./tokens { Tokens, is_cut_from, stems }
 
 data Heading { text: Text, sound: Sound }
 
@@ -141,13 +141,21 @@ fn tidy(text: Str) -> Text {
 
   chars = text.char_list()
   pieces = tokens.split(chars)
-  heard = List.filled_by(
-    pieces.size(),
-    at => pieces.ends_in_sign(at) or not speech.is_silent(pieces.text(at)),
-  )
-  first = heard.find(true) else return ""
-  last = heard.find_last_where(is_heard => is_heard) else panic("one is spoken")
-  spoken = pieces.excerpt(first, last + 1)
+  var start = 0, end = pieces.size()
+  while start < end and not is_heard(pieces, start) { start += 1 }
+  while start < end and not is_heard(pieces, end - 1) { end -= 1 }
+
+  spoken = trim_before_sign(pieces.excerpt(start, end))
   is_quoted = spoken.contains("«")
   tokens.trim_end(spoken, char => char != '»' or not is_quoted)
+}
+
+fn is_heard(pieces: Tokens, at: Size) -> Bool {
+  pieces.ends_in_sign(at) or not speech.is_silent(pieces.text(at))
+}
+
+// Drops decoration that touches an opening sign, as in "•≥ grade C".
+fn trim_before_sign(text: Str) -> Text {
+  bare = tokens.trim_start(text)
+  if bare != text and speech.starts_with_sign(bare) { bare } else { text }
 }

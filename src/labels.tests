@@ -1,4 +1,5 @@
 import tasks
+import ./sign_model { Sign }
 
 // Makes a link for each path, such as "HR > Pay", each to a place of its own.
 fn links_under(paths: [Str]) -> List<Link> {
@@ -17,6 +18,18 @@ fn best_drafts(paths: [Str]) -> List<Text> {
 
 expect tidy(" » Read\n more… →") == "Read more" and tidy("More»") == "More"
 expect tidy("Report (PDF).") == "Report (PDF)" and tidy("«Paie»") == "«Paie»" and tidy("…") == ""
+
+test "decoration in front of a sign is dropped, even if it touches the sign" {
+  band = "{each(Sign.all).written}{each("", " ")}5 years"
+  for decoration in ["» ", "-> ", "> ", "»", "•", "> →", "✅\u{fe0f}", "–", "**"] {
+    expect tidy("{decoration}{band}") == band
+  }
+
+  expect tidy("» ({band})") == "({band})" and tidy("«{band}»") == "«{band}»"
+  expect tidy("\"{band}\"") == "\"{band}\"" and tidy("•Pay•{band}") == "•Pay•{band}"
+}
+
+expect tidy("->≥ grade C") == "≥ grade C" and tidy("»->5 years") == "»->5 years"
 
 test "the nearest heading is used if it's enough" {
   expect best_drafts(["HR > Dental", "Care > Vision"]) == ["Details: Dental", "Details: Vision"]

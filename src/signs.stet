@@ -53,7 +53,7 @@ fn is_angle(char: Char) -> Bool { char is '<' | '＜' | '﹤' | '>' | '＞' | '�
 
 fn is_equals(char: Char) -> Bool { char is '=' | '＝' | '﹦' | '⁼' | '₌' }
 
-fn is_arrow_part(char: Char) -> Bool {
+pub fn is_arrow_part(char: Char) -> Bool {
   is_angle(char) or is_equals(char) or char is '-' | '－' | '﹣' | '⩴' | '⩵' | '⩶'
 }
 
@@ -67,4 +67,4 @@ fn can_start_number(char: Char) -> Bool {
 
 fn is_skipped(char: Char) -> Bool { char.is_space() or not is_visible(char) }
 
-fn is_visible(char: Char) -> Bool { Int(char) < 128 or not unicode.is_default_ignorable(char) }
+pub fn is_visible(char: Char) -> Bool { Int(char) < 128 or not unicode.is_default_ignorable(char) }

@@ -80,6 +80,8 @@ pub fn sound(text: Str) -> Sound {
 
 pub fn is_silent(text: Str) -> Bool { words(text).is_empty() }
 
+pub fn starts_with_sign(text: Str) -> Bool { words(text).first() is some(word) and is_sign(word) }
+
 pub fn is_sign(word: Str) -> Bool { word is "<" | ">" | "≤" | "≥" }
 
 const number_names: List<Text> = [

@@ -82,6 +82,17 @@ test "no emoji is heard" {
   }
 }
 
+test "a character at the start of a token is only skipped if it makes no difference" {
+  for code in 0..0x30000 {
+    char = Char.of(u32(code)) else continue
+    if not tokens.is_leader(char) { continue }
+    for rest in ["a", "<5", "≤5"] {
+      text = "{char}{rest}"
+      expect (text, words(text, true)) == (text, words_in(text.char_list(), true))
+    }
+  }
+}
+
 test "every other character is heard as its compatibility form is" {
   emoji = Set.of(chars_with("Extended_Pictographic"))
   for code in 0..0x30000 {

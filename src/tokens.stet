@@ -1,5 +1,6 @@
 // Cuts texts up and joins them, in ways that are proved to make no new word. A token is what's
-// between a text's spaces, and its stem is the token without the punctuation at its end.
+// between a text's spaces, and its stem is the token without the decoration at its start or the
+// punctuation at its end.
 import ./signs { Sign }
 
 part proofs/tokens
@@ -18,11 +19,12 @@ spec fn stems_of(parts: [List<Char>], is_before_number: Bool) -> List<Stem> {
 }
 
 spec fn token_stems(token: [Char], is_before_number: Bool) -> List<Stem> {
-  if is_before_number and signs.closing_angle(token) is some(angle) {
-    return [Stem { chars: token[..angle.start], closing_sign: angle.sign }]
+  bare = without_leaders(token)
+  if is_before_number and signs.closing_angle(bare) is some(angle) {
+    return [Stem { chars: bare[..angle.start], closing_sign: angle.sign }]
   }
 
-  if stem_of(token).size == 0 { [] } else { [Stem { chars: stem_of(token), closing_sign: none }] }
+  if stem_of(bare).size == 0 { [] } else { [Stem { chars: stem_of(bare), closing_sign: none }] }
 }
 
 spec fn is_number_next(parts: [List<Char>], is_before_number: Bool) -> Bool {
@@ -48,16 +50,32 @@ fn is_trailer(char: Char) -> Bool {
   char is '.' | ',' | ':' | ';' | '!' | '?' | '…' | '>' | '›' | '→' | '»'
 }
 
+// Bullets, dashes, arrows, shapes and emoji, which are silent, and aren't half of a pair.
+pub fn is_leader(char: Char) -> Bool {
+  char is '<' | '>' | '-' | '*' | '|' | '·' | '•' | '‣' | '–' | '—' | '…' | '›' | '»'
+    or char is '←'..='⇿' | '⌚'..='⌛' | '⏩'..='⏺' | '■'..='❧' | '➔'..='➿' | '⬀'..='⯿'
+      | '🌀'..='🫿'
+    or not signs.is_visible(char)
+}
+
+// An arrow is only dropped before ≤ or ≥, since the rest of one could look like a sign.
+fn without_leaders(token: [Char]) -> [Char] {
+  end = token.find_where(char => not is_leader(char)) else token.size
+  if token.get(end) is some('≤' | '≥') { return token[end..] }
+  token[(token[..end].find_where(char => signs.is_arrow_part(char)) else end)..]
+}
+
 pub fn find_stems(chars: [Char]) -> List<Stem> {
   claim result == stems_in(chars)
 
   parts = chars.split_where(char => char.is_space())
   var found = List<Stem>()
   for at, token in parts {
+    bare = without_leaders(token)
     if closing_sign(parts, at) is some(angle) {
-      found.push(Stem { chars: token[..angle.start], closing_sign: angle.sign })
+      found.push(Stem { chars: bare[..angle.start], closing_sign: angle.sign })
     } else {
-      stem = without_trailers(token)
+      stem = without_trailers(bare)
       if not stem.is_empty() { found.push(Stem { chars: stem, closing_sign: none }) }
     }
   }
@@ -66,7 +84,7 @@ pub fn find_stems(chars: [Char]) -> List<Stem> {
 }
 
 fn closing_sign(parts: [[Char]], at: Size) -> signs.Angle? {
-  angle = try signs.closing_angle(parts[at])
+  angle = try signs.closing_angle(without_leaders(parts[at]))
   if starts_with_number(parts[at + 1..]) { angle } else { none }
 }
 
@@ -106,6 +124,15 @@ pub fn Tokens.excerpt(self, start: Size, end: Size) -> Text {
 }
 
 pub fn Tokens.text(self, at: Size) -> Text { text_of(@parts[at]) }
+
+// Drops the decoration that the first token starts with.
+pub fn trim_start(text: Str) -> Text {
+  claim stems(result) == stems(text)
+
+  chars = text.char_list()
+  end = chars.find_where(char => char.is_space()) else chars.size
+  text_of(without_leaders(chars[..end]) + chars[end..])
+}
 
 // Drops the punctuation at the end, as far back as `should_drop` accepts it.
 pub fn trim_end(text: Str, should_drop: fn(Char) -> Bool) -> Text {
