@@ -38,6 +38,7 @@ pub fn Vocabulary.of(headings: [Text]) -> Vocabulary {
 pub fn Vocabulary.shorten(self, heading: Str, wording: Str) -> Text {
   claim is_cut_from(result, heading)
   claim if has_negation(heading) { result == heading }
+  claim if speech.has_sign(heading) { result == heading }
 
   words = speech.words(heading)
   if words.size <= short_size or words.any(word => speech.is_sign(word)) or has_negation(heading) {
@@ -95,12 +96,18 @@ fn stands_alone(phrase: Str) -> Bool {
 
 // Splits a heading at its filler words and its punctuation.
 fn phrases(heading: Str) -> List<Text> {
+  proved require not tokens.has_closing_sign(tokens.stems(heading))
   claim every phrase in result { is_cut_from(phrase, heading) }
 
   chars = heading.char_list()
   pieces = tokens.split(chars)
   var found = List<Text>(), start = 0
   for at in 0..pieces.size() {
+    invariant 0 <= start <= at
+    invariant every phrase in found { is_cut_from(phrase, heading) }
+
+    proof tokens.run_has_no_new_stem(pieces, start, at)
+    proof tokens.run_has_no_new_stem(pieces, start, at + 1)
     token = pieces.text(at)
     is_name = token == "A" and start < at  // as in "Building A"
     if not is_name and speech.words(token).all(word => fillers.has(word)) {
@@ -116,5 +123,7 @@ fn phrases(heading: Str) -> List<Text> {
 }
 
 fn without_pause(text: Str) -> Text {
+  claim tokens.stems(result) == tokens.stems(text)
+
   tokens.trim_end(text, char => char is ',' | ':' | ';' | '?' | '!')
 }

@@ -1,7 +1,7 @@
 // Drafts labels for links that sound alike. A draft still has to be checked against the whole page.
 import ./key_phrases { Vocabulary }
 import ./pages { Destination, Link }
-import ./speech { Sound }
+import ./speech { Sound, has_sign, spoken, spoken_in }
 import ./tokens { Tokens, is_cut_from, stems }
 
 data Heading { text: Text, sound: Sound }
@@ -137,25 +137,52 @@ fn label(link: Link, nearest_first: [Text]) -> Text {
 
 // Drops extra spaces, and decoration at either end, as in "» Read more…".
 fn tidy(text: Str) -> Text {
-  claim is_cut_from(result, text)
+  claim is_cut_from(result, text) and spoken(result) == spoken(text)
 
   chars = text.char_list()
   pieces = tokens.split(chars)
   var start = 0, end = pieces.size()
-  while start < end and not is_heard(pieces, start) { start += 1 }
-  while start < end and not is_heard(pieces, end - 1) { end -= 1 }
+  while start < end and not is_heard(pieces, start) {
+    invariant 0 <= start <= end and spoken_in(pieces.stems(start, end)) == spoken(text)
 
-  spoken = trim_before_sign(pieces.excerpt(start, end))
-  is_quoted = spoken.contains("«")
-  tokens.trim_end(spoken, char => char != '»' or not is_quoted)
+    proof words_join(pieces, start, start + 1, end)
+    start += 1
+  }
+
+  while start < end and not is_heard(pieces, end - 1) {
+    invariant start <= end <= pieces.size() and not pieces.is_number_from(end)
+    invariant spoken_in(pieces.stems(start, end)) == spoken(text)
+
+    proof words_join(pieces, start, end - 1, end)
+    end -= 1
+  }
+
+  proof tokens.run_has_no_new_stem(pieces, start, end)
+  kept = trim_before_sign(pieces.excerpt(start, end))
+  is_quoted = kept.contains("«")
+  tokens.trim_end(kept, char => char != '»' or not is_quoted)
 }
 
+// No number is silent, but testing for one shows the proof that a sign never loses its number.
 fn is_heard(pieces: Tokens, at: Size) -> Bool {
-  pieces.ends_in_sign(at) or not speech.is_silent(pieces.text(at))
+  claim if not result { spoken_in(pieces.stems(at, at + 1)).is_empty() }
+  claim if not result and pieces.is_number_from(at) { pieces.is_number_from(at + 1) }
+
+  pieces.ends_in_sign(at) or pieces.is_number(at) or not speech.is_silent(pieces.text(at))
+}
+
+proof fn words_join(pieces: Tokens, start: Int, middle: Int, end: Int) {
+  require 0 <= start <= middle <= end <= pieces.size()
+  claim spoken_in(pieces.stems(start, end))
+    == spoken_in(pieces.stems(start, middle)) + spoken_in(pieces.stems(middle, end))
+
+  tokens.runs_join(pieces, start, middle, end)
 }
 
 // Drops decoration that touches an opening sign, as in "•≥ grade C".
 fn trim_before_sign(text: Str) -> Text {
+  claim stems(result) == stems(text)
+
   bare = tokens.trim_start(text)
   if bare != text and speech.starts_with_sign(bare) { bare } else { text }
 }

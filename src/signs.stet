@@ -24,14 +24,39 @@ pub fn as_heard(chars: [Char]) -> List<Char> {
 
 // Finds the angle at the end of a token, which is a sign or not depending on the next token.
 pub fn closing_angle(token: [Char]) -> Angle? {
+  claim if result is some(angle) { angle.start < token.size }
+  claim if token.last() is some(':' | ',') { result is none }
+
   angle = try angle_at(token, try token.find_last_where(char => is_angle(char)))
   if is_blank(token[angle.end..]) { angle } else { none }
 }
 
-pub fn is_blank(chars: [Char]) -> Bool { chars.all(char => is_skipped(char)) }
+pub fn is_blank(chars: [Char]) -> Bool {
+  claim result == (first_shown(chars) is none)
+
+  chars.all(char => is_skipped(char))
+}
 
 pub fn starts_with_number(chars: [Char]) -> Bool {
+  claim result == (first_shown(chars) is some(first) and is_number_start(first))
+
   chars.first_where(char => not is_skipped(char)) is some(first) and can_start_number(first)
+}
+
+// A proof's tokens can be of any size, and code's can't.
+pub spec fn ends_in_angle(token: [Char]) -> Bool {
+  claim if result { token.last() is some(last) and last is not ':' | ',' }
+
+  token.size <= Size.max_items()
+    and closing_angle(token) returns _
+    and closing_angle(token) is not none
+}
+
+pub spec fn first_shown(chars: [Char]) -> Char? { chars.first_where(char => not is_skipped(char)) }
+
+pub spec fn is_number_start(char: Char) -> Bool {
+  opaque
+  can_start_number(char) returns _ and can_start_number(char)
 }
 
 fn angle_at(chars: [Char], start: Size) -> Angle? {
@@ -57,12 +82,14 @@ pub fn is_arrow_part(char: Char) -> Bool {
   is_angle(char) or is_equals(char) or char is '-' | '－' | '﹣' | '⩴' | '⩵' | '⩶'
 }
 
-// Both forms count, since ₨ is a currency sign only as it's written, and ½ starts with a digit only
-// in its compatibility form.
 fn can_start_number(char: Char) -> Bool {
-  if Int(char) < 128 { return char is '0'..='9' | '$' }
-  forms = [char] + unicode.nfkc("{char}").char_list().first_items(1)
-  forms.any(form => unicode.category(form) is :decimal_number | :currency_symbol)
+  match unicode.category(char) {
+    :decimal_number | :currency_symbol => true
+    // Some of these start with a digit in their compatibility form, as ½ does.
+    :other_number | :other_symbol =>
+      unicode.nfkc("{char}").char_list().first() is some(first) and unicode.is_digit(first)
+    else => false
+  }
 }
 
 fn is_skipped(char: Char) -> Bool { char.is_space() or not is_visible(char) }

@@ -9,9 +9,12 @@ pub type Sound = distinct Text
 // Returns the words that are spoken, in lower case. A symbol that's read out is a word of its own.
 // Apostrophes can't be heard, so they're dropped. If they're kept, they all become straight.
 pub fn words(text: Str, keep_apostrophes: Bool = false) -> List<Text> {
+  claim if tokens.has_closing_sign(tokens.stems(text)) { result.any(word => is_sign(word)) }
+
   // Each word comes from one stem, whatever is around it. The proof about a label's words needs
   // that.
   claim result == tokens.stems(text).flat_map(stem => words_in_any(stem, keep_apostrophes))
+  claim if not keep_apostrophes { result == spoken(text) }
   claim every word in result {
     any stem in tokens.stems(text) { words_in_any(stem, keep_apostrophes).has(word) }
   }
@@ -21,18 +24,36 @@ pub fn words(text: Str, keep_apostrophes: Bool = false) -> List<Text> {
   }
 
   chars = text.char_list()
-  tokens.find_stems(chars).flat_map(stem => words_of(stem, keep_apostrophes))
+  tokens.find_stems(chars).flat_map(stem => words_of(stem.0, stem.1, keep_apostrophes))
 }
+
+pub spec fn spoken(text: Str) -> List<Text> { spoken_in(tokens.stems(text)) }
+
+pub spec fn spoken_in(stems: [Stem]) -> List<Text> {
+  stems.flat_map(stem => words_in_any(stem, false))
+}
+
+pub spec fn has_sign(text: Str) -> Bool { spoken(text).any(word => is_sign(word)) }
 
 // A proof's stems can be of any size, and code's can't.
 pub spec fn words_in_any(stem: Stem, keep_apostrophes: Bool) -> List<Text> {
-  if words_of(stem, keep_apostrophes) returns _ { words_of(stem, keep_apostrophes) } else { [] }
+  opaque
+  (chars, ends_in_sign) = stem
+  if chars.size <= Size.max_items() and words_of(chars, ends_in_sign, keep_apostrophes) returns _ {
+    words_of(chars, ends_in_sign, keep_apostrophes)
+  } else {
+    []
+  }
 }
 
-fn words_of(stem: Stem, keep_apostrophes: Bool) -> List<Text> {
-  var spoken = words_in(stem.chars, keep_apostrophes)
-  if stem.closing_sign is some(sign) { spoken.push("{sign}") }
-  spoken
+fn words_of(stem: [Char], ends_in_sign: Bool, keep_apostrophes: Bool) -> List<Text> {
+  claim if ends_in_sign and signs.ends_in_angle(stem) { result.any(word => is_sign(word)) }
+
+  if ends_in_sign and signs.closing_angle(stem) is some(angle) {
+    return words_in(stem[..angle.start], keep_apostrophes) + ["{angle.sign}"]
+  }
+
+  words_in(stem, keep_apostrophes)
 }
 
 fn words_in(stem: [Char], keep_apostrophes: Bool) -> List<Text> {
@@ -44,20 +65,20 @@ fn words_in(stem: [Char], keep_apostrophes: Bool) -> List<Text> {
   }
 
   chars = plain_form(signs.as_heard(stem))
-  var spoken = List<Text>(), word = ""
+  var found = List<Text>(), word = ""
   for at, char in chars {
     if is_apostrophe(char) {  // This comes first, since Unicode counts ʼ as a letter.
       if keep_apostrophes { word.push('\'') }
     } else if is_word_char(char, is_first: word.is_empty()) or is_decimal_point(chars, at) {
       word.push_char(char)
     } else if not is_thousands_comma(chars, at) {
-      if not word.is_empty() { spoken.push(folded(replace(edit word, ""))) }
-      if is_spoken_symbol(char) { spoken.push("{char}") }
+      if not word.is_empty() { found.push(folded(replace(edit word, ""))) }
+      if is_spoken_symbol(char) { found.push("{char}") }
     }
   }
 
-  if not word.is_empty() { spoken.push(folded(word)) }
-  spoken
+  if not word.is_empty() { found.push(folded(word)) }
+  found
 }
 
 // The gaps between words can't be heard, so "Log in" sounds like "Login". Those between numbers
@@ -78,7 +99,11 @@ pub fn sound(text: Str) -> Sound {
   Sound(heard)
 }
 
-pub fn is_silent(text: Str) -> Bool { words(text).is_empty() }
+pub fn is_silent(text: Str) -> Bool {
+  claim result == spoken(text).is_empty()
+
+  words(text).is_empty()
+}
 
 pub fn starts_with_sign(text: Str) -> Bool { words(text).first() is some(word) and is_sign(word) }
 

@@ -1,36 +1,50 @@
 // Cuts texts up and joins them, in ways that are proved to make no new word. A token is what's
 // between a text's spaces, and its stem is the token without the decoration at its start or the
 // punctuation at its end.
-import ./signs { Sign }
+import ./signs
 
 part proofs/tokens
 
-// Only the next token can show that a token ends in a comparison sign, so its stem records that.
-pub data Stem { chars: [Char], closing_sign: Sign? }
+// The Bool says whether the stem ends in a sign, as "Orders>" does if the next token is a number.
+pub type Stem = ([Char], Bool)
 
 pub spec fn stems(text: Str) -> List<Stem> { stems_in(text.chars.remaining()) }
 
-pub spec fn stems_in(chars: [Char]) -> List<Stem> { stems_of(tokens_in(chars), false) }
+pub spec fn stems_in(chars: [Char]) -> List<Stem> {
+  opaque
+  stems_of(tokens_in(chars), false)
+}
 
 spec fn stems_of(parts: [List<Char>], is_before_number: Bool) -> List<Stem> {
+  claim every stem in result {
+    if stem.1 { signs.ends_in_angle(stem.0) }
+  }
+
   last = parts.last() else return []
   earlier = stems_of(parts[..parts.size - 1], is_number_next([last], is_before_number))
   earlier + token_stems(last, is_before_number)
 }
 
 spec fn token_stems(token: [Char], is_before_number: Bool) -> List<Stem> {
-  bare = without_leaders(token)
-  if is_before_number and signs.closing_angle(bare) is some(angle) {
-    return [Stem { chars: bare[..angle.start], closing_sign: angle.sign }]
-  }
-
-  if stem_of(bare).size == 0 { [] } else { [Stem { chars: stem_of(bare), closing_sign: none }] }
+  bare = bare_of(token)
+  if is_before_number and signs.ends_in_angle(bare) { return [(bare, true)] }
+  if stem_of(bare).size == 0 { [] } else { [(stem_of(bare), false)] }
 }
 
+// The parts may be blank, and then it depends on what they're before.
 spec fn is_number_next(parts: [List<Char>], is_before_number: Bool) -> Bool {
-  first = parts.first_where(token => not signs.is_blank(token)) else return is_before_number
-  signs.starts_with_number(first)
+  token = parts.first() else return is_before_number
+  first = signs.first_shown(token) else return is_number_next(parts[1..], is_before_number)
+  signs.is_number_start(first)
 }
+
+spec fn bare_of(token: [Char]) -> List<Char> {
+  end = token.find_where(char => not is_leader(char)) else token.size
+  if token.get(end) is some('≤' | '≥') { return token[end..] }
+  token[(token[..end].find_where(char => signs.is_arrow_part(char)) else end)..]
+}
+
+pub spec fn has_closing_sign(found: [Stem]) -> Bool { found.any(stem => stem.1) }
 
 spec fn tokens_in(chars: [Char]) -> List<List<Char>> { chars.split_where(char => char.is_space()) }
 
@@ -60,6 +74,8 @@ pub fn is_leader(char: Char) -> Bool {
 
 // An arrow is only dropped before ≤ or ≥, since the rest of one could look like a sign.
 fn without_leaders(token: [Char]) -> [Char] {
+  claim result == bare_of(token)
+
   end = token.find_where(char => not is_leader(char)) else token.size
   if token.get(end) is some('≤' | '≥') { return token[end..] }
   token[(token[..end].find_where(char => signs.is_arrow_part(char)) else end)..]
@@ -67,30 +83,41 @@ fn without_leaders(token: [Char]) -> [Char] {
 
 pub fn find_stems(chars: [Char]) -> List<Stem> {
   claim result == stems_in(chars)
+  claim every stem in result {
+    if stem.1 { signs.ends_in_angle(stem.0) }
+  }
 
   parts = chars.split_where(char => char.is_space())
   var found = List<Stem>()
   for at, token in parts {
+    invariant found == stems_of(parts[..at], is_number_next(parts[at..], false))
+
+    proof stems_grow(parts, at)
     bare = without_leaders(token)
-    if closing_sign(parts, at) is some(angle) {
-      found.push(Stem { chars: bare[..angle.start], closing_sign: angle.sign })
-    } else {
-      stem = without_trailers(bare)
-      if not stem.is_empty() { found.push(Stem { chars: stem, closing_sign: none }) }
-    }
+    has_sign = ends_in_sign(bare, parts[at + 1..])
+    stem = if has_sign { bare } else { without_trailers(bare) }
+    if not stem.is_empty() { found.push((stem, has_sign)) }
   }
 
   found
 }
 
-fn closing_sign(parts: [[Char]], at: Size) -> signs.Angle? {
-  angle = try signs.closing_angle(without_leaders(parts[at]))
-  if starts_with_number(parts[at + 1..]) { angle } else { none }
+fn ends_in_sign(bare: [Char], rest: [[Char]]) -> Bool {
+  claim result == (signs.ends_in_angle(bare) and is_number_next(rest, false))
+
+  signs.closing_angle(bare) is not none and starts_with_number(rest)
 }
 
 fn starts_with_number(parts: [[Char]]) -> Bool {
-  parts.first_where(token => not signs.is_blank(token)) is some(first)
-    and signs.starts_with_number(first)
+  claim result == is_number_next(parts, false)
+
+  for at, token in parts {
+    invariant is_number_next(parts, false) == is_number_next(parts[at..], false)
+
+    if not signs.is_blank(token) { return signs.starts_with_number(token) }
+  }
+
+  false
 }
 
 fn without_trailers(token: [Char]) -> [Char] {
@@ -103,27 +130,74 @@ fn without_trailers(token: [Char]) -> [Char] {
 }
 
 pub type Tokens { parts: List<[Char]> }
+  claim every token in @parts { not token.any(char => char.is_space()) }
+
+// The stems that a run of the tokens has in its own text.
+pub spec fn Tokens.stems(self, start: Int, end: Int) -> List<Stem> {
+  if not (0 <= start <= end <= @parts.size) { return [] }
+  stems_of(@parts[start..end], @is_number_from(end))
+}
+
+pub spec fn Tokens.is_number_from(self, at: Int) -> Bool {
+  0 <= at <= @parts.size and is_number_next(@parts[at..], false)
+}
 
 pub fn split(chars: [Char]) -> Tokens {
-  Tokens { parts: chars.split_where(char => char.is_space()).filter(token => not token.is_empty()) }
+  claim result.stems(0, result.size()) == stems_in(chars)
+
+  proof empty_tokens_are_ignored(tokens_in(chars), false)
+  Tokens { parts: chars.split_where(char => char.is_space()).filter(token => token.size > 0) }
 }
 
 pub fn Tokens.size(self) -> Size { @parts.size }
 
-pub fn Tokens.ends_in_sign(self, at: Size) -> Bool { closing_sign(@parts, at) is not none }
+pub fn Tokens.text(self, at: Size) -> Text { @excerpt(at, at + 1) }
+
+pub fn Tokens.ends_in_sign(self, at: Size) -> Bool {
+  claim result == has_closing_sign(@stems(at, at + 1))
+
+  ends_in_sign(without_leaders(@parts[at]), @parts[at + 1..])
+}
+
+pub fn Tokens.is_number(self, at: Size) -> Bool {
+  require at < @size()
+  claim if @is_number_from(at) { result or @is_number_from(at + 1) }
+
+  prove @parts[at..][1..] == @parts[at + 1..]
+  prove is_number_next(@parts[at..], false)
+      == if signs.first_shown(@parts[at]) is some(first) {
+        signs.is_number_start(first)
+      } else {
+        is_number_next(@parts[at + 1..], false)
+      } by {
+    unfold is_number_next(@parts[at..], false)
+  }
+
+  signs.starts_with_number(@parts[at])
+}
 
 // Puts one space between each token and the next.
 pub fn Tokens.excerpt(self, start: Size, end: Size) -> Text {
+  require start <= end <= @size()
+
+  // An excerpt reads as it did in its text, unless it parts a sign from its number.
+  claim if not (@is_number_from(end) and has_closing_sign(@stems(start, end))) {
+    stems(result) == @stems(start, end)
+  }
+
   var chars = List<Char>()
   for at in start..end {
+    invariant if at == start { chars.is_empty() } else { tokens_in(chars) == @parts[start..at] }
+
+    proof space_splits_tokens(chars, @parts[at])
+    proof token_is_not_split(@parts[at])
     if at > start { chars.push(' ') }
     chars.extend(@parts[at])
   }
 
+  proof number_only_matters_to_signs(@parts[start..end], @is_number_from(end))
   text_of(chars)
 }
-
-pub fn Tokens.text(self, at: Size) -> Text { text_of(@parts[at]) }
 
 // Drops the decoration that the first token starts with.
 pub fn trim_start(text: Str) -> Text {
@@ -131,6 +205,7 @@ pub fn trim_start(text: Str) -> Text {
 
   chars = text.char_list()
   end = chars.find_where(char => char.is_space()) else chars.size
+  proof leaders_are_ignored(chars[..end], chars[end..])
   text_of(without_leaders(chars[..end]) + chars[end..])
 }
 
@@ -140,7 +215,7 @@ pub fn trim_end(text: Str, should_drop: fn(Char) -> Bool) -> Text {
 
   var chars = text.char_list()
   while chars.last() is some(last) and is_trailer(last) and should_drop(last) {
-    proof trailer_is_ignored(chars[..chars.size - 1], last)
+    proof trailer_is_ignored(chars[..chars.size - 1], last, false)
     _ = chars.pop()
   }
 
@@ -156,6 +231,8 @@ pub fn join(pieces: [Text], mark: Mark) -> Text {
     any piece in pieces { stems(piece).has(stem) }
   }
 
+  claim every piece in pieces { is_cut_from(piece, result) }
+
   var chars = List<Char>()
   for at, piece in pieces {
     invariant if at == 0 { chars.is_empty() }
@@ -163,10 +240,13 @@ pub fn join(pieces: [Text], mark: Mark) -> Text {
       any done in pieces { stems(done).has(stem) }
     }
 
+    invariant every done in 0..at {
+      every stem in stems(pieces[done]) { stems_in(chars).has(stem) }
+    }
+
     if at > 0 {
-      proof trailer_is_ignored(chars, mark)
+      proof mark_splits_stems(chars, mark, piece.chars.remaining())
       chars.push(mark)
-      proof space_splits_stems(chars, piece.chars.remaining())
       chars.push(' ')
     }
 

@@ -4,21 +4,149 @@ proof fn space_splits_tokens(before: [Char], after: [Char]) {
   claim tokens_in(before + [' '] + after) == tokens_in(before) + tokens_in(after)
 }
 
-proof fn space_splits_stems(before: [Char], after: [Char]) {
-  claim stems_in(before + [' '] + after) == stems_in(before) + stems_in(after)
+proof fn token_is_not_split(token: [Char]) {
+  require not token.any(char => char.is_space())
+  claim tokens_in(token) == [token]
+}
 
-  space_splits_tokens(before, after)
+proof fn lookahead_splits(before: [List<Char>], after: [List<Char>], next: Bool) {
+  claim is_number_next(before + after, next) == is_number_next(before, is_number_next(after, next))
+
+  if before.size > 0 {
+    prove (before + after)[1..] == before[1..] + after
+    lookahead_splits(before[1..], after, next)
+  }
+}
+
+proof fn stems_split(before: [List<Char>], after: [List<Char>], next: Bool) {
+  claim stems_of(before + after, next)
+    == stems_of(before, is_number_next(after, next)) + stems_of(after, next)
+  decreases after.size
+
+  if after.last() is some(last) {
+    rest = after[..after.size - 1]
+    prove rest + [last] == after
+    prove (before + after)[..before.size + after.size - 1] == before + rest
+    lookahead_splits(rest, [last], next)
+    stems_split(before, rest, is_number_next([last], next))
+  }
+}
+
+proof fn stems_grow(parts: [List<Char>], at: Int) {
+  require 0 <= at < parts.size
+
+  spec next = is_number_next(parts[at + 1..], false)
+  claim stems_of(parts[..at + 1], next)
+    == stems_of(parts[..at], is_number_next(parts[at..], false)) + token_stems(parts[at], next)
+
+  prove [parts[at]] + parts[at + 1..] == parts[at..]
+  prove parts[..at + 1][..at] == parts[..at]
+  lookahead_splits([parts[at]], parts[at + 1..], false)
+}
+
+pub proof fn runs_join(pieces: Tokens, start: Int, middle: Int, end: Int) {
+  require 0 <= start <= middle <= end <= pieces.size()
+  claim pieces.stems(start, end) == pieces.stems(start, middle) + pieces.stems(middle, end)
+
+  parts = pieces.parts
+  prove parts[start..middle] + parts[middle..end] == parts[start..end]
+  prove parts[middle..end] + parts[end..] == parts[middle..]
+  lookahead_splits(parts[middle..end], parts[end..], false)
+  stems_split(parts[start..middle], parts[middle..end], pieces.is_number_from(end))
+}
+
+pub proof fn run_has_no_new_stem(pieces: Tokens, start: Int, end: Int) {
+  require 0 <= start <= end <= pieces.size()
+  claim every stem in pieces.stems(start, end) { pieces.stems(0, pieces.size()).has(stem) }
+
+  runs_join(pieces, 0, start, end)
+  runs_join(pieces, 0, end, pieces.size())
+}
+
+proof fn empty_tokens_are_ignored(parts: [List<Char>], next: Bool) {
+  claim stems_of(parts.filter(token => token.size > 0), next) == stems_of(parts, next)
+
+  if parts.last() is some(last) {
+    empty_tokens_are_ignored(parts[..parts.size - 1], is_number_next([last], next))
+  }
+}
+
+proof fn number_only_matters_to_signs(parts: [List<Char>], next: Bool) {
+  claim if not has_closing_sign(stems_of(parts, next)) {
+    stems_of(parts, next) == stems_of(parts, false)
+  }
+
+  if parts.last() is some(last) {
+    number_only_matters_to_signs(parts[..parts.size - 1], is_number_next([last], next))
+  }
 }
 
 proof fn trailer_joins_last_token(chars: [Char], trailer: Char) {
   require is_trailer(trailer)
-  claim tokens_in(chars + [trailer]).map(token => stem_of(token))
-    == tokens_in(chars).map(token => stem_of(token))
+
+  spec parts = tokens_in(chars)
+  claim parts.size > 0
+  claim tokens_in(chars + [trailer])
+    == parts[..parts.size - 1] + [parts[parts.size - 1] + [trailer]]
 }
 
-proof fn trailer_is_ignored(chars: [Char], trailer: Char) {
+proof fn trailer_follows_leaders(token: [Char], trailer: Char) {
   require is_trailer(trailer)
-  claim stems_in(chars + [trailer]) == stems_in(chars)
+  claim bare_of(token + [trailer]) == bare_of(token) + [trailer]
+    or (bare_of(token + [trailer]).size == 0 and bare_of(token).size == 0)
+}
+
+proof fn trailer_keeps_stem(token: [Char], trailer: Char, next: Bool) {
+  require is_trailer(trailer), not next or trailer is ':' | ','
+  claim token_stems(token + [trailer], next) == token_stems(token, false)
+
+  trailer_follows_leaders(token, trailer)
+}
+
+proof fn trailer_is_no_number(token: [Char], trailer: Char, next: Bool) {
+  require is_trailer(trailer), not next or trailer is ':' | ','
+  claim is_number_next([token + [trailer]], next) == is_number_next([token], false)
+
+  prove not signs.is_number_start(trailer) by {
+    cases trailer is '…'
+    cases trailer is '›'
+    cases trailer is '→'
+  }
+}
+
+// A number that comes next makes a sign of the trailer >, but not of a mark.
+proof fn trailer_is_ignored(chars: [Char], trailer: Char, next: Bool) {
+  require is_trailer(trailer), not next or trailer is ':' | ','
+  claim stems_of(tokens_in(chars + [trailer]), next) == stems_in(chars)
 
   trailer_joins_last_token(chars, trailer)
+  parts = tokens_in(chars)
+  trailer_keeps_stem(parts[parts.size - 1], trailer, next)
+  trailer_is_no_number(parts[parts.size - 1], trailer, next)
+}
+
+proof fn mark_splits_stems(before: [Char], mark: Mark, after: [Char]) {
+  claim stems_in(before + [mark] + [' '] + after) == stems_in(before) + stems_in(after)
+
+  space_splits_tokens(before + [mark], after)
+  stems_split(tokens_in(before + [mark]), tokens_in(after), false)
+  trailer_is_ignored(before, mark, is_number_next(tokens_in(after), false))
+}
+
+proof fn bare_has_no_leaders(token: [Char]) { claim bare_of(bare_of(token)) == bare_of(token) }
+
+proof fn first_token_splits(token: [Char], rest: [Char]) {
+  require not token.any(char => char.is_space()), rest.size == 0 or rest[0].is_space()
+  claim tokens_in(token + rest) == [token] + tokens_in(rest)[1..]
+}
+
+proof fn leaders_are_ignored(token: [Char], rest: [Char]) {
+  require not token.any(char => char.is_space()), rest.size == 0 or rest[0].is_space()
+  claim stems_in(bare_of(token) + rest) == stems_in(token + rest)
+
+  bare_has_no_leaders(token)
+  first_token_splits(token, rest)
+  first_token_splits(bare_of(token), rest)
+  stems_split([token], tokens_in(rest)[1..], false)
+  stems_split([bare_of(token)], tokens_in(rest)[1..], false)
 }
