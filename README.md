@@ -47,9 +47,10 @@ NOTES.md says what counts as the same place and the same sound, and how labels a
 Proved, for any site, given its links' destinations and how each wording sounds:
 - A link gets a label or goes to a person exactly if it sounds like a link to a different destination on its page. So links that share a destination never put each other in conflict, and no conflict is missed.
 - A proposed label doesn't sound like the present wording or the proposed label of any link to another destination on its page. So any of a page's proposals can be adopted without the others.
-- A proposed label has only words from its link and that link's headings, spelled as they are there. That follows from how labels are cut and joined, so no check on it can stop a report. That a label begins with its link's wording, and adds something to it, is only tested.
+- A proposed label has only words from its link and that link's headings, spelled as they are there. Comparison signs count as words, so no cut or join makes one out of decoration. That follows from how labels are cut and joined, so no check on it can stop a report. That a label begins with its link's wording, and adds something to it, is only tested.
+- A proposed label has every word and comparison sign of its link's wording. Its other words each come from a heading that either has no sign, or has all of its words and signs in the label. Their order, and how often each appears, are only tested.
 - The audit that the report is printed from has each of those verdicts once, with its own link and number, under its own page, sound and place. Each conflict has at least two places, and the counts of links and pages checked are right. The proof stops before the audit is turned into text.
-- Shortening leaves a heading whole if a negation is found in it. Finding one is only tested.
+- Shortening leaves a heading whole if a negation or a comparison sign is found in it. Finding them is only tested.
 - Shared problems are in order of how many pages they list, and each lists at least two.
 
 These proofs are about runs that finish. They don't rule out a crash, as from running out of memory. Indexes and sums are checked at run time, and so is that Python gives one answer for each href.
@@ -57,11 +58,12 @@ These proofs are about runs that finish. They don't rule out a crash, as from ru
 Only tested, on examples and on generated inputs:
 - Reading the extract, and resolving addresses in Python, which decides what the same destination is. Generated addresses are respelled and changed in the ways that NOTES.md lists, and their paths are compared with a model of how a browser follows them.
 - Finding the spoken words between a text's spaces, and deciding what sounds alike. Every emoji, compatibility character and digit is tried.
+- Telling a comparison sign from decoration, and that a printed label has just the signs of its wording and headings, in order and as they're written. These are compared with a plain model.
 - That a link gets a short label when its headings allow one, and goes to a person when they don't. This is compared with a plain model of the rules in NOTES.md. Those try at most three labels for a link, so it can go to a person though a longer one is free.
 - That every label in the report has all of a heading with a negation, or none of it.
 - The printed report, with its totals of conflicts, labels and links for a person, and the exit code. These are compared with a plain model. That printing a label keeps its words is tested too.
 - Which pages share a problem, the order of ties, and the label shown with its count of pages. These are compared with a plain model too.
 
-A long heading is cut to a short phrase unless it has a negation, such as "not", "nobody" or "mustn't". That rule can't catch every negative meaning: a cut can still drop a word such as "avoid" or "cancelled". Nothing checks that a label reads well, so read it before you adopt it.
+A long heading is cut to a short phrase unless it has a comparison sign or a negation, such as "not", "nobody" or "mustn't". That rule can't catch every negative meaning: a cut can still drop a word such as "avoid" or "cancelled". Nothing checks that a label reads well, so read it before you adopt it.
 
 A comparison sign is heard, and a label keeps it, as in "More: ≤ 5 years". Since "More >" is common, `<` and `>` only count as signs before a digit or a currency sign. That's a guess: "< five years" and "< -5 °C" still lose their sign, and a decorative one before a number, as in "< 2026 archive", is heard and kept. Other symbols, such as ≠ and ⩽, are silent.

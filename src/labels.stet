@@ -20,12 +20,37 @@ pub spec fn is_taken_from(text: Str, link: Link) -> Bool {
   }
 }
 
+// The label has every word of the link's wording. Whatever else it has comes from a heading, and if
+// that heading has a comparison sign, the label has every word of that too.
+pub spec fn keeps_signs(label: Str, link: Link) -> Bool {
+  has_all_words(label, link.text) and every stem in stems(label) {
+    stems(link.text).has(stem) or any heading in link.headings {
+      stems(heading).has(stem) and (not has_sign(heading) or has_all_words(label, heading))
+    }
+  }
+}
+
+spec fn has_all_words(label: Str, text: Str) -> Bool {
+  every word in spoken(text) { spoken(label).has(word) }
+}
+
+pub spec fn is_true_to(label: Str, link: Link) -> Bool {
+  is_taken_from(label, link) and keeps_signs(label, link)
+}
+
+// The text is one of the link's headings, or a piece of one that has no sign.
+spec fn stands_for_heading(text: Str, link: Link) -> Bool {
+  any heading in link.headings {
+    is_cut_from(text, heading) and (not has_sign(heading) or spoken(text) == spoken(heading))
+  }
+}
+
 // Returns each link's drafts, best first. A link has none if its headings don't set it apart from
 // every link that leads somewhere else.
 pub fn draft(alike: [Link]) -> List<List<Text>> {
   claim result.size == alike.size
   claim every at in 0..alike.size {
-    every text in result[at] { is_taken_from(text, alike[at]) }
+    every text in result[at] { is_true_to(text, alike[at]) }
   }
 
   contexts = alike.map(link => useful_headings(link))
@@ -36,7 +61,7 @@ pub fn draft(alike: [Link]) -> List<List<Text>> {
   var drafts = List<List<Text>>()
   for at, link in alike {
     invariant every done in 0..at {
-      every text in drafts[done] { is_taken_from(text, alike[done]) }
+      every text in drafts[done] { is_true_to(text, alike[done]) }
     }
 
     needed = needed_levels(trails[at], link.destination, tallies)
@@ -50,7 +75,7 @@ pub fn draft(alike: [Link]) -> List<List<Text>> {
 
 // Returns the headings, nearest first, apart from those that would add nothing to the link's text.
 fn useful_headings(link: Link) -> List<Heading> {
-  claim every heading in result { is_taken_from(heading.text, link) }
+  claim every heading in result { stands_for_heading(heading.text, link) }
 
   wording = speech.sound(link.text)
   link.headings.reversed()
@@ -110,8 +135,8 @@ fn drafts_for(
   needed: [Size],
   vocabulary: Vocabulary,
 ) -> List<Text> {
-  proved require every heading in context { is_taken_from(heading.text, link) }
-  claim every text in result { is_taken_from(text, link) }
+  proved require every heading in context { stands_for_heading(heading.text, link) }
+  claim every text in result { is_true_to(text, link) }
 
   whole = needed.map(level => context[level].text)
   var drafts: List<Text> = [
@@ -129,10 +154,30 @@ fn drafts_for(
 
 // The link's own words come first, so that someone who uses voice control can still say them.
 fn label(link: Link, nearest_first: [Text]) -> Text {
-  proved require every heading in nearest_first { is_taken_from(heading, link) }
-  claim is_taken_from(result, link)
+  proved require every heading in nearest_first { stands_for_heading(heading, link) }
+  claim is_true_to(result, link)
 
-  tokens.join([tidy(link.text), tokens.join(nearest_first.reversed(), ',')], ':')
+  parts = [tidy(link.text), tokens.join(nearest_first.reversed(), ',')]
+  joined = tokens.join(parts, ':')
+  spec wording = parts[0]
+  spec headings = parts[1]
+  prove is_cut_from(wording, joined) and is_cut_from(headings, joined)
+  prove every heading in nearest_first { is_cut_from(heading, headings) }
+  proof whole_has_all_words(wording, joined)
+  prove every heading in nearest_first { has_all_words(joined, heading) } by {
+    whole_has_all_words(heading, joined)
+  }
+
+  prove every stem in stems(headings) {
+    any heading in nearest_first { stems(heading).has(stem) }
+  }
+
+  joined
+}
+
+proof fn whole_has_all_words(piece: Str, whole: Str) {
+  require is_cut_from(piece, whole)
+  claim has_all_words(whole, piece)
 }
 
 // Drops extra spaces, and decoration at either end, as in "» Read more…".

@@ -1,6 +1,6 @@
 // Decides what happens to each link on a page. The promises about conflicts and labels are here.
 import ./clashes { Choice }
-import ./labels { is_taken_from }
+import ./labels { is_taken_from, is_true_to, keeps_signs }
 import ./pages { Link }
 import ./speech { sound }
 import ./tokens
@@ -37,6 +37,11 @@ pub fn decide(links: [Link]) -> List<Remedy?> {
   // Nor is any of its words respelled, or split, or run together with another.
   claim every at in 0..links.size {
     if result[at] is some(:relabel(label)) { is_taken_from(label, links[at]) }
+  }
+
+  // It drops no comparison sign from its wording, or from a heading that it uses.
+  claim every at in 0..links.size {
+    if result[at] is some(:relabel(label)) { keeps_signs(label, links[at]) }
   }
 
   // Whichever proposals are adopted, none of them sounds like a link to somewhere else.
@@ -84,14 +89,14 @@ fn obstacle(link: Link) -> Reason? {
 // Each link's drafts are in order of preference.
 fn drafts_for(links: [Link], is_ambiguous: [Bool]) -> List<Draft> {
   claim every draft in result {
-    draft.at < links.size and is_taken_from(draft.label, links[draft.at])
+    draft.at < links.size and is_true_to(draft.label, links[draft.at])
   }
 
   ambiguous = List.filled_by(links.size, at => at).filter(at => is_ambiguous[at])
   var drafts = List<Draft>()
   for _, positions in ambiguous.group_by(at => sound(links[at].text)) {
     invariant every draft in drafts {
-      draft.at < links.size and is_taken_from(draft.label, links[draft.at])
+      draft.at < links.size and is_true_to(draft.label, links[draft.at])
     }
 
     for index, options in labels.draft(positions.map(at => links[at])) {
@@ -152,13 +157,13 @@ fn present_choices(links: [Link]) -> List<Choice> {
 // Returns each link's first label, if it has one.
 fn first_labels(links: [Link], drafts: [Draft]) -> List<Text?> {
   proved require every draft in drafts {
-    draft.at < links.size and is_taken_from(draft.label, links[draft.at])
+    draft.at < links.size and is_true_to(draft.label, links[draft.at])
   }
 
   claim result.size == links.size
   claim every at in 0..links.size {
     if result[at] is some(label) {
-      is_taken_from(label, links[at])
+      is_true_to(label, links[at])
         and any draft in drafts { draft.at == at and draft.label == label }
     }
   }
