@@ -215,6 +215,8 @@ pub fn trim_end(text: Str, should_drop: fn(Char) -> Bool) -> Text {
 
   var chars = text.char_list()
   while chars.last() is some(last) and is_trailer(last) and should_drop(last) {
+    invariant stems_in(chars) == stems(text)
+
     proof trailer_is_ignored(chars[..chars.size - 1], last, false)
     _ = chars.pop()
   }

@@ -118,6 +118,7 @@ proof fn trailer_is_no_number(token: [Char], trailer: Char, next: Bool) {
 proof fn trailer_is_ignored(chars: [Char], trailer: Char, next: Bool) {
   require is_trailer(trailer), not next or trailer is ':' | ','
   claim stems_of(tokens_in(chars + [trailer]), next) == stems_in(chars)
+  claim if not next { stems_in(chars + [trailer]) == stems_in(chars) }
 
   trailer_joins_last_token(chars, trailer)
   parts = tokens_in(chars)
