@@ -13,7 +13,7 @@ type Trail = distinct Int
 type Tally { total: Int = 0, by_destination: Map<Destination, Int> = Map() }
 
 // Each of the text's tokens is written in the link or in one of its headings, apart from the
-// punctuation at that token's end.
+// decoration at that token's start and the punctuation at its end.
 pub spec fn is_taken_from(text: Str, link: Link) -> Bool {
   every stem in stems(text) {
     stems(link.text).has(stem) or any heading in link.headings { stems(heading).has(stem) }
@@ -159,16 +159,10 @@ fn label(link: Link, nearest_first: [Text]) -> Text {
 
   parts = [tidy(link.text), tokens.join(nearest_first.reversed(), ',')]
   joined = tokens.join(parts, ':')
-  spec wording = parts[0]
-  spec headings = parts[1]
-  prove is_cut_from(wording, joined) and is_cut_from(headings, joined)
-  prove every heading in nearest_first { is_cut_from(heading, headings) }
-  proof whole_has_all_words(wording, joined)
-  prove every heading in nearest_first { has_all_words(joined, heading) } by {
-    whole_has_all_words(heading, joined)
-  }
-
-  prove every stem in stems(headings) {
+  prove every heading in nearest_first { is_cut_from(heading, parts[1]) }
+  proof whole_has_all_words(parts[0], joined)
+  prove every heading in nearest_first { has_all_words(joined, heading) }
+  prove every stem in stems(parts[1]) {
     any heading in nearest_first { stems(heading).has(stem) }
   }
 
@@ -198,7 +192,7 @@ fn tidy(text: Str) -> Text {
     invariant start <= end <= pieces.size() and not pieces.is_number_from(end)
     invariant spoken_in(pieces.stems(start, end)) == spoken(text)
 
-    proof words_join(pieces, start, end - 1, end)
+    proof words_join(pieces, start, end - 1, end)  // As above, a silent token takes no word away.
     end -= 1
   }
 

@@ -38,6 +38,7 @@ spec fn is_number_next(parts: [List<Char>], is_before_number: Bool) -> Bool {
   signs.is_number_start(first)
 }
 
+// This is `without_leaders` for a proof's tokens, which can be of any size.
 spec fn bare_of(token: [Char]) -> List<Char> {
   end = token.find_where(char => not is_leader(char)) else token.size
   if token.get(end) is some('≤' | '≥') { return token[end..] }
@@ -111,9 +112,7 @@ fn ends_in_sign(bare: [Char], rest: [[Char]]) -> Bool {
 fn starts_with_number(parts: [[Char]]) -> Bool {
   claim result == is_number_next(parts, false)
 
-  for at, token in parts {
-    invariant is_number_next(parts, false) == is_number_next(parts[at..], false)
-
+  for token in parts {
     if not signs.is_blank(token) { return signs.starts_with_number(token) }
   }
 
@@ -162,16 +161,6 @@ pub fn Tokens.ends_in_sign(self, at: Size) -> Bool {
 pub fn Tokens.is_number(self, at: Size) -> Bool {
   require at < @size()
   claim if @is_number_from(at) { result or @is_number_from(at + 1) }
-
-  prove @parts[at..][1..] == @parts[at + 1..]
-  prove is_number_next(@parts[at..], false)
-      == if signs.first_shown(@parts[at]) is some(first) {
-        signs.is_number_start(first)
-      } else {
-        is_number_next(@parts[at + 1..], false)
-      } by {
-    unfold is_number_next(@parts[at..], false)
-  }
 
   signs.starts_with_number(@parts[at])
 }

@@ -12,10 +12,7 @@ proof fn token_is_not_split(token: [Char]) {
 proof fn lookahead_splits(before: [List<Char>], after: [List<Char>], next: Bool) {
   claim is_number_next(before + after, next) == is_number_next(before, is_number_next(after, next))
 
-  if before.size > 0 {
-    prove (before + after)[1..] == before[1..] + after
-    lookahead_splits(before[1..], after, next)
-  }
+  if before.size > 0 { lookahead_splits(before[1..], after, next) }
 }
 
 proof fn stems_split(before: [List<Char>], after: [List<Char>], next: Bool) {
@@ -25,8 +22,6 @@ proof fn stems_split(before: [List<Char>], after: [List<Char>], next: Bool) {
 
   if after.last() is some(last) {
     rest = after[..after.size - 1]
-    prove rest + [last] == after
-    prove (before + after)[..before.size + after.size - 1] == before + rest
     lookahead_splits(rest, [last], next)
     stems_split(before, rest, is_number_next([last], next))
   }
@@ -38,10 +33,6 @@ proof fn stems_grow(parts: [List<Char>], at: Int) {
   spec next = is_number_next(parts[at + 1..], false)
   claim stems_of(parts[..at + 1], next)
     == stems_of(parts[..at], is_number_next(parts[at..], false)) + token_stems(parts[at], next)
-
-  prove [parts[at]] + parts[at + 1..] == parts[at..]
-  prove parts[..at + 1][..at] == parts[..at]
-  lookahead_splits([parts[at]], parts[at + 1..], false)
 }
 
 pub proof fn runs_join(pieces: Tokens, start: Int, middle: Int, end: Int) {
@@ -49,8 +40,6 @@ pub proof fn runs_join(pieces: Tokens, start: Int, middle: Int, end: Int) {
   claim pieces.stems(start, end) == pieces.stems(start, middle) + pieces.stems(middle, end)
 
   parts = pieces.parts
-  prove parts[start..middle] + parts[middle..end] == parts[start..end]
-  prove parts[middle..end] + parts[end..] == parts[middle..]
   lookahead_splits(parts[middle..end], parts[end..], false)
   stems_split(parts[start..middle], parts[middle..end], pieces.is_number_from(end))
 }
@@ -90,28 +79,16 @@ proof fn trailer_joins_last_token(chars: [Char], trailer: Char) {
     == parts[..parts.size - 1] + [parts[parts.size - 1] + [trailer]]
 }
 
-proof fn trailer_follows_leaders(token: [Char], trailer: Char) {
-  require is_trailer(trailer)
-  claim bare_of(token + [trailer]) == bare_of(token) + [trailer]
-    or (bare_of(token + [trailer]).size == 0 and bare_of(token).size == 0)
-}
-
 proof fn trailer_keeps_stem(token: [Char], trailer: Char, next: Bool) {
   require is_trailer(trailer), not next or trailer is ':' | ','
   claim token_stems(token + [trailer], next) == token_stems(token, false)
-
-  trailer_follows_leaders(token, trailer)
 }
 
 proof fn trailer_is_no_number(token: [Char], trailer: Char, next: Bool) {
   require is_trailer(trailer), not next or trailer is ':' | ','
   claim is_number_next([token + [trailer]], next) == is_number_next([token], false)
 
-  prove not signs.is_number_start(trailer) by {
-    cases trailer is '…'
-    cases trailer is '›'
-    cases trailer is '→'
-  }
+  prove not signs.is_number_start(trailer)
 }
 
 // A number that comes next makes a sign of the trailer >, but not of a mark.
