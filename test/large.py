@@ -45,3 +45,9 @@ starts = ["//", "//a:", "//[", "//a@", "/", "?", "#", "mailto:", "mailto:?cc=", 
 for filling in [pasted] + [piece * 100_000 for piece in ["a", "é.", "%C3%9F", "/..", "/", "&"]]:
     links = [link("Go", start + filling, filling) for start in starts] + [link(filling, "a")]
     assert audit([("odd/", links)], timeout=20)[0].startswith("Checked 12 links")
+
+for piece in ["<", "< ", "<= ", "≤", "<5", "> 5 ", "•", " ", "\u200e ", "<\u200e"]:
+    band = f"Pay < {piece * 100_000} > 5 years"
+    report = audit([("odd/", [link("Go", "a", band), link("Go", "b", "Leave")])], timeout=20)
+    shown = " ".join(band.replace("\u200e", "").split())
+    assert f'        Proposed label: "Go: {shown}"' in report, piece
