@@ -1,10 +1,7 @@
 # Notes
 
 ## Open questions
-- **Should ´, ` and ′ count as apostrophes?** The rule names straight and curly ones, so a heading with "mustn´t" can still be cut, and lose its negation.
-- **Should more labels be tried before a link goes to a person?** At most three are. So "More" under "Staff" > "HR" > "Pay" goes to a person if other links say "More pay" and "More HR pay", though "More: Staff, HR, Pay" is free. Another link's unused fallback also counts as taken: a link under "Pay rates" goes to a person beside one under "Pay" > "Rates". Trying more would give fewer referrals, but labels that are easier to confuse.
-- **Should a cut compare headings by sound?** It compares their written words, so beside "Phase 2 for staff", "Guide to phase two for managers" is cut to "phase two", which describes both. Comparing by sound would leave more headings whole.
-- **Does the intranet have links that only a script tells apart?** Six "Details" links that all have `href="#"` count as one place, and aren't reported. They could go to a person. And pages whose addresses differ only after a `#`, such as `/#/hr` and `/#/it`, are merged into one.
+None.
 
 ## Rules that must always hold
 1. Links that go to the same place are never reported as conflicting with each other.

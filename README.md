@@ -59,11 +59,17 @@ Only tested, on examples and on generated inputs:
 - Reading the extract, and resolving addresses in Python, which decides what the same destination is. Generated addresses are respelled and changed in the ways that NOTES.md lists, and their paths are compared with a model of how a browser follows them.
 - Finding the spoken words between a text's spaces, and deciding what sounds alike. Every emoji, compatibility character and digit is tried.
 - Telling a comparison sign from decoration, and that a printed label has just the signs of its wording and headings, in order and as they're written. These are compared with a plain model.
-- That a link gets a short label when its headings allow one, and goes to a person when they don't. This is compared with a plain model of the rules in NOTES.md. Those try at most three labels for a link, so it can go to a person though a longer one is free.
+- That a link gets a short label when its headings allow one, and goes to a person when they don't. This is compared with a plain model of the rules in NOTES.md.
 - That every label in the report has all of a heading with a negation, or none of it.
 - The printed report, with its totals of conflicts, labels and links for a person, and the exit code. These are compared with a plain model. That printing a label keeps its words is tested too.
 - Which pages share a problem, the order of ties, and the label shown with its count of pages. These are compared with a plain model too.
 
-A long heading is cut to a short phrase unless it has a comparison sign or a negation, such as "not", "nobody" or "mustn't". That rule can't catch every negative meaning: a cut can still drop a word such as "avoid" or "cancelled". Nothing checks that a label reads well, so read it before you adopt it.
-
-A comparison sign is heard, and a label keeps it, as in "More: ≤ 5 years". Since "More >" is common, `<` and `>` only count as signs before a digit or a currency sign. That's a guess: "< five years" and "< -5 °C" still lose their sign, and a decorative one before a number, as in "< 2026 archive", is heard and kept. Other symbols, such as ≠ and ⩽, are silent.
+## Limits
+- Check by hand any links that only a script tells apart. Several with `href="#"` count as one place, and aren't reported.
+- Pages whose addresses differ only after a `#`, such as `/#/hr` and `/#/it`, count as one page, so check those by hand too.
+- A comparison sign is heard, and a label keeps it, as in "More: ≤ 5 years". Since "More >" is common, `<` and `>` only count as signs before a digit or a currency sign. That's a guess: "< five years" and "< -5 °C" still lose their sign, and a decorative one before a number, as in "< 2026 archive", is heard and kept. Other symbols, such as ≠ and ⩽, are silent.
+- A long heading is cut to a short phrase unless it has a comparison sign or a negation, such as "not", "nobody" or "mustn't". That rule can't catch every negative meaning: a cut can still drop a word such as "avoid" or "cancelled".
+- ´, \` and ′ aren't apostrophes, so a heading with "mustn´t" can be cut.
+- A cut compares headings by their written words, so beside "Phase 2 for staff", "Guide to phase two for managers" is cut to "phase two", which describes both.
+- At most three labels are tried for a link, and another link's unused one counts as taken, so a link can go to a person though a longer label is free. That's better than a label that's easy to confuse.
+- Nothing checks that a label reads well, so read it before you adopt it.
