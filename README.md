@@ -47,7 +47,7 @@ NOTES.md says what counts as the same place and the same sound, and how labels a
 Proved, for any site, given its links' destinations and how each wording sounds:
 - A link gets a label or goes to a person exactly if it sounds like a link to a different destination on its page. So links that share a destination never put each other in conflict, and no conflict is missed.
 - A proposed label doesn't sound like the present wording or the proposed label of any link to another destination on its page. So any of a page's proposals can be adopted without the others.
-- A proposed label has only words from its link and that link's headings, spelled as they are there. Comparison signs count as words, so no cut or join makes one out of decoration. That follows from how labels are cut and joined, so no check on it can stop a report. That a label begins with its link's wording, and adds something to it, is only tested.
+- A proposed label has only words from its link and that link's headings, spelled as they are there. Comparison signs count as words. That follows from how labels are cut and joined, so no check on it can stop a report. That a label begins with its link's wording, and adds something to it, is only tested.
 - A proposed label has every word and comparison sign of its link's wording. Its other words each come from a heading that either has no sign, or has all of its words and signs in the label. Their order, and how often each appears, are only tested.
 - The audit that the report is printed from has each of those verdicts once, with its own link and number, under its own page, sound and place. Each conflict has at least two places, and the counts of links and pages checked are right. The proof stops before the audit is turned into text.
 - Shortening leaves a heading whole if a negation or a comparison sign is found in it. Finding them is only tested.
