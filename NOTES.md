@@ -10,8 +10,11 @@ None.
 4. A proposed label never sounds like another destination's label on that page, whether that's its present wording or its proposed one.
 5. Links that their headings can't tell apart go to a person, and get no made-up difference.
 6. A shared problem counts each page once, and the fix that helps the most pages comes first.
-7. A heading with a negation is never cut, in any label that the report shows. It appears whole, or not at all.
-8. No label in the report drops a comparison sign from its wording, or from a heading that it uses. Each is kept as it's written there, and a heading that has one is never cut.
+7. A heading with a negation is never cut, in any label that the report proposes. It appears whole, or not at all.
+8. No label that the report proposes drops a comparison sign from its wording, or from a heading that it uses. Each is kept as it's written there, and a heading that has one is never cut.
+9. Whichever accepted fixes and proposals are adopted, none of their labels sounds like a link to another place on any page that it reaches. A proposal reaches only the pages that it's proposed on.
+10. A fix is refused only for a real clash, and a refused or unused fix rewords nothing.
+11. No conflict that the accepted fixes leave is missed. With `--fixes`, rules 1 to 8 are about the site with those fixes made.
 
 ## Other rules
 The extract
@@ -51,3 +54,16 @@ Shared problems
 - A problem is shared if the link is in a conflict on two or more pages. Ties are in the order that the pages' conflicts first list them.
 - Jumps to the same fragment count as one link across pages. But if other pages' conflicts have that wording for that very page and fragment, the jump counts with those.
 - The label shown is the one proposed on the most pages, and the first listed if several tie. It has been checked against only those pages.
+
+The office's fixes
+- A fix reaches every link whose present wording sounds like its `text` and that leads to its `to`, in a conflict or not. So one fix never reaches a link by way of another's label.
+- `to` is compared as destinations are. On the page that it names, it means the matching jump. A bare `#fragment` means that jump on every page, so it doesn't reach an href that a page's `base` sends elsewhere. No fix can reach an invalid address.
+- A fix's `page` is read like an extract's `url`, and a null one is the same as none.
+- A fix's label needs a spoken word. The rules on a label's words, negations and signs don't apply to it.
+- Blank lines and unknown fields are skipped, though a blank line counts in the line numbers. Any other bad line stops the run, with "fixes line N" and no report. The fixes are read before the extract.
+- A fix clashes on a page that it reaches if its label sounds like the present wording of a link there to another place, even one that a fix would reword, or like the label of any fix, accepted or not, that reaches such a link. One clash refuses it everywhere. A fix that reaches no link is unused, and any other is accepted.
+- Each page that a fix clashes on is listed once, in the extract's order, with its first clashing link, or if there's none, its first clashing line.
+- A fix helps a page if a link that it reaches there is in a conflict today.
+- Several fixes may reach one link, as alternatives. The rest of the report is the same whichever accepted one is made.
+- A proposal avoids both the old wording and every accepted label of a link to another place on its page. A refused fix's label is still free.
+- The fixes' counts have commas, as in "1,200 accepted". A line's number has none, like a link's.
