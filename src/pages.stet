@@ -44,13 +44,21 @@ pub fn Site.add_line(edit self, line: [u8]) {
   }
 }
 
-fn page_address(absolute: Str) -> Text? {
+pub fn page_address(absolute: Str) -> Text? {
   url = try urls.resolve_one("", absolute)
   if url.is_page() { url.address } else { none }
 }
 
 fn destination_from(own_address: Str, href: Str, target: Url?) -> Destination {
   url = target else return :invalid(href.trim())
-  if url.address == own_address { return :jump(url.fragment) }
+  Destination.at(url).seen_from(own_address)
+}
+
+pub fn Destination.at(take url: Url) -> Destination {
   if url.is_page() { :page(url) } else { :action(url) }
+}
+
+// A link to its own page is a jump.
+pub fn Destination.seen_from(take self, address: Str) -> Destination {
+  if self is :page(url) and url.address == address { :jump(url.fragment) } else { self }
 }

@@ -1,0 +1,40 @@
+// Reads the office's own rewordings, which have a line of JSON each.
+import json { Json }
+import ./pages { Destination, InvalidLine }
+import ./speech { Sound }
+import ./urls
+
+pub data Fix { line: Int, target: Target, label: Text }
+
+// The links that sound like `sound` and lead to `to`, on the page at `page`, or else on every page.
+pub data Target { sound: Sound, to: Destination, page: Text? }
+
+data WrittenFix is Json { text: Text, to: Text, label: Text, page: Text? }
+
+// Returns none for a blank line.
+pub fn parse(line: [u8], number: Int) -> Fix? {
+  if line.trim().is_empty() { return none }
+  written = json.decode<WrittenFix>(line) catch e { fail InvalidLine { reason: "{e}" } }
+  to = destination_of(written.to)
+    else fail InvalidLine { reason: `"to": must be an absolute address or a #fragment` }
+  page = written.page.map(url => pages.page_address(url))
+  if page is some(none) {
+    fail InvalidLine { reason: `"page": must be a page's absolute address` }
+  }
+
+  if speech.is_silent(written.label) {
+    fail InvalidLine { reason: `"label": must have a spoken word` }
+  }
+
+  target = Target { sound: speech.sound(written.text), to, page: page else none }
+  Fix { line: number, target, label: written.label }
+}
+
+fn destination_of(to: Str) -> Destination? {
+  // A fragment has the same standard spelling on any page.
+  if to.trim().starts_with("#") {
+    return :jump((try urls.resolve_one("file:///", to)).fragment)
+  }
+
+  Destination.at(try urls.resolve_one("", to))
+}
