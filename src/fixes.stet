@@ -1,8 +1,10 @@
-// Reads the office's own rewordings, which have a line of JSON each.
+// Reads the office's own rewordings, which have a line of JSON each, and finds the links that they
+// reach.
 import json { Json }
+import ./clashes { Choice }
 import ./pages { Destination, InvalidLine }
 import ./speech { Sound }
-import ./urls
+import ./urls { Url }
 
 pub data Fix { line: Int, target: Target, label: Text }
 
@@ -37,4 +39,31 @@ fn destination_of(to: Str) -> Destination? {
   }
 
   Destination.at(try urls.resolve_one("", to))
+}
+
+// Returns the positions of a page's links under each of the wanted targets that covers any. It
+// looks up each link's few targets, so the time doesn't depend on how many fixes there are.
+pub fn links_by_target<T>(
+  address: Str,
+  links: [Choice],
+  wanted: Map<Target, T>,
+) -> Map<Target, List<Size>> {
+  var found = Map<Target, List<Size>>()
+  for at, link in links {
+    for target in targets_of(address, link) {
+      if wanted.has(target) { found.get_or_insert(target, []).push(at) }
+    }
+  }
+
+  found
+}
+
+// Returns every way that a fix could name this link.
+fn targets_of(address: Str, link: Choice) -> List<Target> {
+  var places: List<Destination> = [link.destination]
+  if link.destination is :jump(fragment) { places.push(:page(Url { address, fragment })) }
+  places.flat_map(to => [
+    Target { sound: link.sound, to, page: none },
+    Target { sound: link.sound, to, page: address },
+  ])
 }

@@ -1,19 +1,11 @@
 // These tests run the real main, and the real Python, on a simulated machine.
-import json
 import tasks
 import server/scenarios { CommandResult, run_command, start_command }
 import ./report_model { Row }
 import ./sample_headings { Negation, heading_with, spellings_of }
+import ./samples { link, page }
 import ./sign_model { Scrap, signs_in }
 import ./speech
-
-fn link(text: Str, href: Str, headings: [Text] = []) -> Text {
-  json.object().text("text", text).text("href", href).texts("headings", headings).finish()
-}
-
-fn page(path: Str, links: [Text]) -> Text {
-  json.object().text("url", "http://i.test/{path}").raw_list("links", links).finish() + "\n"
-}
 
 fn benefits() -> Text {
   page("hr", [

@@ -145,7 +145,7 @@ fn unambiguous(links: [Link], drafts: [Draft]) -> List<Draft> {
     .map(index => drafts[index])
 }
 
-fn present_choices(links: [Link]) -> List<Choice> {
+pub fn present_choices(links: [Link]) -> List<Choice> {
   claim result.size == links.size
   claim every at in 0..links.size {
     result[at].sound == sound(links[at].text) and result[at].destination == links[at].destination

@@ -1,0 +1,30 @@
+// Writes and reads lines of an extract, and of a file of fixes.
+import json
+import ./fixes { Fix }
+import ./pages { Site }
+
+pub fn link(text: Str, href: Str, headings: [Text] = []) -> Text {
+  json.object().text("text", text).text("href", href).texts("headings", headings).finish()
+}
+
+pub fn page(path: Str, links: [Text]) -> Text {
+  json.object().text("url", "http://i.test/{path}").raw_list("links", links).finish() + "\n"
+}
+
+// A `to` that starts with a slash stands for that page of the site.
+pub fn fix(text: Str, to: Str, label: Str, only_on: Str? = none) -> Text {
+  address: Text = if to.starts_with("/") { "http://i.test{to}" } else { to }
+  var line = json.object().text("text", text).text("to", address).text("label", label)
+  if only_on is some(path) { line = line.text("page", "http://i.test/{path}") }
+  line.finish() + "\n"
+}
+
+pub fn read_site(extract: Str) -> Site {
+  var site = Site.new()
+  for line in extract.lines() { site.add_line(line) }
+  site
+}
+
+pub fn read_fixes(lines: [Text]) -> List<Fix> {
+  List.filled_by(lines.size, at => fixes.parse(lines[at], at + 1) else panic("it isn't blank"))
+}

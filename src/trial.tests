@@ -1,0 +1,45 @@
+import ./samples { fix, link, page, read_fixes, read_site }
+
+fn trial_of(extract: Str, lines: [Text]) -> Trial {
+  Trial.of(read_site(extract), read_fixes(lines))
+}
+
+// Gives the links, the pages and the helped pages.
+fn reach_of(extract: Str, line: Str) -> (Int, Int, Int) {
+  reach = trial_of(extract, [line]).outcomes[0].reach
+  (reach.links, reach.pages, reach.helped_pages)
+}
+
+fn help_pages() -> Text {
+  page("hr", [link("Help", "/help"), link("» HELP", "help#top"), link("Help", "#faq")])
+    + page("it", [link("Help", "/help"), link("Guide", "/help"), link("Guide", "#faq")])
+    + page("help", [link("Help", "#"), link("Help", "#faq"), link("Help", "/it")])
+}
+
+test "a fix reaches the links that sound like it and lead to its place, in a conflict or not" {
+  expect reach_of(help_pages(), fix("help", "/help", "Desk")) == (4, 3, 2)
+  expect reach_of(help_pages(), fix("Guide", "/help", "Desk")) == (1, 1, 1)
+  expect reach_of(help_pages(), fix("Guide", "/it", "Desk")) == (0, 0, 0)
+}
+
+test "a bare fragment is that jump on every page, and a page's fragment only on its own" {
+  expect reach_of(help_pages(), fix("Help", "#faq", "Questions")) == (2, 2, 2)
+  expect reach_of(help_pages(), fix("Help", "/hr#faq", "Questions")) == (1, 1, 1)
+  expect reach_of(help_pages(), fix("Help", "#top", "Top")) == (1, 1, 1)
+}
+
+test "a bare fragment doesn't reach an href that a base sends to another page" {
+  based = `{"url":"http://i.test/hr","base":"/it","links":[` + link("Help", "#faq") + "]}"
+  expect reach_of(based, fix("Help", "#faq", "Questions")) == (0, 0, 0)
+  expect reach_of(based, fix("Help", "/it#faq", "Questions")) == (1, 1, 0)
+}
+
+test "a fix can be limited to one page" {
+  expect reach_of(help_pages(), fix("Help", "/help", "Desk", only_on: "it#x")) == (1, 1, 0)
+  expect reach_of(help_pages(), fix("Help", "/help", "Desk", only_on: "help")) == (1, 1, 1)
+  expect reach_of(help_pages(), fix("Help", "/help", "Desk", only_on: "jobs")) == (0, 0, 0)
+}
+
+test "today's conflicts are counted by page and sound" {
+  expect trial_of(help_pages(), []).conflicts_today == 3
+}
