@@ -16,6 +16,11 @@ pub fn find(choices: [Choice]) -> List<Bool> {
     result[at] == any other in choices { clash(choices[at], other) }
   }
 
+  first_rivals(choices).map(rival => rival is not none)
+}
+
+// Gives for each choice the position of the first one that it clashes with.
+pub fn first_rivals(choices: [Choice]) -> List<Size?> {
   // A sound is ambiguous once one of its choices disagrees with its first.
   var first = Map<Sound, Size>(), dissenter = Map<Sound, Size>()
   for at, choice in choices {
@@ -31,11 +36,17 @@ pub fn find(choices: [Choice]) -> List<Bool> {
     }
 
     if first.get(choice.sound) is some(index) {
-      if choices[index].destination != choice.destination { dissenter[choice.sound] = at }
+      if choices[index].destination != choice.destination and not dissenter.has(choice.sound) {
+        dissenter[choice.sound] = at
+      }
     } else {
       first[choice.sound] = at
     }
   }
 
-  choices.map(choice => dissenter.has(choice.sound))
+  choices.map(choice => {
+    index = first[choice.sound]
+    if choices[index].destination != choice.destination { return index }
+    try dissenter.get(choice.sound)
+  })
 }

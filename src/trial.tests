@@ -43,3 +43,47 @@ test "a fix can be limited to one page" {
 test "today's conflicts are counted by page and sound" {
   expect trial_of(help_pages(), []).conflicts_today == 3
 }
+
+fn rivals_of(extract: Str, lines: [Text]) -> List<List<Rival>> {
+  trial_of(extract, lines).outcomes.map(outcome => outcome.clashes.map(clash => clash.rival))
+}
+
+test "one clash refuses a fix, even on a page that has no conflict" {
+  extract = page("hr", [link("More", "/news"), link("More", "/jobs")])
+    + page("it", [link("More", "/news"), link("Latest", "/blog")])
+    + page("legal", [link("Vacancies", "/legal/jobs")])
+  trial = trial_of(extract, [
+    fix("More", "/news", "LATEST"),
+    fix("More", "/jobs", "Vacancies"),
+    fix("Less", "/news", "More"),
+  ])
+
+  expect trial.outcomes.map(outcome => outcome.verdict()) == [:refused, :accepted, :unused]
+  expect trial.outcomes[0].clashes
+    == [Clash { address: "http://i.test/it", rival: :link(2, "Latest") }]
+}
+
+test "a label may sound like a link or a label for the same place, however that's spelled" {
+  extract = page("hr", [link("Skip", "#main"), link("Content", "/hr#main"), link("Go", "#main")])
+  lines = [
+    fix("Skip", "#main", "Content"),
+    fix("Go", "/hr#main", "Content"),
+    fix("Skip", "#main", "Content"),
+  ]
+  expect rivals_of(extract, lines) == [[], [], []]
+}
+
+test "a label clashes with a wording that another fix would change, and with a refused label" {
+  extract =
+    page("hr", [link("A", "/a"), link("B", "/b")]) + page("it", [link("A", "/a"), link("C", "/c")])
+  expect rivals_of(extract, [fix("A", "/a", "B"), fix("B", "/b", "D"), fix("C", "/c", "B")])
+    == [[:link(2, "B"), :label(3)], [], [:label(1)]]
+}
+
+test "a page's first clashing link is given, or if there's none, its first clashing line" {
+  extract = page("hr", [link("C", "/c"), link("B", "/b"), link("A", "/a"), link("b", "/d")])
+  lines = [fix("A", "/a", "X"), fix("B", "/b", "X"), fix("C", "/c", "X")]
+  expect rivals_of(extract, lines) == [[:label(2)], [:label(1)], [:label(1)]]
+  expect rivals_of(extract, [fix("A", "/a", "B"), fix("B", "/b", "B")])
+    == [[:link(2, "B")], [:link(4, "b")]]
+}
