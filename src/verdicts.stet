@@ -1,8 +1,8 @@
 // Decides what happens to each link on a page. The promises about conflicts and labels are here.
 import ./clashes { Choice }
 import ./labels { is_taken_from, is_true_to, keeps_signs }
-import ./pages { Link }
-import ./speech { sound }
+import ./pages { Destination, Link }
+import ./speech { Sound, sound }
 import ./tokens
 
 // A link that's in no conflict has no Remedy.
@@ -15,11 +15,14 @@ pub table Reason  | explanation: Str {
   label_taken     | "the labels that its headings give could mean another link"
 }
 
+// What links to one place may sound like instead, depending on which fixes have been made.
+pub data Reserved { destination: Destination, sounds: read Set<Sound> }
+
 // A label that the link at position `at` could have.
 data Draft { at: Size, label: Text }
 
 // Returns a remedy for each link that's in a conflict, and none for the others.
-pub fn decide(links: [Link]) -> List<Remedy?> {
+pub fn decide(links: [Link], reserved: [Reserved] = []) -> List<Remedy?> {
   claim result.size == links.size
 
   // A link is reported exactly if it sounds like a link to somewhere else.
@@ -56,7 +59,7 @@ pub fn decide(links: [Link]) -> List<Remedy?> {
 
   is_ambiguous = ambiguous_links(links)
   drafts = drafts_for(links, is_ambiguous)
-  chosen = first_labels(links, unambiguous(links, drafts))
+  chosen = first_labels(links, unambiguous(links, drafts, reserved))
   drafted = Set.of(drafts.map(draft => draft.at))
 
   List.filled_by(links.size, at => {
@@ -108,9 +111,9 @@ fn drafts_for(links: [Link], is_ambiguous: [Bool]) -> List<Draft> {
   drafts
 }
 
-// Drops each draft that sounds like another destination's wording or draft. If two destinations
-// have the same draft it describes them both, so neither keeps it.
-fn unambiguous(links: [Link], drafts: [Draft]) -> List<Draft> {
+// Drops each draft that sounds like another destination's wording or draft, or is reserved for it.
+// If two destinations have the same draft it describes them both, so neither keeps it.
+fn unambiguous(links: [Link], drafts: [Draft], reserved: [Reserved]) -> List<Draft> {
   require every draft in drafts { draft.at < links.size }
   claim every draft in result { draft.at < links.size and drafts.has(draft) }
   claim every draft in result {
@@ -138,11 +141,24 @@ fn unambiguous(links: [Link], drafts: [Draft]) -> List<Draft> {
     choices.push(Choice { sound: sound(draft.label), destination: links[draft.at].destination })
   }
 
-  is_ambiguous = clashes.find(choices)
+  is_ambiguous = clashes.find(choices + reserved_like(choices[links.size..], reserved))
   List
     .filled_by(drafts.size, index => index)
     .filter(index => not is_ambiguous[links.size + index])
     .map(index => drafts[index])
+}
+
+// Leaves out the sounds that no draft has, since a menu's link may have thousands, on every page.
+fn reserved_like(drafts: [Choice], reserved: [Reserved]) -> List<Choice> {
+  drafted = Set.of(drafts.map(draft => draft.sound))
+  var choices = List<Choice>()
+  for place in reserved {
+    for heard in place.sounds.intersection(drafted) {
+      choices.push(Choice { sound: heard, destination: place.destination })
+    }
+  }
+
+  choices
 }
 
 pub fn present_choices(links: [Link]) -> List<Choice> {

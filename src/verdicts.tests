@@ -6,8 +6,8 @@ fn link(text: Str, place: Str, headings: [Text] = []) -> Link {
 
 // Gives each link's label, or the name of the reason that it has none, or "" if it's in no
 // conflict.
-fn outcomes(links: [Link]) -> List<Text> {
-  decide(links).map(remedy => match remedy {
+fn outcomes(links: [Link], reserved: [Reserved] = []) -> List<Text> {
+  decide(links, reserved).map(remedy => match remedy {
     none => ""
     some(:relabel(label)) => label
     some(:ask_person(reason)) => Text(reason.name)
@@ -25,6 +25,15 @@ test "a label that another destination already has isn't proposed" {
     == ["More: HR, Pay", "More: Leave", ""]
   expect outcomes([link("More", "a", ["Pay"])] + others) == ["label_taken", "More: Leave", ""]
   expect outcomes([link("More", "c", ["Pay"])] + others) == ["More: Pay", "More: Leave", ""]
+}
+
+test "a label that's reserved for another destination isn't proposed" {
+  links = [link("More", "a", ["HR", "Pay"]), link("More", "b", ["Leave"]), link("Home", "c")]
+  sounds = Set.of([sound("more pay"), sound("more leave"), sound("Home")])
+  expect outcomes(links, [Reserved { destination: :jump("c"), sounds }])
+    == ["More: HR, Pay", "label_taken", ""]
+  expect outcomes(links, [Reserved { destination: :jump("b"), sounds }])
+    == ["More: HR, Pay", "More: Leave", ""]
 }
 
 test "a label that two conflicts would both give goes to neither" {
