@@ -1,7 +1,8 @@
 // Gathers each page's links that sound alike and lead to different places.
 import ./pages { Destination, Link, Page, Site }
+import ./rewordings { Rewordings }
 import ./speech { Sound }
-import ./verdicts { Remedy }
+import ./verdicts { Remedy, Reserved }
 
 pub data Audit { page_count: Size, link_count: Size, troubled_pages: List<TroubledPage> }
 pub data TroubledPage { address: Text, conflicts: List<Conflict> }
@@ -13,7 +14,8 @@ pub data Conflict { sound: Sound, wording: Text, places: Map<Destination, List<F
 // `number` counts the page's links from 1.
 pub data Finding { number: Size, link: Link, remedy: Remedy }
 
-pub fn Audit.of(site: Site) -> Audit {
+// Audits the site as it would be with the accepted fixes made.
+pub fn Audit.of(site: Site, accepted: Rewordings = Rewordings.of([])) -> Audit {
   claim result.page_count == site.pages.size
   claim result.link_count == site.pages.entry_list().sum(entry => entry.value.links.size)
 
@@ -21,11 +23,11 @@ pub fn Audit.of(site: Site) -> Audit {
   claim every troubled in result.troubled_pages {
     site.pages.get(troubled.address) is some(page)
       and not troubled.conflicts.is_empty()
-      and identical(troubled.conflicts, conflicts_on(page))
+      and identical(troubled.conflicts, conflicts_left(page, accepted))
   }
 
   claim every address, page in site.pages {
-    conflicts_on(page).is_empty()
+    conflicts_left(page, accepted).is_empty()
       or any troubled in result.troubled_pages { troubled.address == address }
   }
 
@@ -36,7 +38,7 @@ pub fn Audit.of(site: Site) -> Audit {
     invariant every done in troubled_pages { not _rest.has(done.address) }
 
     link_count += page.links.size
-    conflicts = conflicts_on(page)
+    conflicts = conflicts_left(page, accepted)
     if not conflicts.is_empty() { troubled_pages.push(TroubledPage { address, conflicts }) }
   }
 
@@ -54,14 +56,20 @@ pub fn Audit.count_findings(self, matches: fn(Finding) -> Bool) -> Int {
   count
 }
 
-fn conflicts_on(page: Page) -> List<Conflict> {
-  spec remedies = verdicts.decide(page.links)
+fn conflicts_left(page: Page, accepted: Rewordings) -> List<Conflict> {
+  if accepted.is_empty() { return conflicts_among(page.links, []) }  // This saves copying the page.
+  reworded = accepted.made_on(page)
+  conflicts_among(reworded.links, reworded.reserved)
+}
+
+fn conflicts_among(links: [Link], reserved: [Reserved]) -> List<Conflict> {
+  spec remedies = verdicts.decide(links, reserved)
 
   // Each finding has the link with its number and that link's verdict, under its sound and place.
-  claim every conflict in result { conflict.is_true_to(page.links, remedies) }
+  claim every conflict in result { conflict.is_true_to(links, remedies) }
 
   // No verdict is left out.
-  claim every at, link in page.links {
+  claim every at, link in links {
     if remedies[at] is not none {
       any conflict in result { conflict.lists(at + 1, link.destination) }
     }
@@ -71,7 +79,7 @@ fn conflicts_on(page: Page) -> List<Conflict> {
   claim result.all_distinct(conflict => conflict.sound)
   claim every conflict in result { conflict.has_numbers_in_order() }
 
-  findings = findings_of(page.links, verdicts.decide(page.links))
+  findings = findings_of(links, verdicts.decide(links, reserved))
   prove every finding in findings {
     any other in findings {
       speech.sound(other.link.text) == speech.sound(finding.link.text)
@@ -84,7 +92,7 @@ fn conflicts_on(page: Page) -> List<Conflict> {
   for sound, alike in by_sound {
     invariant every done in conflicts { not _rest.has(done.sound) }
     invariant conflicts.all_distinct(conflict => conflict.sound)
-    invariant every done in conflicts { done.is_true_to(page.links, remedies) }
+    invariant every done in conflicts { done.is_true_to(links, remedies) }
     invariant every done in conflicts { done.has_numbers_in_order() }
     invariant every finding in findings {
       _rest.has(speech.sound(finding.link.text))
@@ -92,7 +100,7 @@ fn conflicts_on(page: Page) -> List<Conflict> {
     }
 
     prove every finding in alike {
-      finding.is_true_to(page.links, remedies) and speech.sound(finding.link.text) == sound
+      finding.is_true_to(links, remedies) and speech.sound(finding.link.text) == sound
     }
 
     prove every finding in findings {
