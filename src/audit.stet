@@ -45,6 +45,8 @@ pub fn Audit.of(site: Site, accepted: Rewordings = Rewordings.of([])) -> Audit {
   Audit { page_count: site.pages.size, link_count, troubled_pages }
 }
 
+pub fn Audit.conflict_count(self) -> Int { @troubled_pages.sum(page => page.conflicts.size) }
+
 pub fn Audit.count_findings(self, matches: fn(Finding) -> Bool) -> Int {
   var count = 0
   for page in @troubled_pages {

@@ -4,6 +4,7 @@ import unicode
 import ./audit { Audit, Conflict, Finding }
 import ./pages { Destination }
 import ./shared { SharedProblem }
+import ./trial { Clash, Outcome, Trial, Verdict }
 
 pub fn write(audit: Audit) -> Text {
   var report = "{summary(audit)}\n"
@@ -23,11 +24,47 @@ pub fn write(audit: Audit) -> Text {
   report
 }
 
+// This comes before the report on `left`, which is the site with the accepted fixes made.
+pub fn write_trial(trial: Trial, left: Audit) -> Text {
+  tried = trial.outcomes.size.with_noun("fix", "fixes")
+  tallies =
+    Verdict.all.map(verdict => "{trial.fixes_that_are(verdict).size.with_commas()} {verdict.name}")
+  change = "from {trial.conflicts_today.with_commas()} to {left.conflict_count().with_commas()}"
+  var lines = "Tried {tried}: {tallies.join(", ")}. Conflicts go {change}.\n"
+  for outcome in trial.outcomes {
+    lines.add(outcome_line(outcome))
+    for clash in outcome.clashes { lines.add(clash_line(clash)) }
+  }
+
+  lines + "\n"
+}
+
+fn outcome_line(outcome: Outcome) -> Text {
+  reach = "{count(outcome.reach.links, "link")} on {count(outcome.reach.pages, "page")}"
+  verdict = outcome.verdict()
+  effect: Text = match verdict {
+    :accepted => "{reach}, and helps {count(outcome.reach.helped_pages, "page")}."
+    :refused => "{reach}, and clashes on {count(outcome.clashes.size, "page")}:"
+    :unused => "no link."
+  }
+
+  "  Line {outcome.fix.line}, {quoted(outcome.fix.label)}: {verdict.name}. It reaches {effect}\n"
+}
+
+fn clash_line(clash: Clash) -> Text {
+  rival = match clash.rival {
+    :link(number, text) => "link {number}, {quoted(text)}"
+    :label(line) => "the label on line {line}"
+  }
+
+  "    On {printable(clash.address)} it sounds like {rival}\n"
+}
+
 fn summary(audit: Audit) -> Text {
   checked = "Checked {count(audit.link_count, "link")} on {count(audit.page_count, "page")}."
   if audit.troubled_pages.is_empty() { return "{checked} Found no conflicts." }
 
-  conflicts = count(audit.troubled_pages.sum(page => page.conflicts.size), "conflict")
+  conflicts = count(audit.conflict_count(), "conflict")
   proposed = audit.count_findings(finding => finding.remedy is :relabel(_))
   referred = audit.count_findings(finding => finding.remedy is :ask_person(_))
   "{checked} Found {conflicts} on {count(audit.troubled_pages.size, "page")}.\n"
