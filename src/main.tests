@@ -1,6 +1,7 @@
 // These tests run the real main, and the real Python, on a simulated machine.
 import tasks
 import server/scenarios { CommandResult, run_command, start_command, write_file }
+import ./fix_model { Drawn }
 import ./report_model { Row }
 import ./sample_headings { Negation, heading_with, spellings_of }
 import ./samples { fix, link, page }
@@ -634,5 +635,15 @@ test "a fix's label and its rival can't control the terminal or forge a line" wi
   with_tool(() => {
     report = run_with_fixes([fix("Go", "/a", hostile)], input).stdout
     expect report.count("Page x") == 2 and not report.has(0x1b) and not report.contains("\nPage x")
+  })
+}
+
+test "the fixes' verdicts, their counts and the exit code match a model" (drawn: Drawn)
+    with scenarios {
+  site = drawn.site()
+  with_tool(() => {
+    result = run_with_fixes(site.lines(), site.extract())
+    expect result.stdout.cut_text("\nChecked ").0 == site.opening()
+    expect result.stderr == "" and result.exit_code == site.exit_code()
   })
 }

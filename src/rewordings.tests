@@ -1,5 +1,7 @@
 import ./audit { Audit }
+import ./fix_model { Drawn, ModelLink, ModelSite, Wording }
 import ./samples { fix, link, page, read_fixes, read_site }
+import ./trial { Trial }
 import ./verdicts { Remedy }
 
 // Gives the number and remedy of each link that's left in a conflict.
@@ -51,4 +53,63 @@ test "a proposal avoids the old wording and every alternative label of a link to
   ]
   taken = Remedy.ask_person(:label_taken)
   expect left_by(extract, lines) == [(1, taken), (2, taken), (3, taken), (4, :relabel("More: D"))]
+}
+
+fn trial_of(site: ModelSite) -> Trial {
+  Trial.of(read_site(site.extract()), read_fixes(site.lines()))
+}
+
+// Gives the program's remedy for each link, in the form that the model does.
+fn remedies_of(site: ModelSite, trial: Trial) -> List<Text> {
+  var remedies = List<Text>.filled(site.links.size, "")
+  left = Audit.of(read_site(site.extract()), Rewordings.of(trial.fixes_that_are(:accepted)))
+  for troubled in left.troubled_pages {
+    on_page = List
+      .filled_by(site.links.size, at => at)
+      .filter(at => troubled.address == "http://i.test/{site.links[at].page}")
+    for finding in troubled.conflicts.flat_map(conflict => conflict.places.values().join([])) {
+      remedies[on_page[finding.number - 1]] = if finding.remedy is :relabel(label) {
+        label
+      } else {
+        "person"
+      }
+    }
+  }
+
+  remedies
+}
+
+// Drawn links seldom get a proposal that a fix's label could take, so these are added.
+fn with_proposals(site: ModelSite) -> ModelSite {
+  pay = ModelLink { page: :hr, wording: :more, href: :within(:it, true), heading: :pay }
+  leave = ModelLink { page: :hr, wording: :more, href: :within(none, true), heading: :leave }
+  ModelSite { ..site, links: site.links + [pay, leave] }
+}
+
+test "the conflicts that the fixes leave, and their proposals, match a model" (drawn: Drawn) {
+  for site in [drawn.site(), with_proposals(drawn.site())] {
+    expect (site, remedies_of(site, trial_of(site))) == (site, site.remedies())
+  }
+}
+
+test "no accepted label or proposal sounds like anything that another place's link may be called" (
+  drawn: Drawn,
+) {
+  site = with_proposals(drawn.site())
+  trial = trial_of(site)
+  remedies = remedies_of(site, trial)
+  accepted = trial.fixes_that_are(:accepted).map(made => site.fixes[made.line - 1])
+  labels = List.filled_by(site.links.size, at => {
+    proposals = [remedies[at]].filter(remedy => remedy.contains(":"))
+    proposals
+      + accepted.filter(made => made.reaches(site.links[at])).map(made => Text(made.label.text))
+  })
+
+  for at, own in site.links {
+    for other_at, other in site.links {
+      if not own.is_beside_other(other) { continue }
+      names = (labels[other_at] + [Text(other.wording.text)]).map(name => speech.sound(name))
+      expect not labels[at].any(label => names.has(speech.sound(label)))
+    }
+  }
 }
