@@ -23,8 +23,14 @@ pub type Verdict = accepted | refused | unused
 // The fix at position `at` would give its label to links that lead to one place on a page.
 data Offer { at: Size, line: Int, choice: Choice }
 
-// The positions of the fixes, by their target.
-type Index { tried: [Fix], by_target: Map<Target, List<Size>> }
+type Index { tried: [Fix], by_target: Map<Target, Alternatives> }
+
+// The fixes for one target. A label is contested if a fix for another place sounds the same.
+data Alternatives {
+  positions: Map<Sound, List<Size>> = Map(),
+  labels: Set<Sound> = Set(),
+  contested: Set<Sound> = Set(),
+}
 
 pub fn Trial.of(site: Site, tried: [Fix]) -> Trial {
   index = Index.of(tried)
@@ -76,18 +82,31 @@ fn ambiguous_sounds(links: [Choice]) -> Set<Sound> {
 }
 
 fn Index.of(tried: [Fix]) -> Index {
-  positions = List<Size>.filled_by(tried.size, at => at)
-  Index { tried, by_target: positions.group_by(at => tried[at].target) }
+  labels = tried.map(fix => Choice { sound: speech.sound(fix.label), destination: fix.target.to })
+  is_contested = clashes.find(labels)
+  var by_target = Map<Target, Alternatives>()
+  for at, label in labels {
+    edit alternatives = by_target.get_or_insert(tried[at].target, Alternatives {})
+    alternatives.positions.get_or_insert(label.sound, []).push(at)
+    alternatives.labels.add(label.sound)
+    if is_contested[at] { alternatives.contested.add(label.sound) }
+  }
+
+  Index { tried, by_target }
 }
 
-// Returns the offers in the fixes' order.
+// Returns the offers that could clash, in the fixes' order. It never visits the rest, since a
+// menu's link may have thousands of alternatives, on every page.
 fn Index.offers(self, links: [Choice], covered: Map<Target, List<Size>>) -> List<Offer> {
+  wordings = Set.of(links.map(link => link.sound))
   var offers = List<Offer>()
   for target, positions in covered {
+    alternatives = @by_target[target]
     destination = links[positions[0]].destination
-    for at in @by_target[target] {
-      choice = Choice { sound: speech.sound(@tried[at].label), destination }
-      offers.push(Offer { at, line: @tried[at].line, choice })
+    for sound in alternatives.labels.intersection(wordings).union(alternatives.contested) {
+      for at in alternatives.positions[sound] {
+        offers.push(Offer { at, line: @tried[at].line, choice: Choice { sound, destination } })
+      }
     }
   }
 
