@@ -21,6 +21,16 @@ pub fn find(choices: [Choice]) -> List<Bool> {
 
 // Gives for each choice the position of the first one that it clashes with.
 pub fn first_rivals(choices: [Choice]) -> List<Size?> {
+  claim result.size == choices.size
+  claim every at in 0..choices.size {
+    match result[at] {
+      some(rival) => rival < choices.size
+        and clash(choices[at], choices[rival])
+        and every earlier in 0..rival { not clash(choices[at], choices[earlier]) }
+      none => every other in choices { not clash(choices[at], other) }
+    }
+  }
+
   // A sound is ambiguous once one of its choices disagrees with its first.
   var first = Map<Sound, Size>(), dissenter = Map<Sound, Size>()
   for at, choice in choices {
@@ -29,10 +39,11 @@ pub fn first_rivals(choices: [Choice]) -> List<Size?> {
       index < at and first.has(sound) and clash(choices[first[sound]], choices[index])
     }
 
-    invariant every seen in choices[..at] {
-      first.has(seen.sound)
-        and (dissenter.has(seen.sound)
-          or seen.destination == choices[first[seen.sound]].destination)
+    invariant every seen in 0..at {
+      first.get(choices[seen].sound) is some(index)
+        and index <= seen
+        and (choices[seen].destination == choices[index].destination
+          or (dissenter.get(choices[seen].sound) is some(rival) and rival <= seen))
     }
 
     if first.get(choice.sound) is some(index) {

@@ -57,6 +57,13 @@ pub fn decide(links: [Link], reserved: [Reserved] = []) -> List<Remedy?> {
     }
   }
 
+  // Nor does any of them have a sound that's reserved for somewhere else.
+  claim every at in 0..links.size {
+    if result[at] is some(:relabel(label)) {
+      is_free(sound(label), links[at].destination, reserved)
+    }
+  }
+
   is_ambiguous = ambiguous_links(links)
   drafts = drafts_for(links, is_ambiguous)
   chosen = first_labels(links, unambiguous(links, drafts, reserved))
@@ -65,6 +72,12 @@ pub fn decide(links: [Link], reserved: [Reserved] = []) -> List<Remedy?> {
   List.filled_by(links.size, at => {
     if is_ambiguous[at] { remedy(links[at], chosen[at], drafted.has(at)) } else { none }
   })
+}
+
+pub spec fn is_free(heard: Sound, destination: Destination, reserved: [Reserved]) -> Bool {
+  every place in reserved {
+    place.destination == destination or not place.sounds.has(heard)
+  }
 }
 
 fn remedy(link: Link, chosen: Text?, had_drafts: Bool) -> Remedy {
@@ -130,6 +143,10 @@ fn unambiguous(links: [Link], drafts: [Draft], reserved: [Reserved]) -> List<Dra
     }
   }
 
+  claim every draft in result {
+    is_free(sound(draft.label), links[draft.at].destination, reserved)
+  }
+
   var choices = present_choices(links)
   for index, draft in drafts {
     invariant choices.size == links.size + index
@@ -150,6 +167,12 @@ fn unambiguous(links: [Link], drafts: [Draft], reserved: [Reserved]) -> List<Dra
 
 // Leaves out the sounds that no draft has, since a menu's link may have thousands, on every page.
 fn reserved_like(drafts: [Choice], reserved: [Reserved]) -> List<Choice> {
+  claim every draft in drafts {
+    if not is_free(draft.sound, draft.destination, reserved) {
+      any choice in result { clashes.clash(draft, choice) }
+    }
+  }
+
   drafted = Set.of(drafts.map(draft => draft.sound))
   var choices = List<Choice>()
   for place in reserved {
