@@ -2,7 +2,7 @@
 // reach.
 import json { Json }
 import ./clashes { Choice }
-import ./pages { Destination, InvalidLine }
+import ./pages { Destination, InvalidLine, Link, Page }
 import ./speech { Sound }
 import ./urls { Url }
 
@@ -12,6 +12,18 @@ pub data Fix { line: Int, target: Target, label: Text }
 pub data Target { sound: Sound, to: Destination, page: Text? }
 
 data WrittenFix is Json { text: Text, to: Text, label: Text, page: Text? }
+
+pub spec fn Target.reaches(self, page: Page, link: Link) -> Bool {
+  @covers(page.address, speech.sound(link.text), link.destination)
+}
+
+pub spec fn Target.covers(self, address: Str, sound: Sound, destination: Destination) -> Bool {
+  @sound == sound and (@page is none or @page == address) and match @to {
+    :page(url) if url.address == address =>
+      destination is :jump(fragment) and fragment == url.fragment
+    else => destination == @to
+  }
+}
 
 // Returns none for a blank line.
 pub fn parse(line: [u8], number: Int) -> Fix? {
@@ -48,9 +60,39 @@ pub fn links_by_target<T>(
   links: [Choice],
   wanted: Map<Target, T>,
 ) -> Map<Target, List<Size>> {
+  claim every target, positions in result {
+    wanted.has(target) and not positions.is_empty() and every at in positions {
+      at < links.size and target.covers(address, links[at].sound, links[at].destination)
+    }
+  }
+
+  claim every target, _ in wanted {
+    every at, link in links {
+      if target.covers(address, link.sound, link.destination) { lists(result, target, at) }
+    }
+  }
+
   var found = Map<Target, List<Size>>()
   for at, link in links {
-    for target in targets_of(address, link) {
+    invariant every target, _ in wanted {
+      every done in 0..at {
+        if target.covers(address, links[done].sound, links[done].destination) {
+          lists(found, target, done)
+        }
+      }
+    }
+
+    spec before = found
+    targets = targets_of(address, link)
+    for index, target in targets {
+      invariant every known, positions in before {
+        every done in positions { lists(found, known, done) }
+      }
+
+      invariant every done in targets[..index] {
+        if wanted.has(done) { lists(found, done, at) }
+      }
+
       if wanted.has(target) { found.get_or_insert(target, []).push(at) }
     }
   }
@@ -58,10 +100,22 @@ pub fn links_by_target<T>(
   found
 }
 
+spec fn lists(found: Map<Target, List<Size>>, target: Target, at: Int) -> Bool {
+  found.get(target) is some(positions) and positions.has(at)
+}
+
 // Returns every way that a fix could name this link.
 fn targets_of(address: Str, link: Choice) -> List<Target> {
-  var places: List<Destination> = [link.destination]
-  if link.destination is :jump(fragment) { places.push(:page(Url { address, fragment })) }
+  claim every target: Target {
+    result.has(target) == target.covers(address, link.sound, link.destination)
+  }
+
+  places: List<Destination> = match link.destination {
+    :jump(fragment) => [link.destination, :page(Url { address, fragment })]
+    :page(url) if url.address == address => []  // An extract's link like this is read as a jump.
+    else => [link.destination]
+  }
+
   places.flat_map(to => [
     Target { sound: link.sound, to, page: none },
     Target { sound: link.sound, to, page: address },
