@@ -60,17 +60,7 @@ pub fn links_by_target<T>(
   links: [Choice],
   wanted: Map<Target, T>,
 ) -> Map<Target, List<Size>> {
-  claim every target, positions in result {
-    wanted.has(target) and not positions.is_empty() and every at in positions {
-      at < links.size and target.covers(address, links[at].sound, links[at].destination)
-    }
-  }
-
-  claim every target, _ in wanted {
-    every at, link in links {
-      if target.covers(address, link.sound, link.destination) { lists(result, target, at) }
-    }
-  }
+  claim is_grouped(result, address, links, wanted)
 
   var found = Map<Target, List<Size>>()
   for at, link in links {
@@ -98,6 +88,24 @@ pub fn links_by_target<T>(
   }
 
   found
+}
+
+pub spec fn is_grouped<T>(
+  found: Map<Target, List<Size>>,
+  address: Str,
+  links: [Choice],
+  wanted: Map<Target, T>,
+) -> Bool {
+  (every target, positions in found {
+    wanted.has(target) and not positions.is_empty() and every at in positions {
+      at < links.size and target.covers(address, links[at].sound, links[at].destination)
+    }
+  })
+    and every target, _ in wanted {
+      every at, link in links {
+        if target.covers(address, link.sound, link.destination) { lists(found, target, at) }
+      }
+    }
 }
 
 spec fn lists(found: Map<Target, List<Size>>, target: Target, at: Int) -> Bool {

@@ -1,9 +1,11 @@
 // Tries the office's fixes on the whole site, before anyone makes them.
 import ./clashes { Choice }
 import ./fixes { Fix, Target }
-import ./pages { Page, Site }
+import ./pages { Destination, Link, Page, Site }
 import ./speech { Sound }
 import ./verdicts
+
+part proofs/trial
 
 // The outcomes are in the fixes' order.
 pub data Trial { outcomes: List<Outcome>, conflicts_today: Int }
@@ -21,7 +23,7 @@ pub type Rival = link(number: Size, text: Text) | label(line: Int)
 pub type Verdict = accepted | refused | unused
 
 // The fix at position `at` would give its label to links that lead to one place on a page.
-data Offer { at: Size, line: Int, choice: Choice }
+data Offer { at: Size, choice: Choice }
 
 type Index { tried: [Fix], by_target: Map<Target, Alternatives> }
 
@@ -32,22 +34,67 @@ data Alternatives {
   contested: Set<Sound> = Set(),
 }
 
+spec fn is_used(fix: Fix, page: Page) -> Bool {
+  any link in page.links { fix.target.reaches(page, link) }
+}
+
+// The fix reaches a link on the page, and its label sounds like a link there to another place, as
+// that's worded today, or as any of the fixes would word it.
+pub spec fn has_clash(fix: Fix, tried: [Fix], page: Page) -> Bool {
+  any own in page.links {
+    fix.target.reaches(page, own) and any other in page.links {
+      other.destination != own.destination
+        and may_sound(other, speech.sound(fix.label), tried, page)
+    }
+  }
+}
+
+pub spec fn may_sound(link: Link, heard: Sound, made: [Fix], page: Page) -> Bool {
+  speech.sound(link.text) == heard or any fix in made {
+    fix.target.reaches(page, link) and speech.sound(fix.label) == heard
+  }
+}
+
 pub fn Trial.of(site: Site, tried: [Fix]) -> Trial {
+  claim result.outcomes.size == tried.size
+  claim every at in 0..tried.size { result.outcomes[at].fix == tried[at] }
+
+  // A fix is unused exactly if it reaches no link.
+  claim every outcome in result.outcomes {
+    (outcome.verdict() is :unused) == every _, page in site.pages { not is_used(outcome.fix, page) }
+  }
+
+  // It's refused exactly if it clashes on some page.
+  claim every outcome in result.outcomes {
+    (outcome.verdict() is :refused)
+      == any _, page in site.pages { has_clash(outcome.fix, tried, page) }
+  }
+
   index = Index.of(tried)
   var reaches = Map.of(tried, fix => (fix.target, Reach {})), conflicts_today = 0
   var found = List.filled(tried.size, List<Clash>())
   for _, page in site.pages {
+    invariant found.size == tried.size
+    invariant every fix in tried {
+      reaches.get(fix.target) is some(reach)
+        and reach.links >= 0
+        and (reach.links > 0)
+          == any address, done in site.pages { not _rest.has(address) and is_used(fix, done) }
+    }
+
+    invariant every at in 0..tried.size {
+      found[at].is_empty() == every address, done in site.pages {
+        _rest.has(address) or not has_clash(tried[at], tried, done)
+      }
+    }
+
     links = verdicts.present_choices(page.links)
     covered = fixes.links_by_target(page.address, links, index.by_target)
     ambiguous = ambiguous_sounds(links)
     conflicts_today += ambiguous.size
-    for target, positions in covered {
-      reaches[target].add_page(positions.size, is_helped: ambiguous.has(target.sound))
-    }
-
-    for at, rival in rivals_on(page, links, index.offers(links, covered)) {
-      found[at].push(Clash { address: page.address, rival })
-    }
+    proof covered_if_used(index, page, links, covered)
+    add_reaches(edit reaches, covered, ambiguous)
+    add_clashes(edit found, page.address, index.rivals_on(page, links, covered))
   }
 
   outcomes = List.filled_by(tried.size, at => {
@@ -65,10 +112,36 @@ pub fn Outcome.verdict(self) -> Verdict {
   if @reach.links == 0 { :unused } else if @clashes.is_empty() { :accepted } else { :refused }
 }
 
-fn Reach.add_page(edit self, link_count: Size, is_helped: Bool) {
-  @links += link_count
-  @pages += 1
-  if is_helped { @helped_pages += 1 }
+fn add_reaches(
+  edit reaches: Map<Target, Reach>,
+  covered: Map<Target, List<Size>>,
+  ambiguous: Set<Sound>,
+) {
+  claim every target, before in old reaches {
+    reaches.get(target) is some(reach)
+      and reach.links == before.links + (covered.get(target)?.size else 0)
+  }
+
+  for target, positions in covered {
+    invariant every known, before in old reaches {
+      reaches.get(known) is some(now)
+        and now.links
+          == before.links + (if _rest.has(known) { 0 } else { covered.get(known)?.size else 0 })
+    }
+
+    edit reach = reaches[target]
+    reach.links += positions.size
+    reach.pages += 1
+    if ambiguous.has(target.sound) { reach.helped_pages += 1 }
+  }
+}
+
+fn add_clashes(edit found: [List<Clash>], address: Str, rivals: Map<Size, Rival>) {
+  claim every at in 0..found.size {
+    found[at].is_empty() == ((old found)[at].is_empty() and not rivals.has(at))
+  }
+
+  for at, rival in rivals { found[at].push(Clash { address, rival }) }
 }
 
 // Each of these is one conflict.
@@ -82,39 +155,108 @@ fn ambiguous_sounds(links: [Choice]) -> Set<Sound> {
 }
 
 fn Index.of(tried: [Fix]) -> Index {
+  claim result.tried == tried and result.has_only_fixes() and result.has_every_fix()
+
   labels = tried.map(fix => Choice { sound: speech.sound(fix.label), destination: fix.target.to })
-  is_contested = clashes.find(labels)
+  is_shared = clashes.find(labels)
   var by_target = Map<Target, Alternatives>()
   for at, label in labels {
-    edit alternatives = by_target.get_or_insert(tried[at].target, Alternatives {})
-    alternatives.positions.get_or_insert(label.sound, []).push(at)
-    alternatives.labels.add(label.sound)
-    if is_contested[at] { alternatives.contested.add(label.sound) }
+    invariant every done in 0..at {
+      is_filed(by_target, done, tried[done].target, labels[done].sound, is_shared[done])
+    }
+
+    by_target.get_or_insert(tried[at].target, Alternatives {}).add(at, label.sound, is_shared[at])
   }
 
   Index { tried, by_target }
 }
 
+fn Alternatives.add(edit self, at: Size, label: Sound, is_shared: Bool) {
+  @positions.get_or_insert(label, []).push(at)
+  @labels.add(label)
+  if is_shared { @contested.add(label) }
+}
+
+fn Index.rivals_on(
+  self,
+  page: Page,
+  links: [Choice],
+  covered: Map<Target, List<Size>>,
+) -> Map<Size, Rival> {
+  proved require @has_only_fixes() and @has_every_fix()
+  proved require verdicts.are_choices_of(links, page.links)
+  proved require fixes.is_grouped(covered, page.address, links, @by_target)
+  claim every at in 0..@tried.size { result.has(at) == has_clash(@tried[at], @tried, page) }
+
+  @first_rivals(page, links, @offers(page, links, covered))
+}
+
 // Returns the offers that could clash, in the fixes' order. It never visits the rest, since a
 // menu's link may have thousands of alternatives, on every page.
-fn Index.offers(self, links: [Choice], covered: Map<Target, List<Size>>) -> List<Offer> {
+fn Index.offers(
+  self,
+  page: Page,
+  links: [Choice],
+  covered: Map<Target, List<Size>>,
+) -> List<Offer> {
+  proved require @has_only_fixes() and @has_every_fix()
+  proved require fixes.is_grouped(covered, page.address, links, @by_target)
+  claim every offer in result { offer.is_from(@tried, page.address, links) }
+  claim every at, fix in @tried {
+    every link in links {
+      if fix.target.covers(page.address, link.sound, link.destination)
+          and could_clash(fix, @tried, links) {
+        any offer in result { offer.at == at }
+      }
+    }
+  }
+
   wordings = Set.of(links.map(link => link.sound))
   var offers = List<Offer>()
   for target, positions in covered {
-    alternatives = @by_target[target]
-    destination = links[positions[0]].destination
-    for sound in alternatives.labels.intersection(wordings).union(alternatives.contested) {
-      for at in alternatives.positions[sound] {
-        offers.push(Offer { at, line: @tried[at].line, choice: Choice { sound, destination } })
+    invariant every offer in offers { offer.is_from(@tried, page.address, links) }
+    invariant every at, fix in @tried {
+      if covered.has(fix.target) and not _rest.has(fix.target) and could_clash(fix, @tried, links) {
+        any offer in offers { offer.at == at }
       }
     }
+
+    offers.append(@by_target[target].offers(wordings, links[positions[0]].destination))
   }
 
   offers.sorted_by(offer => offer.at)
 }
 
+fn Alternatives.offers(self, wordings: Set<Sound>, destination: Destination) -> List<Offer> {
+  claim every offer in result {
+    offer.choice.destination == destination
+      and @positions.get(offer.choice.sound) is some(positions)
+      and positions.has(offer.at)
+  }
+
+  claim every sound, positions in @positions {
+    if @contested.has(sound) or (@labels.has(sound) and wordings.has(sound)) {
+      every at in positions {
+        any offer in result { offer.at == at }
+      }
+    }
+  }
+
+  @labels.intersection(wordings).union(@contested).keys().flat_map(sound => {
+    @positions[sound].map(at => Offer { at, choice: Choice { sound, destination } })
+  })
+}
+
 // Gives each clashing fix's first clashing link, or if there's none, its first clashing label.
-fn rivals_on(page: Page, links: [Choice], offers: [Offer]) -> Map<Size, Rival> {
+fn Index.first_rivals(self, page: Page, links: [Choice], offers: [Offer]) -> Map<Size, Rival> {
+  claim every at, _ in result {
+    any offer in offers { offer.at == at and offer.has_rival(links, offers) }
+  }
+
+  claim every offer in offers {
+    if offer.has_rival(links, offers) { result.has(offer.at) }
+  }
+
   positions = clashes.first_rivals(links + offers.map(offer => offer.choice))
   var rivals = Map<Size, Rival>()
   for index, offer in offers {
@@ -122,7 +264,7 @@ fn rivals_on(page: Page, links: [Choice], offers: [Offer]) -> Map<Size, Rival> {
     rivals[offer.at] = if position < links.size {
       :link(position + 1, page.links[position].text)
     } else {
-      :label(offers[position - links.size].line)
+      :label(@tried[offers[position - links.size].at].line)
     }
   }
 

@@ -193,6 +193,12 @@ pub fn present_choices(links: [Link]) -> List<Choice> {
   links.map(link => Choice { sound: sound(link.text), destination: link.destination })
 }
 
+pub spec fn are_choices_of(choices: [Choice], links: [Link]) -> Bool {
+  choices.size == links.size and every at in 0..links.size {
+    choices[at].sound == sound(links[at].text) and choices[at].destination == links[at].destination
+  }
+}
+
 // Returns each link's first label, if it has one.
 fn first_labels(links: [Link], drafts: [Draft]) -> List<Text?> {
   proved require every draft in drafts {
