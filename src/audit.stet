@@ -59,6 +59,10 @@ pub fn Audit.count_findings(self, matches: fn(Finding) -> Bool) -> Int {
 }
 
 fn conflicts_left(page: Page, accepted: Rewordings) -> List<Conflict> {
+  claim if accepted.made_on(page) returns made {
+    if conflicts_among(made.links, made.reserved) returns left { identical(result, left) }
+  }
+
   if accepted.is_empty() { return conflicts_among(page.links, []) }  // This saves copying the page.
   reworded = accepted.made_on(page)
   conflicts_among(reworded.links, reworded.reserved)

@@ -1,7 +1,6 @@
 import ./audit { Audit }
 import ./fix_model { Drawn, ModelLink, ModelSite, Wording }
 import ./samples { fix, link, page, read_fixes, read_site }
-import ./trial { Trial }
 import ./verdicts { Remedy }
 
 // Gives the number and remedy of each link that's left in a conflict.

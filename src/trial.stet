@@ -105,6 +105,14 @@ pub fn Trial.of(site: Site, tried: [Fix]) -> Trial {
 }
 
 pub fn Trial.fixes_that_are(self, verdict: Verdict) -> List<Fix> {
+  claim every fix in result {
+    any outcome in @outcomes { outcome.fix == fix and outcome.verdict() == verdict }
+  }
+
+  claim every outcome in @outcomes {
+    if outcome.verdict() == verdict { result.has(outcome.fix) }
+  }
+
   @outcomes.filter(outcome => outcome.verdict() == verdict).map(outcome => outcome.fix)
 }
 
