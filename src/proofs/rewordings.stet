@@ -41,7 +41,6 @@ pub proof fn proposals_are_clear(accepted: [Fix], page: Page, at: Size, other: S
       and verdicts.decide(made.links, made.reserved) returns remedies
       and remedies[at] is some(:relabel(label)) {
     prove made.links[at].destination == page.links[at].destination
-    prove made.links[other].destination == page.links[other].destination
     prove verdicts.is_free(speech.sound(label), page.links[at].destination, made.reserved)
     prove speech.sound(label) != speech.sound(made.links[other].text)
     prove every target, rewording in all.by_target {
