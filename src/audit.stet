@@ -105,6 +105,8 @@ fn conflicts_among(links: [Link], reserved: [Reserved]) -> List<Conflict> {
         or any done in conflicts { done.lists(finding.number, finding.link.destination) }
     }
 
+    // This step makes the next one quick to prove.
+    prove every finding in alike { findings.has(finding) }
     prove every finding in alike {
       finding.is_true_to(links, remedies) and speech.sound(finding.link.text) == sound
     }

@@ -190,7 +190,7 @@ fn tidy(text: Str) -> Text {
 
   while start < end and not is_heard(pieces, end - 1) {
     invariant start <= end <= pieces.size() and not pieces.is_number_from(end)
-    invariant spoken_in(pieces.stems(start, end)) == spoken(text)
+    invariant spoken_in(pieces.stems(start, end)) == spoken(text)  // No word has been lost.
 
     proof words_join(pieces, start, end - 1, end)  // As above, a silent token takes no word away.
     end -= 1

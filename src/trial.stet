@@ -166,23 +166,24 @@ fn Index.of(tried: [Fix]) -> Index {
   claim result.tried == tried and result.has_only_fixes() and result.has_every_fix()
 
   labels = tried.map(fix => Choice { sound: speech.sound(fix.label), destination: fix.target.to })
-  is_shared = clashes.find(labels)
+  is_contested = clashes.find(labels)
   var by_target = Map<Target, Alternatives>()
   for at, label in labels {
     invariant every done in 0..at {
-      is_filed(by_target, done, tried[done].target, labels[done].sound, is_shared[done])
+      is_filed(by_target, done, tried[done].target, labels[done].sound, is_contested[done])
     }
 
-    by_target.get_or_insert(tried[at].target, Alternatives {}).add(at, label.sound, is_shared[at])
+    by_target.get_or_insert(tried[at].target, Alternatives {})
+      .add(at, label.sound, is_contested[at])
   }
 
   Index { tried, by_target }
 }
 
-fn Alternatives.add(edit self, at: Size, label: Sound, is_shared: Bool) {
+fn Alternatives.add(edit self, at: Size, label: Sound, is_contested: Bool) {
   @positions.get_or_insert(label, []).push(at)
   @labels.add(label)
-  if is_shared { @contested.add(label) }
+  if is_contested { @contested.add(label) }
 }
 
 fn Index.rivals_on(

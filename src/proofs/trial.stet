@@ -18,7 +18,7 @@ spec fn Index.has_every_fix(self) -> Bool {
       at,
       @tried[at].target,
       speech.sound(@tried[at].label),
-      is_contested(@tried[at], @tried),
+      has_rival_label(@tried[at], @tried),
     )
   }
 }
@@ -28,23 +28,23 @@ spec fn is_filed(
   at: Int,
   target: Target,
   label: Sound,
-  is_contested_label: Bool,
+  is_contested: Bool,
 ) -> Bool {
   by_target.get(target) is some(alternatives)
     and alternatives.positions.get(label) is some(positions)
     and positions.has(at)
     and alternatives.labels.has(label)
-    and (not is_contested_label or alternatives.contested.has(label))
+    and (not is_contested or alternatives.contested.has(label))
 }
 
-spec fn is_contested(fix: Fix, tried: [Fix]) -> Bool {
+spec fn has_rival_label(fix: Fix, tried: [Fix]) -> Bool {
   any other in tried {
     speech.sound(other.label) == speech.sound(fix.label) and other.target.to != fix.target.to
   }
 }
 
 spec fn could_clash(fix: Fix, tried: [Fix], links: [Choice]) -> Bool {
-  is_contested(fix, tried) or any link in links { link.sound == speech.sound(fix.label) }
+  has_rival_label(fix, tried) or any link in links { link.sound == speech.sound(fix.label) }
 }
 
 spec fn Offer.is_from(self, tried: [Fix], address: Str, links: [Choice]) -> Bool {
