@@ -1,6 +1,6 @@
 # Links Heard Out of Context
 
-People who use screen readers often hear a page's links as a bare list, where six called "Details" are useless. `links-heard` finds the links that sound alike but lead to different places, proposes distinct labels from their headings, and ranks the problems that pages share by how many pages one fix would help.
+People who use screen readers often hear a page's links as a bare list, where six called "Details" are useless. `links-heard` finds the links that sound alike but lead to different places, proposes distinct labels from their headings, and ranks the problems that pages share by how many pages one fix would help. It can also try your own rewordings on the whole site, before anyone makes them.
 
 ## Running it
 Building needs Python 3.11 or later and a C compiler. Keep the folder out/ together, since the Python that resolves addresses is in it.
@@ -8,7 +8,7 @@ Building needs Python 3.11 or later and a C compiler. Keep the folder out/ toget
     stet release -o out/links-heard
     out/links-heard examples/intranet.jsonl
 
-With no file, it reads standard input. It exits with 0 if there are no conflicts, 1 if there are some, 2 for bad input, 3 if the report couldn't be written, and 141 if its reader closed the pipe. It fetches nothing. A million links on 10,000 pages take about half a minute and 500 MB.
+With no file, it reads standard input. It exits with 0 if there are no conflicts, 1 if there are some or a fix is refused, 2 for bad input, 3 if the report couldn't be written, and 141 if its reader closed the pipe. It fetches nothing. A million links on 10,000 pages take about half a minute and 500 MB.
 
 The extract has one line of JSON for each page:
 
@@ -43,6 +43,34 @@ This is part of the example's report:
 
 NOTES.md says what counts as the same place and the same sound, and how labels are chosen.
 
+## Trying your own fixes
+A change to a template reaches pages that the report never listed, where even a proposed label can make a new conflict. So try it first:
+
+    out/links-heard --fixes examples/fixes.jsonl examples/intranet.jsonl
+
+The file has one line of JSON for each fix:
+
+    {"text":"More","to":"https://intranet.example/news","label":"All news"}
+    {"text":"Download","to":"https://intranet.example/hr/claim.pdf","label":"Details","page":"https://intranet.example/hr/"}
+    {"text":"Skip","to":"#main","label":"Skip to content"}
+
+| Field | What it holds |
+|-|-|
+| `text` | What the link sounds like today, or `""` for an icon |
+| `to` | Where it leads: an absolute address, or a bare `#fragment` for that jump on every page |
+| `label` | The new wording, which needs a spoken word |
+| `page` | Optional: the one page to change |
+
+A fix is refused if, on any page that it reaches, its label sounds like a link to another place, either as that's worded today or as any other fix would word it. The report opens with the verdicts:
+
+    Tried 3 fixes: 1 accepted, 1 refused, 1 unused. Conflicts go from 4 to 2.
+      Line 1, "All news": accepted. It reaches 2 links on 2 pages, and helps 2 pages.
+      Line 2, "Details": refused. It reaches 1 link on 1 page, and clashes on 1 page:
+        On https://intranet.example/hr/ it sounds like link 1, "Details"
+      Line 3, "Skip to content": unused. It reaches no link.
+
+The usual report follows, for the site with the accepted fixes made. The accepted fixes and its proposals can be adopted in any order. Ten thousand fixes add about a fifth to the time for a million links.
+
 ## What's proved, and what isn't
 Proved, for any site, given its links' destinations and how each wording sounds:
 - A link gets a label or goes to a person exactly if it sounds like a link to a different destination on its page. So links that share a destination never put each other in conflict, and no conflict is missed.
@@ -53,16 +81,22 @@ Proved, for any site, given its links' destinations and how each wording sounds:
 - Shortening leaves a heading whole if a negation or a comparison sign is found in it. Finding them is only tested.
 - Shared problems are in order of how many pages they list, and each lists at least two.
 
+Proved of any fixes too, given where each leads and how it sounds:
+- A fix is unused exactly if it reaches no link, and refused exactly if it clashes on a page that it reaches.
+- On a page that it reaches, neither an accepted label nor a proposal sounds like a link to another place, in its present wording or with any accepted label.
+- When a trial's accepted fixes are made, a link gets the label of one that reaches it, or is left as it is if none does. The promises above then hold of the reworded site, so no conflict that's left is missed. That the command hands those fixes to the audit is only tested.
+
 These proofs are about runs that finish. They don't rule out a crash, as from running out of memory. Indexes and sums are checked at run time, and so is that Python gives one answer for each href.
 
 Only tested, on examples and on generated inputs:
-- Reading the extract, and resolving addresses in Python, which decides what the same destination is. Generated addresses are respelled and changed in the ways that NOTES.md lists, and their paths are compared with a model of how a browser follows them.
+- Reading the extract and the fixes, and resolving addresses in Python, which decides what the same destination is. Generated addresses are respelled and changed in the ways that NOTES.md lists, and their paths are compared with a model of how a browser follows them.
 - Finding the spoken words between a text's spaces, and deciding what sounds alike. Every emoji, compatibility character and digit is tried.
 - Telling a comparison sign from decoration, and that a printed label has just the signs of its wording and headings, in order and as they're written. These are compared with a plain model.
 - That a link gets a short label when its headings allow one, and goes to a person when they don't. This is compared with a plain model of the rules in NOTES.md.
-- That every label in the report has all of a heading with a negation, or none of it.
+- That every proposed label has all of a heading with a negation, or none of it.
 - The printed report, with its totals of conflicts, labels and links for a person, and the exit code. These are compared with a plain model. That printing a label keeps its words is tested too.
 - Which pages share a problem, the order of ties, and the label shown with its count of pages. These are compared with a plain model too.
+- The printed verdicts on fixes, with their counts, the pages and the link or line that a refusal names, and the exit code. These are compared with a plain model, as are the proposals that are left.
 
 ## Limits
 - Check by hand any links that only a script tells apart. Several with `href="#"` count as one place, and aren't reported.
@@ -73,3 +107,5 @@ Only tested, on examples and on generated inputs:
 - A cut compares headings by their written words, so beside "Phase 2 for staff", "Guide to phase two for managers" is cut to "phase two", which describes both.
 - At most three labels are tried for a link, and another link's unused one counts as taken, so a link can go to a person though a longer label is free. That's better than a label that's easy to confuse.
 - Nothing checks that a label reads well, so read it before you adopt it.
+- A proposal is checked only on the pages that it's proposed on. Before you put one in a template, try it with `--fixes`.
+- Each label that fixes give to two different places is compared on every page that it reaches. So if thousands of those are alternatives for a link that's on every page, the run can take over twice as long as the audit: 5,000 of them took 1.6 times as long on 10,000 pages, and 3.6 times on 100,000.
