@@ -69,7 +69,7 @@ A fix is refused if, on any page that it reaches, its label sounds like a link t
         On https://intranet.example/hr/ it sounds like link 1, "Details"
       Line 3, "Skip to content": unused. It reaches no link.
 
-The usual report follows, for the site with the accepted fixes made. The accepted fixes and its proposals can be adopted in any order. Ten thousand fixes add about a fifth to the time for a million links.
+The usual report follows, for the site with the accepted fixes made. The accepted fixes and its proposals can be adopted in any order. Ten thousand fixes usually add a fifth or less to the time for a million links.
 
 ## What's proved, and what isn't
 Proved, for any site, given its links' destinations and how each wording sounds:
