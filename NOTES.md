@@ -15,6 +15,7 @@ None.
 9. Whichever accepted fixes and proposals are adopted, none of their labels sounds like a link to another place on any page that it reaches. A proposal reaches only the pages that it's proposed on.
 10. A fix is refused only for a real clash, and a refused or unused fix rewords nothing.
 11. No conflict that the accepted fixes leave is missed. With `--fixes`, rules 1 to 8 are about the site with those fixes made.
+12. With `--section`, no conflict on a page of the section is left out, and none on another page is counted. Rules 2, 6 and 11 are then about the section's pages, but rules 9 and 10 are still about the whole site.
 
 ## Other rules
 The extract
@@ -67,3 +68,10 @@ The office's fixes
 - Several fixes may reach one link, as alternatives. The rest of the report is the same whichever accepted one is made.
 - A proposal avoids both the old wording and every accepted label of a link to another place on its page. A refused fix's label is still free.
 - The fixes' counts have commas, as in "1,200 accepted". A line's number has none, like a link's.
+
+Sections
+- A section's address is read like an extract's `url`, so a fragment or an empty query is ignored. It names the same section with or without a final slash, and is shown with one.
+- A page is in the section if it has the same scheme, host and port, and its path is the section's or lies below it. Its query makes no difference, and nor does a user name in either address.
+- The totals, the shared problems, the pages with conflicts and both numbers in "Conflicts go from 3 to 1" cover only the section's pages. So a problem is shared if it's on two or more of those.
+- A fix is still tried on the whole site, since a template doesn't stop at a section's edge. Its verdict, its counts and the pages that it clashes on are the same as without `--section`. So a clash on another page refuses it and gives exit 1, though a conflict there doesn't.
+- The address is checked first, then the fixes, and then every line of the extract. Only then is a section refused for having no page. A page with no links counts as a page.
