@@ -1,6 +1,7 @@
 // Gathers each page's links that sound alike and lead to different places.
 import ./pages { Destination, Link, Page, Site }
 import ./rewordings { Rewordings }
+import ./sections { Scope }
 import ./speech { Sound }
 import ./verdicts { Remedy, Reserved }
 
@@ -14,35 +15,45 @@ pub data Conflict { sound: Sound, wording: Text, places: Map<Destination, List<F
 // `number` counts the page's links from 1.
 pub data Finding { number: Size, link: Link, remedy: Remedy }
 
-// Audits the site as it would be with the accepted fixes made.
-pub fn Audit.of(site: Site, accepted: Rewordings = Rewordings.of([])) -> Audit {
-  claim result.page_count == site.pages.size
-  claim result.link_count == site.pages.entry_list().sum(entry => entry.value.links.size)
+// Audits the pages in the scope, as they would be with the accepted fixes made.
+pub fn Audit.of(
+  site: Site,
+  accepted: Rewordings = Rewordings.of([]),
+  scope: Scope = :whole_site,
+) -> Audit {
+  claim result.page_count == site.pages.entry_list().count(entry => scope.has(entry.key))
+  claim result.link_count == site.pages.entry_list().sum(entry => {
+    if scope.has(entry.key) { entry.value.links.size } else { 0 }
+  })
 
-  // The pages that have conflicts are listed, each once, with its own conflicts.
+  // Just the scope's pages that have conflicts are listed, each once, with its own conflicts.
   claim every troubled in result.troubled_pages {
     site.pages.get(troubled.address) is some(page)
+      and scope.has(troubled.address)
       and not troubled.conflicts.is_empty()
       and identical(troubled.conflicts, conflicts_left(page, accepted))
   }
 
   claim every address, page in site.pages {
-    conflicts_left(page, accepted).is_empty()
+    not scope.has(address)
+      or conflicts_left(page, accepted).is_empty()
       or any troubled in result.troubled_pages { troubled.address == address }
   }
 
   claim result.troubled_pages.all_distinct(troubled => troubled.address)
 
-  var link_count = 0, troubled_pages = List<TroubledPage>()
+  var page_count = 0, link_count = 0, troubled_pages = List<TroubledPage>()
   for address, page in site.pages {
     invariant every done in troubled_pages { not _rest.has(done.address) }
 
+    if not scope.has(address) { continue }
+    page_count += 1
     link_count += page.links.size
     conflicts = conflicts_left(page, accepted)
     if not conflicts.is_empty() { troubled_pages.push(TroubledPage { address, conflicts }) }
   }
 
-  Audit { page_count: site.pages.size, link_count, troubled_pages }
+  Audit { page_count, link_count, troubled_pages }
 }
 
 pub fn Audit.conflict_count(self) -> Int { @troubled_pages.sum(page => page.conflicts.size) }

@@ -1,4 +1,4 @@
-// links-heard [--fixes FILE] [FILE]
+// links-heard [--section ADDRESS] [--fixes FILE] [FILE]
 //
 // Reads an extract of an intranet's links, and reports those that sound alike in a screen reader's
 // list but lead to different places.
@@ -9,6 +9,7 @@ import ./audit { Audit }
 import ./fixes { Fix }
 import ./pages { Site }
 import ./rewordings { Rewordings }
+import ./sections { Scope }
 import ./text_report
 import ./trial { Trial }
 
@@ -17,11 +18,21 @@ import ./trial { Trial }
 data Options {
   file: cli.FileOrDash?,
   fixes_file: cli.File?,  // first try the rewordings in FILE, which has a line of JSON for each
+  section: Text?,         // report only on the pages at or below ADDRESS
 }
 
-Options is cli.Cli { file as "FILE", fixes_file as "--fixes FILE" }
+Options is cli.Cli {
+  file as "FILE", fixes_file as "--fixes FILE", section as "--section ADDRESS"
+}
 
 type BadInput { message: Text }
+
+fn read_scope(address: Text?) -> Scope {
+  written = address else return :whole_site
+  section = sections.Section.parse(written)
+    else fail BadInput { message: "--section: must be a page's absolute address, with no query" }
+  :section(section)
+}
 
 fn read_site(file: cli.FileOrDash?) -> Site {
   var site = Site.new()
@@ -58,11 +69,17 @@ fn report_error(exit_code: u8, message: Str) -> u8 {
 
 fn main() -> u8 {
   options = cli.read<Options>("links-heard") catch e { return cli.report(e) }
+  scope = read_scope(options.section) catch e { return report_error(2, e.message) }
   tried = read_fixes(options.fixes_file) catch e { return report_error(2, e.message) }
   site = read_site(options.file) catch e { return report_error(2, e.message) }
   trial = tried.map(all => Trial.of(site, all))
-  result = Audit.of(site, Rewordings.of(trial?.fixes_that_are(:accepted) else []))
+  result = Audit.of(site, Rewordings.of(trial?.fixes_that_are(:accepted) else []), scope)
+  if scope is :section(section) and result.page_count == 0 {
+    return report_error(2, "the extract has no page in the section {section.address}")
+  }
+
   io.with_stdout(add => {
+    if scope is :section(section) { add(text_report.write_section(section)) }
     if trial is some(done) { add(text_report.write_trial(done, result)) }
     add(text_report.write(result))
   }) catch e {

@@ -4,7 +4,7 @@ import server/scenarios { CommandResult, run_command, start_command, write_file 
 import ./fix_model { Drawn }
 import ./report_model { Row }
 import ./sample_headings { Negation, heading_with, spellings_of }
-import ./samples { fix, link, page }
+import ./samples { fix, link, page, page_at }
 import ./sign_model { Scrap, signs_in }
 import ./speech
 
@@ -645,5 +645,139 @@ test "the fixes' verdicts, their counts and the exit code match a model" (drawn:
     result = run_with_fixes(site.lines(), site.extract())
     expect result.stdout.cut_text("\nChecked ").0 == site.opening()
     expect result.stderr == "" and result.exit_code == site.exit_code()
+  })
+}
+
+// One conflict, between two links that many pages have.
+fn more_links() -> List<Text> {
+  [link("More", "/news", ["News"]), link("More", "/events", ["Events"])]
+}
+
+test "a section's totals, shared problems and conflicts cover only its pages" with scenarios {
+  input = page("hr/", [link("More", "/news", ["News"]), link("More", "leave", ["Leave"])])
+    + page("it/", more_links())
+    + page("hr/pay", more_links())
+    + page("it/kit", more_links())
+  expected = """
+    Section http://i.test/hr/
+    Checked 4 links on 2 pages. Found 2 conflicts on 2 pages.
+    Proposed 4 labels, and left 0 links for a person.
+
+    Shared problems, by how many pages one fix would help
+      1. 2 pages: "More", which leads to the page http://i.test/news
+        Proposed on all of them: "More: News"
+
+    Page http://i.test/hr/
+      "More" leads to 2 places:
+        the page http://i.test/news
+          link 1, "More", under "News"
+            Proposed label: "More: News"
+        the page http://i.test/hr/leave
+          link 2, "More", under "Leave"
+            Proposed label: "More: Leave"
+
+    Page http://i.test/hr/pay
+      "More" leads to 2 places:
+        the page http://i.test/news
+          link 1, "More", under "News"
+            Proposed label: "More: News"
+        the page http://i.test/events
+          link 2, "More", under "Events"
+            Proposed label: "More: Events"
+
+    """
+  with_tool(() => {
+    expect run_command("--section http://i.test/hr/", input: input)
+      == CommandResult { exit_code: 1, stdout: expected }
+  })
+}
+
+test "a section leaves out pages that only look like its own, but not links that lead out"
+    with scenarios {
+  input = page("hr", [link("Home", "/")])
+    + page("hr?p=2", [link("Home", "/")])
+    + page("hr/pay/rates?y=2027", [link("Help", "/it/help"), link("Help", "/hr/help")])
+    + ["hr-old/", "HR/", "it/hr/"].map(path => page(path, more_links())).join("")
+    + page_at("https://i.test/hr/", more_links())
+    + page_at("http://i.test:8443/hr/", more_links())
+  expected = """
+    Section http://i.test/hr/
+    Checked 4 links on 3 pages. Found 1 conflict on 1 page.
+    Proposed 0 labels, and left 2 links for a person.
+
+    Page http://i.test/hr/pay/rates?y=2027
+      "Help" leads to 2 places:
+        the page http://i.test/it/help
+          link 1, "Help", under no heading
+            Needs a person: its headings don't set it apart.
+        the page http://i.test/hr/help
+          link 2, "Help", under no heading
+            Needs a person: its headings don't set it apart.
+
+    """
+  with_tool(() => {
+    expect run_command("--section http://i.test/hr", input: input)
+      == CommandResult { exit_code: 1, stdout: expected }
+  })
+}
+
+test "conflicts outside the section don't give exit code 1" with scenarios {
+  input = page("hr/", [link("More", "/news", ["News"])])
+    + page("it/", more_links())
+    + page("hr/#pay", [link("Pay", "pay")])
+  with_tool(() => {
+    expect run_command("--section HTTP://I.test:80/it/../%68r//#main", input: input)
+      == CommandResult {
+        stdout: "Section http://i.test/hr/\nChecked 2 links on 1 page. Found no conflicts.\n",
+      }
+  })
+}
+
+test "a section can be a whole host" with scenarios {
+  own = page("", more_links())
+  input = own + page_at("http://i.test.org/", more_links())
+  with_tool(() => {
+    expect run_command("--section http://i.test", input: input) == CommandResult {
+      exit_code: 1,
+      stdout: "Section http://i.test/\n" + run_command("", input: own).stdout,
+    }
+  })
+}
+
+test "a section with no page gives no report, but a page with no links will do" with scenarios {
+  others = page("it/", more_links()) + page("hr-old/", [link("Home", "/")])
+  with_tool(() => {
+    for input in [others, ""] {
+      expect run_command("--section http://i.test/hr/", input: input) == CommandResult {
+        exit_code: 2,
+        stderr: "links-heard: the extract has no page in the section http://i.test/hr/\n",
+      }
+    }
+
+    expect run_command("--section http://i.test/hr/", input: others + page("hr", []))
+      == CommandResult {
+        stdout: "Section http://i.test/hr/\nChecked 0 links on 1 page. Found no conflicts.\n",
+      }
+  })
+}
+
+test "a bad section gives no report, and the message names the option" with scenarios {
+  with_tool(() => {
+    for address in ["http://i.test/hr/?p=1", "/hr/", "mailto:hr@i.test", ""] {
+      expect run_command("--section={address}", input: page("hr/?p=1", more_links()))
+        == CommandResult {
+          exit_code: 2,
+          stderr: "links-heard: --section: must be a page's absolute address, with no query\n",
+        }
+    }
+  })
+}
+
+test "a bad line outside the section still stops the run" with scenarios {
+  input = page("hr/", [link("Home", "/")]) + page("it/", [`{"text":"More"}`])
+  with_tool(() => {
+    result = run_command("--section http://i.test/hr/", input: input)
+    expect result.exit_code == 2 and result.stdout == ""
+    expect result.stderr.starts_with("links-heard: line 2: ")
   })
 }

@@ -7,8 +7,10 @@ pub fn link(text: Str, href: Str, headings: [Text] = []) -> Text {
   json.object().text("text", text).text("href", href).texts("headings", headings).finish()
 }
 
-pub fn page(path: Str, links: [Text]) -> Text {
-  json.object().text("url", "http://i.test/{path}").raw_list("links", links).finish() + "\n"
+pub fn page(path: Str, links: [Text]) -> Text { page_at("http://i.test/{path}", links) }
+
+pub fn page_at(url: Str, links: [Text]) -> Text {
+  json.object().text("url", url).raw_list("links", links).finish() + "\n"
 }
 
 // A `to` that starts with a slash stands for that page of the site.

@@ -3,6 +3,7 @@ import printf
 import unicode
 import ./audit { Audit, Conflict, Finding }
 import ./pages { Destination }
+import ./sections { Section }
 import ./shared { SharedProblem }
 import ./trial { Clash, Outcome, Trial, Verdict }
 
@@ -23,6 +24,8 @@ pub fn write(audit: Audit) -> Text {
 
   report
 }
+
+pub fn write_section(section: Section) -> Text { "Section {printable(section.address)}\n" }
 
 // This comes before the report on `left`, which is the site with the accepted fixes made.
 pub fn write_trial(trial: Trial, left: Audit) -> Text {
