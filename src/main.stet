@@ -72,7 +72,7 @@ fn main() -> u8 {
   scope = read_scope(options.section) catch e { return report_error(2, e.message) }
   tried = read_fixes(options.fixes_file) catch e { return report_error(2, e.message) }
   site = read_site(options.file) catch e { return report_error(2, e.message) }
-  trial = tried.map(all => Trial.of(site, all))
+  trial = tried.map(all => Trial.of(site, all, scope))
   result = Audit.of(site, Rewordings.of(trial?.fixes_that_are(:accepted) else []), scope)
   if scope is :section(section) and result.page_count == 0 {
     return report_error(2, "the extract has no page in the section {section.address}")

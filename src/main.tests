@@ -386,9 +386,10 @@ test "a reader that goes away ends the tool with 141" with scenarios {
   })
 }
 
-fn run_with_fixes(lines: [Text], extract: Str) -> CommandResult {
+fn run_with_fixes(lines: [Text], extract: Str, section: Str? = none) -> CommandResult {
   write_file("fixes", lines.join(""))
-  run_command("--fixes fixes", input: extract)
+  option: Text = if section is some(path) { " --section http://i.test/{path}" } else { "" }
+  run_command("--fixes fixes{option}", input: extract)
 }
 
 test "fixes that settle every conflict give exit code 0" with scenarios {
@@ -779,5 +780,63 @@ test "a bad line outside the section still stops the run" with scenarios {
     result = run_command("--section http://i.test/hr/", input: input)
     expect result.exit_code == 2 and result.stdout == ""
     expect result.stderr.starts_with("links-heard: line 2: ")
+  })
+}
+
+test "with fixes, the section's line comes first, and only its conflicts are counted"
+    with scenarios {
+  help: List<Text> = [link("Help", "help"), link("Help", "/it/help")]
+  details: List<Text> = [link("Details", "leave", ["Leave"]), link("Details", "pay", ["Pay"])]
+  input = page("hr/", help + details) + page("it/", more_links()) + page("hr/pay", help)
+  expected = """
+    Section http://i.test/hr/
+    Tried 1 fix: 1 accepted, 0 refused, 0 unused. Conflicts go from 3 to 1.
+      Line 1, "HR help": accepted. It reaches 2 links on 2 pages, and helps 2 pages.
+
+    Checked 6 links on 2 pages. Found 1 conflict on 1 page.
+    Proposed 2 labels, and left 0 links for a person.
+
+    Page http://i.test/hr/
+      "Details" leads to 2 places:
+        the page http://i.test/hr/leave
+          link 3, "Details", under "Leave"
+            Proposed label: "Details: Leave"
+        the page http://i.test/hr/pay
+          link 4, "Details", under "Pay"
+            Proposed label: "Details: Pay"
+
+    """
+  with_tool(() => {
+    expect run_with_fixes([fix("Help", "/hr/help", "HR help")], input, section: "hr/")
+      == CommandResult { exit_code: 1, stdout: expected }
+  })
+}
+
+test "a fix is judged on the whole site, so a clash outside the section refuses it" with scenarios {
+  lines: List<Text> = [
+    fix("More", "/news", "Latest"),
+    fix("More", "/news", "Latest", only_on: "hr/"),
+    fix("Latest", "/it/blog", "IT blog"),
+  ]
+  input =
+    page("hr/", more_links()) + page("it/", [link("More", "/news"), link("Latest", "/it/blog")])
+  expected = """
+    Section http://i.test/hr/
+    Tried 3 fixes: 2 accepted, 1 refused, 0 unused. Conflicts go from 1 to 0.
+      Line 1, "Latest": refused. It reaches 2 links on 2 pages, and clashes on 1 page:
+        On http://i.test/it/ it sounds like link 2, "Latest"
+      Line 2, "Latest": accepted. It reaches 1 link on 1 page, and helps 1 page.
+      Line 3, "IT blog": accepted. It reaches 1 link on 1 page, and helps 0 pages.
+
+    Checked 2 links on 1 page. Found no conflicts.
+
+    """
+  with_tool(() => {
+    expect run_with_fixes(lines, input, section: "hr/")
+      == CommandResult { exit_code: 1, stdout: expected }
+    expect run_with_fixes(lines, input, section: "typo/") == CommandResult {
+      exit_code: 2,
+      stderr: "links-heard: the extract has no page in the section http://i.test/typo/\n",
+    }
   })
 }

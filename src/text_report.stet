@@ -27,7 +27,7 @@ pub fn write(audit: Audit) -> Text {
 
 pub fn write_section(section: Section) -> Text { "Section {printable(section.address)}\n" }
 
-// This comes before the report on `left`, which is the site with the accepted fixes made.
+// This comes before the report on `left`, which is the audit with the accepted fixes made.
 pub fn write_trial(trial: Trial, left: Audit) -> Text {
   tried = trial.outcomes.size.with_noun("fix", "fixes")
   tallies =

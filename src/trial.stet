@@ -2,6 +2,7 @@
 import ./clashes { Choice }
 import ./fixes { Fix, Target }
 import ./pages { Destination, Link, Page, Site }
+import ./sections { Scope }
 import ./speech { Sound }
 import ./verdicts
 
@@ -55,7 +56,9 @@ pub spec fn may_sound(link: Link, heard: Sound, made: [Fix], page: Page) -> Bool
   }
 }
 
-pub fn Trial.of(site: Site, tried: [Fix]) -> Trial {
+// The scope limits only `conflicts_today`. A fix is judged on every page that it reaches, since a
+// template doesn't stop at a section's edge.
+pub fn Trial.of(site: Site, tried: [Fix], scope: Scope = :whole_site) -> Trial {
   claim result.outcomes.size == tried.size
   claim every at in 0..tried.size { result.outcomes[at].fix == tried[at] }
 
@@ -91,7 +94,7 @@ pub fn Trial.of(site: Site, tried: [Fix]) -> Trial {
     links = verdicts.present_choices(page.links)
     covered = fixes.links_by_target(page.address, links, index.by_target)
     ambiguous = ambiguous_sounds(links)
-    conflicts_today += ambiguous.size
+    if scope.has(page.address) { conflicts_today += ambiguous.size }
     proof covered_if_used(index, page, links, covered)
     add_reaches(edit reaches, covered, ambiguous)
     add_clashes(edit found, page.address, index.rivals_on(page, links, covered))
