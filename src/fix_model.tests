@@ -109,18 +109,25 @@ fn conflict_count(links: [ModelLink]) -> Int {
 
 fn page_count(links: [ModelLink]) -> Int { each_once(links.map(link => link.page)).size }
 
-pub fn ModelSite.exit_code(self) -> Int {
-  is_any_refused = @fixes.any(fix => not @clashes(fix).is_empty())
-  if is_any_refused or conflict_count(@reworded()) > 0 { 1 } else { 0 }
+// Here a section is one page, and none is the whole site.
+fn within(section: PageName?, links: [ModelLink]) -> List<ModelLink> {
+  links.filter(link => (section else link.page) == link.page)
 }
 
-// Returns the report up to its first blank line.
-pub fn ModelSite.opening(self) -> Text {
+pub fn ModelSite.exit_code(self, section: PageName? = none) -> Int {
+  is_any_refused = @fixes.any(fix => not @clashes(fix).is_empty())
+  if is_any_refused or conflict_count(within(section, @reworded())) > 0 { 1 } else { 0 }
+}
+
+// Returns the report from "Tried" to its first blank line.
+pub fn ModelSite.opening(self, section: PageName? = none) -> Text {
   accepted = @accepted().size
   refused = @fixes.count(fix => not @clashes(fix).is_empty())
+  today = conflict_count(within(section, @links))
+  left = conflict_count(within(section, @reworded()))
   var lines = "Tried {@fixes.size.with_noun("fix", "fixes")}: {accepted} accepted, "
     + "{refused} refused, {@fixes.size - accepted - refused} unused. "
-    + "Conflicts go from {conflict_count(@links)} to {conflict_count(@reworded())}.\n"
+    + "Conflicts go from {today} to {left}.\n"
   for at, fix in @fixes {
     lines.add("  Line {at + 1}, \"{fix.label.text}\": {@verdict(fix)}")
   }

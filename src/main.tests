@@ -840,3 +840,34 @@ test "a fix is judged on the whole site, so a clash outside the section refuses 
     }
   })
 }
+
+test "a section's verdicts, counts of conflicts and exit code match a model" (drawn: Drawn)
+    with scenarios {
+  site = drawn.site()
+  section = site.links[0].page
+  with_tool(() => {
+    result = run_with_fixes(site.lines(), site.extract(), section.name)
+    expect result.stdout.cut_text("\nChecked ").0
+      == "Section http://i.test/{section}/\n" + site.opening(section)
+    expect result.stderr == "" and result.exit_code == site.exit_code(section)
+  })
+}
+
+test "a section's report is the one that its pages would get alone, whatever the others have" (
+  own: Rows,
+  others: Rows,
+) with scenarios {
+  // The others have the same names and links, so they'd share problems if they were counted.
+  inside = report_model.extract(own).replace(`"url":"http://i.test/`, `"url":"http://i.test/a/`)
+  outside = report_model.extract(others)
+  with_tool(() => {
+    result = run_command("--section http://i.test/a", input: outside + inside + outside)
+    if own.is_empty() {
+      expect result.exit_code == 2 and result.stdout == "" and result.stderr.contains("no page")
+    } else {
+      alone = run_command("", input: inside)
+      expect result
+        == CommandResult { ..alone, stdout: "Section http://i.test/a/\n" + alone.stdout }
+    }
+  })
+}
