@@ -15,6 +15,8 @@ pub fn Section.parse(written: Str) -> Section? {
 
 // A page's address has to be in its standard spelling, as it is in a Site.
 pub fn Scope.has(self, address: Str) -> Bool {
+  claim if self is :whole_site { result }
+
   match self {
     :whole_site => true
     :section(section) => folder_of(address).starts_with(section.folder)
