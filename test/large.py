@@ -9,12 +9,12 @@ def link(text, href, *headings):
     return {"text": text, "href": href, "headings": headings}
 
 
-def audit(pages, timeout=None):
+def audit(pages, *args, timeout=None):
     extract = "".join(
         json.dumps({"url": f"https://i.test/{path}", "links": links}) + "\n" for path, links in pages
     )
     run = subprocess.run(
-        [os.environ["PROGRAM"]], input=extract, capture_output=True, text=True, timeout=timeout
+        [os.environ["PROGRAM"], *args], input=extract, capture_output=True, text=True, timeout=timeout
     )
     assert (run.returncode, run.stderr) == (1, ""), (run.returncode, run.stderr)
     return run.stdout.splitlines()
@@ -32,6 +32,15 @@ assert report[:6] == [
     '  1. 2,000 pages: "More", which leads to the page https://i.test/news',
     '    Proposed on all of them: "More: News"',
 ], report[:6]
+
+offices = ((f"offices/{n % 20}/{n}", menu + footer + body) for n in range(2_000))
+report = audit(offices, "--section", "https://i.test/offices/1")
+assert report[:2] == [
+    "Section https://i.test/offices/1/",
+    "Checked 10,000 links on 100 pages. Found 200 conflicts on 100 pages.",
+], report[:2]
+listed = [line for line in report if line.startswith("Page ")]
+assert listed == [f"Page https://i.test/offices/1/{n}" for n in range(1, 2_000, 20)], listed
 
 archive = [link("Details", f"{n}", f"Box {n // 200}", f"File {n % 200}") for n in range(50_000)]
 labels = {line.strip() for line in audit([("archive/", archive)]) if "Proposed label" in line}
