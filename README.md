@@ -1,6 +1,6 @@
 # Links Heard Out of Context
 
-People who use screen readers often hear a page's links as a bare list, where six called "Details" are useless. `links-heard` finds the links that sound alike but lead to different places, proposes distinct labels from their headings, and ranks the problems that pages share by how many pages one fix would help. It can also try your own rewordings on the whole site, before anyone makes them.
+People who use screen readers often hear a page's links as a bare list, where six called "Details" are useless. `links-heard` finds the links that sound alike but lead to different places, proposes distinct labels from their headings, and ranks the problems that pages share by how many pages one fix would help. It can also try your own rewordings on the whole site, before anyone makes them, and give each department its own part of the report.
 
 ## Running it
 Building needs Python 3.11 or later and a C compiler. Keep the folder out/ together, since the Python that resolves addresses is in it.
@@ -71,6 +71,21 @@ A fix is refused if, on any page that it reaches, its label sounds like a link t
 
 The usual report follows, for the site with the accepted fixes made. The accepted fixes and its proposals can be adopted in any order. Ten thousand fixes usually add a fifth or less to the time for a million links.
 
+## Reporting on one section
+To send a department its own part, give the address that its pages are under:
+
+    out/links-heard --section https://intranet.example/it examples/intranet.jsonl
+
+The report names the section, and its totals, shared problems and conflicts cover only the pages there:
+
+    Section https://intranet.example/it/
+    Checked 4 links on 1 page. Found 1 conflict on 1 page.
+    Proposed 2 labels, and left 0 links for a person.
+
+That section has `/it`, `/it?p=2` and `/it/kit/laptops`, but not `/it-old/`, `/IT/`, or a page with another scheme, host or port. Conflicts on other pages don't give exit 1, but a bad line anywhere stops the run. An address that isn't a page's absolute address, that has a query, or that has no page in the extract gives exit 2 and no report.
+
+With `--fixes` too, "Conflicts go from 3 to 1" counts the section's conflicts. Each fix is still judged and counted on the whole site, so a clash on another department's page refuses it, and gives exit 1. To change just one page, give the fix a `page`.
+
 ## What's proved, and what isn't
 Proved, for any site, given its links' destinations and how each wording sounds:
 - A link gets a label or goes to a person exactly if it sounds like a link to a different destination on its page. So links that share a destination never put each other in conflict, and no conflict is missed.
@@ -86,6 +101,10 @@ Proved of any fixes too, given where each leads and how it sounds:
 - On a page that it reaches, neither an accepted label nor a proposal sounds like a link to another place, in its present wording or with any accepted label.
 - When a trial's accepted fixes are made, a link gets the label of one that reaches it, or is left as it is if none does. The promises above then hold of the reworded site, so no conflict that's left is missed. That the command hands those fixes to the audit is only tested.
 
+Proved of any section too, given which pages are in it:
+- The audit has every conflict on the section's pages and none from another page, and its counts of links and pages checked are the section's. That the command hands the section to the audit is only tested.
+- The section makes no difference to whether a trial accepts a fix, refuses it or finds it unused.
+
 These proofs are about runs that finish. They don't rule out a crash, as from running out of memory. Indexes and sums are checked at run time, and so is that Python gives one answer for each href.
 
 Only tested, on examples and on generated inputs:
@@ -97,6 +116,7 @@ Only tested, on examples and on generated inputs:
 - The printed report, with its totals of conflicts, labels and links for a person, and the exit code. These are compared with a plain model. That printing a label keeps its words is tested too.
 - Which pages share a problem, the order of ties, and the label shown with its count of pages. These are compared with a plain model too.
 - The printed verdicts on fixes, with their counts, the pages and the link or line that a refusal names, and the exit code. These are compared with a plain model, as are the proposals that are left.
+- Reading a section's address, which pages are in it, and the section's numbers in "Conflicts go from 3 to 1". The last two are compared with plain models, and a section's report with the one that its pages would get alone.
 
 ## Limits
 - Check by hand any links that only a script tells apart. Several with `href="#"` count as one place, and aren't reported.
