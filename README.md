@@ -87,34 +87,40 @@ That section has `/it`, `/it?p=2` and `/it/kit/laptops`, but not `/it-old/`, `/I
 With `--fixes` too, "Conflicts go from 3 to 1" counts the section's conflicts. Each fix is still judged and counted on the whole site, so a clash on another department's page refuses it, and gives exit 1. To change just one page, give the fix a `page`.
 
 ## What's proved, and what isn't
-Proved, for any site, given its links' destinations and how each wording sounds:
-- A link gets a label or goes to a person exactly if it sounds like a link to a different destination on its page. So links that share a destination never put each other in conflict, and no conflict is missed.
-- A proposed label doesn't sound like the present wording or the proposed label of any link to another destination on its page. So any of a page's proposals can be adopted without the others.
-- A proposed label has only words from its link and that link's headings, spelled as they are there. Comparison signs count as words. That follows from how labels are cut and joined, so no check on it can stop a report. That a label begins with its link's wording, and adds something to it, is only tested.
-- A proposed label has every word and comparison sign of its link's wording. Its other words each come from a heading that either has no sign, or has all of its words and signs in the label. Their order, and how often each appears, are only tested.
-- The audit that the report is printed from has each of those verdicts once, with its own link and number, under its own page, sound and place. Each conflict has at least two places, and the counts of links and pages checked are right. The proof stops before the audit is turned into text.
-- Shortening leaves a heading whole if a negation or a comparison sign is found in it. Finding them is only tested.
+The proofs start once the input has been read, and stop before the report is printed. They take as given where each link leads, which words and comparison signs a text has, how it sounds, and which pages are in a section. So a mistake in one of those can still give a wrong report.
+
+Proved of conflicts and labels:
+- A link gets a label or goes to a person exactly if it sounds like a link to another place on its page. So links to the same place never conflict with each other, and no conflict is missed.
+- A proposed label doesn't sound like a link to another place on its page, as that's worded today or as it's proposed. So you can adopt some of a page's proposals and leave the rest.
+- A proposed label has only words from its link and that link's headings, spelled as they are there. Comparison signs count as words.
+- A proposed label keeps every word and sign of its link's wording. If it has a word that could only have come from a heading with a sign, it keeps all of that heading's words and signs too.
+- The step that shortens headings leaves one whole if it finds a negation or a comparison sign there.
+- Each link in a conflict is recorded once, with its number and its label or its reason for going to a person, under the right page, sound and place. Each conflict has at least two places, and the counts of links and pages checked are right.
 - Shared problems are in order of how many pages they list, and each lists at least two.
 
-Proved of any fixes too, given where each leads and how it sounds:
+Proved of the fixes that are tried in one run:
 - A fix is unused exactly if it reaches no link, and refused exactly if it clashes on a page that it reaches.
-- On a page that it reaches, neither an accepted label nor a proposal sounds like a link to another place, in its present wording or with any accepted label.
-- When a trial's accepted fixes are made, a link gets the label of one that reaches it, or is left as it is if none does. The promises above then hold of the reworded site, so no conflict that's left is missed. That the command hands those fixes to the audit is only tested.
+- An accepted label doesn't sound like a link to another place on any page that its fix reaches, whichever accepted fixes are made. Nor does a proposed label, on the pages that it's proposed on.
+- A link gets the label of an accepted fix that reaches it, and is left as it is if none does. The promises about conflicts and labels then hold of the reworded site, so no conflict that's left is missed.
 
-Proved of any section too, given which pages are in it:
-- The audit has every conflict on the section's pages and none from another page, and its counts of links and pages checked are the section's. That the command hands the section to the audit is only tested.
-- The section makes no difference to whether a trial accepts a fix, refuses it or finds it unused.
+Fixes that are tried in separate runs aren't checked against each other. If two departments have their own, put them in one file.
+
+Proved of a section:
+- Every conflict on its pages is recorded, and none from another page. The counts of links and pages checked are the section's.
+- It makes no difference to whether a fix is accepted, refused or unused.
 
 These proofs are about runs that finish. They don't rule out a crash, as from running out of memory. Indexes and sums are checked at run time, and so is that Python gives one answer for each href.
 
 Only tested, on examples and on generated inputs:
 - Reading the extract and the fixes, and resolving addresses in Python, which decides what the same destination is. Generated addresses are respelled and changed in the ways that NOTES.md lists, and their paths are compared with a model of how a browser follows them.
+- That the command passes the accepted fixes and the section on to the proved code.
 - Finding the spoken words between a text's spaces, and deciding what sounds alike. Every emoji, compatibility character and digit is tried.
 - Telling a comparison sign from decoration, and that a printed label has just the signs of its wording and headings, in order and as they're written. These are compared with a plain model.
 - That a link gets a short label when its headings allow one, and goes to a person when they don't. This is compared with a plain model of the rules in NOTES.md.
-- That every proposed label has all of a heading with a negation, or none of it.
+- That a label begins with its link's wording and adds something to it, and the order of its words and how often each appears.
+- Finding negations, and that every proposed label has all the words of a heading with one, or doesn't use that heading.
 - The printed report, with its totals of conflicts, labels and links for a person, and the exit code. These are compared with a plain model. That printing a label keeps its words is tested too.
-- Which pages share a problem, the order of ties, and the label shown with its count of pages. These are compared with a plain model too.
+- That every shared problem is listed, which pages share it, the order of ties, and the label shown with its count of pages. These are compared with a plain model too.
 - The printed verdicts on fixes, with their counts, the pages and the link or line that a refusal names, and the exit code. These are compared with a plain model, as are the proposals that are left.
 - Reading a section's address, which pages are in it, and the section's numbers in "Conflicts go from 3 to 1". The last two are compared with plain models, and a section's report with the one that its pages would get alone.
 
