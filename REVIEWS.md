@@ -56,3 +56,83 @@ These follow the rules as written, or the rules are silent, but they could hurt 
 9. **A million links can cost more than README.md says.** With every one in a conflict, under three headings, they took 103 s and 1.2 GB, against "half a minute and 500 MB".
 
 The gaps that earlier tickets accepted are still as Limits gives them: "< five years" gives "five years"; "Chemicals to avoid in the wet lab" gives "wet lab"; a heading with "mustn´t" is cut; "phase two" is proposed beside "Phase 2 for staff"; a link goes to a person though a longer label is free; links with `href="#"` aren't reported; `/#/hr` and `/#/it` are one page; and 5,000 contested alternatives took 3.2 times as long as the audit, on 200,000 links.
+
+## 2027-01-07, at 763d475
+Eight more small bugs, again in reading wordings, headings and addresses. The code is the same as in the review above, so its findings still stand. No input crashed the program.
+
+Tried on the built program, where that review didn't look:
+- 60,000 random hrefs and about 110 chosen ones, against Node 20's URL parser, which follows the URL Standard. It confirms bug 2 above.
+- About 200 chosen wordings and headings, with footnotes, quotes, ASCII arrows and other languages.
+- Adopting 11,218 proposals on 8,000 random pages, both in the extract and by `--fixes`. None made a conflict or was refused.
+- Pasting 19,733 printed addresses into fixes. Only those of bug 7 missed their link.
+- Twenty shapes of large input, each at two sizes. Only repeated fixes were slow (gap 5).
+- Odd JSON and arguments; the released program moved, linked, without its Python, and among stray Python files; 16 runs at once; a pipe that stalled for two minutes; and its Python killed during a run. Each gave its report, or a message and no report.
+
+There was still no browser or screen reader to compare with.
+
+### Bugs, worst first
+Each input is a whole extract.
+
+**1. A footnote mark hides a negation, so a label says the opposite of its heading.**
+
+    {"url":"https://i.example/hr/","links":[{"text":"Details","href":"a","headings":["Do not¹ attempt to reset tripped fire alarms"]},{"text":"Details","href":"b","headings":["Parking"]}]}
+
+- Right: the whole heading, by rule 7, as it is with "not*".
+- Seen: "Details: reset tripped fire alarms".
+
+**2. An arrow made with "=" is heard, so a conflict is missed, and a label keeps half of it.**
+
+    {"url":"https://i.example/hr/","links":[{"text":"More =>","href":"a","headings":["Pay"]},{"text":"More","href":"b","headings":["Tax"]}]}
+
+- Right: a conflict, as with "More ->". NOTES.md says that arrows aren't heard, and the ticket on signs calls a `>` after `=` part of an arrow.
+- Seen: "Found no conflicts", and exit 0. "<= Back" differs from "Back" too. If both links are "More =>", the first gets "More =: Pay", which is wrong even if the owner wants the "=" heard. Likewise "More->" gives "More-: Pay".
+
+**3. Case is heard in Turkish, so a conflict is missed.**
+
+    {"url":"https://i.example/hr/","links":[{"text":"İLETİŞİM","href":"a","headings":[]},{"text":"İletişim","href":"b","headings":[]}]}
+
+- Right: a conflict. It's one word, "Contact", in two cases. NOTES.md says that case isn't heard, and doesn't limit that to English.
+- Seen: "Found no conflicts", and exit 0. So too for "AYRINTILAR" and "Ayrıntılar", which mean "Details".
+
+**4. An apostrophe joins two numbers, so a conflict is missed.**
+
+    {"url":"https://i.example/hr/","links":[{"text":"Q1'26 results","href":"a","headings":[]},{"text":"Q1 '26 results","href":"b","headings":[]}]}
+
+- Right: a conflict. They differ only by a space, and both have the numbers 1 and 26.
+- Seen: "Found no conflicts", and exit 0. "Q1'26 results" conflicts with "Q126 results" instead. A footnote mark joins too: "Band 5¹" conflicts with "Band 51".
+
+**5. A cut breaks a name that's in single quotes, or that starts with "A".**
+
+    {"url":"https://i.example/hr/","links":[{"text":"Details","href":"a","headings":["Guide to the ‘Cycle to Work scheme’ for staff"]},{"text":"Details","href":"b","headings":["Guide to A level results for staff"]}]}
+
+- Right: the first heading whole, as it is with double quotes, and "Details: A level results".
+- Seen: "Details: Work scheme’" and "Details: level results". Straight single quotes, „ “ and { } are split too, and "Pay <draft>" gives "Pay <draft". These are like bugs 1 and 5 above, but need no punctuation after the "A" and no spaces inside the quotes.
+
+**6. On a page that's on a drive, a link from the root loses the drive.**
+
+    {"url":"file:///S:/hr/index.html","links":[{"text":"Form","href":"form.doc","headings":[]},{"text":"Form","href":"/hr/form.doc","headings":[]}]}
+
+- Right: no conflict, by rule 1. Node resolves both to `file:///S:/hr/form.doc`.
+- Seen: a conflict and exit 1, with the second link said to lead to `file:///hr/form.doc`. Too many `..` lose the drive too, and `file://localhost/S:/a` conflicts with `file:///S:/a`.
+
+**7. An action with a run of spaces is printed as another address, so a fix copied from the report misses it.**
+
+    {"url":"https://i.example/hr/","links":[{"text":"Open","href":"javascript:show(1,  2)","headings":[]},{"text":"Open","href":"b","headings":[]}]}
+
+- Right: the address that the report prints reaches that link, when it's given as a fix's `to`.
+- Seen: "the action javascript:show(1, 2)", with one space. The fix `{"text":"Open","to":"javascript:show(1, 2)","label":"Open chart"}` is "unused. It reaches no link."
+
+**8. A Hebrew host name that ends in a digit stops the run.**
+
+    {"url":"https://שלום1.example/","links":[]}
+
+- Right: a report on one page. Node reads the address as `https://xn--1-9hcuf1d.example/`.
+- Seen: exit 2, and `"url": must be a page's absolute address`. As an href, it's called invalid.
+
+### For the owner to decide
+1. **A warning in another language is cut to its opposite.** "Nicht erlaubt: Aufzug im Brandfall benutzen" (not allowed: using the lift in a fire) gives "Details: Aufzug im Brandfall benutzen". NOTES.md says that negations are English only, but README.md doesn't. In English, "Staff shouldnt attempt to prop open fire doors" gives "prop open fire doors", though "dont" and "cant" count.
+2. **A label can be just the page's title.** With one link under "HR" > "Forms" and another under "HR" > "Pay" > "Forms", the first gets "Details: HR". NOTES.md can be read as sending it to a person, since the other has all of its headings in the same order. "Pay" > "Pay" beside "Pay" gives "Details: Pay". These widen gap 6 above.
+3. **A minus sign and a grade's mark are silent.** "-20 °C" conflicts with "20 °C", and "Grade A*" and "Grade A-" with "Grade A". The heading "− 80 °C freezers" gives "Details: 80 °C freezers".
+4. **More spellings of one address conflict.** `smb://srv/HR Forms` conflicts with `smb://srv/HR%20Forms`, and `https:///i.example/a`, which is called invalid, with `/a`. Node finds each pair equal. The Windows spellings `S:\hr\a.doc` and `file://///srv/hr/a.doc` conflict with `file:///S:/hr/a.doc` and `file://srv/hr/a.doc`, though Node keeps those apart too.
+5. **Repeated fixes can be slow in a way that Limits doesn't name.** Take 100,000 pages of ten links, each with "More" and "Staff news" to /news, and 10,000 copies of a fix that rewords that "More" to "Staff news". No label goes to two places, but the run took 165 s, against 31 s for the audit. The ticket allowed twice as long. With the label "All news" it took 28 s.
+6. **One page's `<base href="about:blank">` stops the whole run,** with exit 2 and no report, though the extract gives it just as the page has it.
