@@ -130,6 +130,19 @@ test "a word that only looks like a negation doesn't stop a cut" with scenarios 
   )
 }
 
+test "a footnote mark doesn't hide a negation, or make one" with scenarios {
+  warnings: List<Text> = [
+    "It is not¹ safe for you to reset tripped fire alarms",
+    "Staff mustn't² reset the tripped smoke alarms",
+  ]
+  with_tool(
+    () => expect_labels(
+      warnings + ["Notice¹ of payment for the student grant"],
+      warnings + ["student grant"],
+    )
+  )
+}
+
 test "an outer heading with a negation is proposed whole" with scenarios {
   input = page("hr/", [
     link("Details", "a", ["Staff who weren't in the company pension scheme", "Forms"]),
