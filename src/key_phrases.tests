@@ -1,4 +1,4 @@
-import ./sample_headings { heading_with, negative_words, spellings_of }
+import ./sample_headings { Negation, heading_with, negative_words, spellings_of }
 
 fn shortened(headings: [Text]) -> List<Text> {
   vocabulary = Vocabulary.of(headings)
@@ -58,6 +58,24 @@ test "a negation keeps a heading whole, whatever its case and the punctuation ne
   }
 }
 
+type Footnote = u8 where it < 10
+
+fn marks_for(footnotes: [Footnote]) -> Text {
+  Text.from_chars(footnotes.map(footnote => "⁰¹²³⁴⁵⁶⁷⁸⁹".char_list()[footnote]))
+}
+
+test "a negation keeps a heading whole, whatever footnote marks are before or after it" (
+  negation: Negation,
+  before: List<Footnote>,
+  after: List<Footnote>,
+  position: u8,
+) {
+  for spelling in spellings_of("{marks_for(before)}{negation.text()}{marks_for(after)}") {
+    heading = heading_with(spelling, position)
+    expect shortened([heading]) == [heading]
+  }
+}
+
 test "a negation is found with any curly apostrophe" {
   for word in ["mustnʼt", "mustn‘t"] {
     heading = "Staff {word} try to reset tripped fire alarms safely"
@@ -73,6 +91,8 @@ test "part of a word isn't a negation, and nor is an nt with no apostrophe" {
     "nonetheless",
     "minor",
     "casino",
+    "notice¹",
+    "no1",
     "no\u{ad}tice",
     "mustnt",
     "tenant's",
