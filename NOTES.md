@@ -45,7 +45,7 @@ Labels
 - Decoration in front of a comparison sign is dropped. That includes a bullet, an arrow or an emoji that touches the sign, as in "•≥ grade C", but not a bracket or a quote.
 - A link goes to a person if another that sounds alike, and leads elsewhere, has all of its headings in the same order, counting outward from the link.
 - A heading of over five words is cut to a phrase of two to five, between filler words or punctuation, if that phrase has a word that the conflict's other headings lack and doesn't just repeat the link's wording, and the heading has no negation and no comparison sign. Headings that sound alike count as one, with the words of them all.
-- A negation is a whole word, in any case, whatever punctuation is next to it, so "Nobody's" and "shouldn't've" each have one. It's either a word that ends in n't, with a straight or a curly apostrophe (’ ‘ ʼ), or one of: arent, cannot, cant, doesnt, dont, except, excluding, isnt, neither, never, no, nobody, non, none, nor, not, nothing, nowhere, unless, without, wont.
+- A negation is a whole word, in any case, whatever punctuation or superscript digits are next to it, so "Nobody's", "shouldn't've" and "not¹" each have one. It's either a word that ends in n't, with a straight or a curly apostrophe (’ ‘ ʼ), or one of: arent, cannot, cant, doesnt, dont, except, excluding, isnt, neither, never, no, nobody, non, none, nor, not, nothing, nowhere, unless, without, wont.
 - If the label is taken, the whole headings are tried, and then one more heading. A label that two destinations could both have goes to neither.
 - Two links to one place may get different labels, since each uses its own headings.
 - The report leaves direction marks out of wordings, headings and labels, and shows a control character as U+FFFD.

@@ -53,11 +53,14 @@ pub fn Vocabulary.shorten(self, heading: Str, wording: Str) -> Text {
 }
 
 // An apostrophe may be inside a negation, as in "can't", or next to one, as in "nobody's" and
-// "shouldn't've".
+// "shouldn't've". A footnote mark is heard as a digit, so it has to be parted from its word.
 fn has_negation(heading: Str) -> Bool {
-  speech.words(heading, keep_apostrophes: true)
+  unmarked = heading.char_list().map(char => if is_footnote_mark(char) { ' ' } else { char })
+  speech.words(Text.from_chars(unmarked), keep_apostrophes: true)
     .any(word => word.ends_with("n't") or word.contains("n't'") or has_listed_negation(word))
 }
+
+fn is_footnote_mark(char: Char) -> Bool { char is '⁰' | '¹' | '²' | '³' | '⁴'..='⁹' }
 
 // Tries each run of the parts between a word's apostrophes.
 fn has_listed_negation(word: Str) -> Bool {
