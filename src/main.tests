@@ -217,6 +217,32 @@ test "any label in the report has all of a heading with a negation, or none of i
   }
 }
 
+test "a heading with a band is proposed whole" with scenarios {
+  bands: List<Text> = [
+    "Fees for staff aged 18 – 25 years in London",
+    "Rates for members from 26 to 40 years old",
+    "Pay for staff with 5 or more years",
+    "Leave for staff with up to 2 years of service",
+    "Awards for staff with 30 years or longer",
+  ]
+  with_tool(() => expect_labels(bands, bands))
+}
+
+test "a number with no joiner by it doesn't stop a cut" with scenarios {
+  with_tool(
+    () => expect_labels(
+      [
+        "How to apply for the 2026 pay award",
+        "Minutes of the meeting of 12 March 2026",
+        "How to apply for parental leave",
+        "- 4 new fridges for the wet lab",
+        "Guide to the pension rules for 2027 –",
+      ],
+      ["2026 pay award", "12 March 2026", "parental leave", "4 new fridges", "pension rules"],
+    )
+  )
+}
+
 test "a label keeps the comparison sign at the start of its heading" with scenarios {
   input = page("hr/", [link("More", "/p1", ["≤ 5 years"]), link("More", "/p2", ["Parking"])])
   expected = """
