@@ -1,4 +1,7 @@
 import tasks
+import unicode
+import ./heading_model { ModelHeading, Piece }
+import ./sample_headings { spellings_of }
 import ./sign_model { Sign }
 
 // Makes a link for each path, such as "HR > Pay", each to a place of its own.
@@ -82,6 +85,41 @@ fn best_draft(text: Str, heading: Str) -> Text {
 test "a heading isn't cut to a phrase that only repeats the link" {
   expect best_draft("Annual report", "About the annual report for 2026")
     == "Annual report: About the annual report for 2026"
+}
+
+fn expect_cut_as_modeled(heading: ModelHeading) {
+  // A piece that's invisible isn't printed, and any run of spaces is printed as one.
+  shown = unicode.words(best_draft("Details", heading.text()).replace("\u{200e}", "")).join(" ")
+  is_whole = shown == "Details: {ModelHeading { ..heading, gap: :space }.whole()}"
+  expect (heading.text(), is_whole) == (heading.text(), heading.must_stay_whole())
+}
+
+test "a long heading stays whole exactly if the model says that it must" (heading: ModelHeading) {
+  expect_cut_as_modeled(heading)
+}
+
+test "every short run of pieces, at either end of a heading, is cut as the model says" {
+  var runs: List<List<Piece>> = [[]]
+  for _ in 0..4 {
+    runs = runs.flat_map(run => Piece.all[..4].map(piece => run + [piece]))
+    for run in runs {
+      expect_cut_as_modeled(ModelHeading { before: run, after: [], gap: :space })
+      expect_cut_as_modeled(ModelHeading { before: [], after: run, gap: :space })
+    }
+  }
+}
+
+test "each joiner keeps a band whole, whatever its case and the punctuation that touches it" {
+  for joiner in ["and", "from", "least", "most", "or", "to", "-", "–", "—"] {
+    // The spellings that are left out put another word in the joiner's piece.
+    for spelling in spellings_of(joiner)
+        .filter(text => speech.words(text) == speech.words(joiner)) {
+      for band in ["{spelling} 18", "18 {spelling}", "18 years {spelling}"] {
+        heading = "Parental leave for staff aged {band} over"
+        expect best_draft("Details", heading) == "Details: {heading}"
+      }
+    }
+  }
 }
 
 type Word = pay | rates | payrates | online | the

@@ -1,0 +1,66 @@
+// A slow, plain version of the rules in NOTES.md on which headings with numbers are never cut. It
+// calls none of the program's code, since its table says what each piece is.
+
+// A silent piece is decoration if it's at one end of a heading.
+pub table Piece | text: Str     | is_silent: Bool | is_number: Bool | is_joiner: Bool {
+  word          | "years"       | false           | false           | false
+  number        | "18"          | false           | true            | false
+  to            | "to"          | false           | false           | true
+  hyphen        | "-"           | true            | false           | true
+  filler        | "for"         | false           | false           | false
+  amount        | "£1,000"      | false           | true            | false
+  code          | "(B2)"        | false           | true            | false
+  fraction      | "½"           | false           | true            | false
+  name          | "five"        | false           | false           | false
+  and_or        | "and/or"      | false           | false           | true
+  compound      | "day-to-day"  | false           | false           | false
+  longer_word   | "today"       | false           | false           | false
+  en_dash       | "–"           | true            | false           | true
+  em_dash       | "—"           | true            | false           | true
+  arrow         | "->"          | true            | false           | false
+  bullet        | "•"           | true            | false           | false
+}
+
+pub table Gap | text: Str {
+  space       | " "
+  wide        | "\u{a0}\n"
+  invisible   | " \u{200e} "
+}
+
+pub data ModelHeading { before: List<Piece>, after: List<Piece>, gap: Gap }
+
+// Every heading has these words between its pieces, so it's long, and has a phrase to be cut to.
+const middle: Text = "Guide for parental leave for staff"
+
+pub fn ModelHeading.text(self) -> Text { written(@before, @after, @gap.text) }
+
+// The heading without the decoration at its ends.
+pub fn ModelHeading.whole(self) -> Text { written(@kept_before(), @kept_after(), @gap.text) }
+
+pub fn ModelHeading.must_stay_whole(self) -> Bool {
+  has_band(@kept_before()) or has_band(@kept_after())
+}
+
+fn written(before: [Piece], after: [Piece], gap: Str) -> Text {
+  (before.map(piece => Text(piece.text)) + [middle] + after.map(piece => Text(piece.text))).join(gap)
+}
+
+fn ModelHeading.kept_before(self) -> List<Piece> {
+  @before[(@before.find_where(piece => not piece.is_silent) else @before.size)..]
+}
+
+fn ModelHeading.kept_after(self) -> List<Piece> {
+  @after[..(@after.find_last_where(piece => not piece.is_silent) else -1) + 1]
+}
+
+fn has_band(pieces: [Piece]) -> Bool {
+  for number_at, number in pieces {
+    for joiner_at, joiner in pieces {
+      if number.is_number and joiner.is_joiner and joiner_at - number_at is -1 | 1 | 2 {
+        return true
+      }
+    }
+  }
+
+  false
+}
