@@ -10,7 +10,7 @@ None.
 4. A proposed label never sounds like another destination's label on that page, whether that's its present wording or its proposed one.
 5. Links that their headings can't tell apart go to a person, and get no made-up difference.
 6. A shared problem counts each page once, and the fix that helps the most pages comes first.
-7. A heading with a negation is never cut, in any label that the report proposes. It appears whole, or not at all.
+7. A heading with a negation, or with a joiner by a number, is never cut, in any label that the report proposes. It appears whole, or not at all.
 8. No label that the report proposes drops a comparison sign from its wording, or from a heading that it uses. Each is kept as it's written there, and a heading that has one is never cut.
 9. Whichever accepted fixes and proposals are adopted, none of their labels sounds like a link to another place on any page that it reaches. A proposal reaches only the pages that it's proposed on.
 10. A fix is refused only for a real clash, and a refused or unused fix rewords nothing.
@@ -34,7 +34,7 @@ Destinations
 Sound
 - Wordings sound alike if they have the same spoken words. Homophones such as "mail" and "male" differ.
 - Case, spacing, invisible characters, Unicode compatibility forms, punctuation, arrows and emoji aren't heard. Accents, the gaps between numbers, decimal points, `& + # % @ =`, currency signs and comparison signs are. So is the digit on a keycap emoji.
-- "&" sounds like "and", and "zero" to "twelve" like their digits. Spacing isn't heard there either, so "D1", "D one" and "Done" sound alike. Those words, and the fillers and negations below, are English only.
+- "&" sounds like "and", and "zero" to "twelve" like their digits. Spacing isn't heard there either, so "D1", "D one" and "Done" sound alike. Those words, and the fillers, negations and joiners below, are English only.
 - `≤` and `≥` are always comparison signs. `<`, `>`, `<=` and `>=` are if the next thing in the same wording or heading, after any spaces, is a digit or a currency sign, unless they come directly after `<`, `>`, `-` or `=`, as in "-> 2027". Any other `<` or `>` is silent.
 - Invisible characters and compatibility forms make no difference to that either, so "＜５" has a sign, and so has "< ½ day".
 - A comparison sign is a word of its own. `<=` sounds like `≤`, and `>=` like `≥`. Otherwise they all differ, and none sounds like words such as "less than".
@@ -44,8 +44,10 @@ Labels
 - A label is the link's wording, a colon, and the headings that it needs, outermost first. Going outward from the link, a heading is needed if it rules out a link to another place. One that has no words, or only repeats the wording, is ignored.
 - Decoration in front of a comparison sign is dropped. That includes a bullet, an arrow or an emoji that touches the sign, as in "•≥ grade C", but not a bracket or a quote.
 - A link goes to a person if another that sounds alike, and leads elsewhere, has all of its headings in the same order, counting outward from the link.
-- A heading of over five words is cut to a phrase of two to five, between filler words or punctuation, if that phrase has a word that the conflict's other headings lack and doesn't just repeat the link's wording, and the heading has no negation and no comparison sign. Headings that sound alike count as one, with the words of them all.
+- A heading of over five words is cut to a phrase of two to five, between filler words or punctuation, if that phrase has a word that the conflict's other headings lack and doesn't just repeat the link's wording, and rules 7 and 8 allow it. Headings that sound alike count as one, with the words of them all.
 - A negation is a whole word, in any case, whatever punctuation or superscript digits are next to it, so "Nobody's", "shouldn't've" and "not¹" each have one. It's either a word that ends in n't, with a straight or a curly apostrophe (’ ‘ ʼ), or one of: arent, cannot, cant, doesnt, dont, except, excluding, isnt, neither, never, no, nobody, non, none, nor, not, nothing, nowhere, unless, without, wont.
+- A joiner is by a number if it's directly before one, or is the first or second piece after one. The pieces are what's between a heading's spaces, once the decoration at its ends is dropped, and one that's invisible doesn't count. A number is a piece with a digit, in any form, such as "B2", "½" or "m²".
+- A joiner is a lone dash (- – —), or one of: and, from, least, most, or, to. Its case and the punctuation that touches it make no difference. So "and/or" is one, but "day-to-day", "--" and "->" aren't.
 - If the label is taken, the whole headings are tried, and then one more heading. A label that two destinations could both have goes to neither.
 - Two links to one place may get different labels, since each uses its own headings.
 - The report leaves direction marks out of wordings, headings and labels, and shows a control character as U+FFFD.

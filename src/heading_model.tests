@@ -2,23 +2,23 @@
 // calls none of the program's code, since its table says what each piece is.
 
 // A silent piece is decoration if it's at one end of a heading.
-pub table Piece | text: Str     | is_silent: Bool | is_number: Bool | is_joiner: Bool {
-  word          | "years"       | false           | false           | false
-  number        | "18"          | false           | true            | false
-  to            | "to"          | false           | false           | true
-  hyphen        | "-"           | true            | false           | true
-  filler        | "for"         | false           | false           | false
-  amount        | "£1,000"      | false           | true            | false
-  code          | "(B2)"        | false           | true            | false
-  fraction      | "½"           | false           | true            | false
-  name          | "five"        | false           | false           | false
-  and_or        | "and/or"      | false           | false           | true
-  compound      | "day-to-day"  | false           | false           | false
-  longer_word   | "today"       | false           | false           | false
-  en_dash       | "–"           | true            | false           | true
-  em_dash       | "—"           | true            | false           | true
-  arrow         | "->"          | true            | false           | false
-  bullet        | "•"           | true            | false           | false
+pub table Piece | text: Str    | is_silent: Bool | is_number: Bool | is_joiner: Bool {
+  word          | "years"      | false           | false           | false
+  number        | "18"         | false           | true            | false
+  to            | "to"         | false           | false           | true
+  hyphen        | "-"          | true            | false           | true
+  filler        | "for"        | false           | false           | false
+  amount        | "£1,000"     | false           | true            | false
+  code          | "(B2)"       | false           | true            | false
+  fraction      | "½"          | false           | true            | false
+  name          | "five"       | false           | false           | false
+  and_or        | "and/or"     | false           | false           | true
+  compound      | "day-to-day" | false           | false           | false
+  longer_word   | "today"      | false           | false           | false
+  en_dash       | "–"          | true            | false           | true
+  em_dash       | "—"          | true            | false           | true
+  arrow         | "->"         | true            | false           | false
+  bullet        | "•"          | true            | false           | false
 }
 
 pub table Gap | text: Str {
@@ -42,7 +42,9 @@ pub fn ModelHeading.must_stay_whole(self) -> Bool {
 }
 
 fn written(before: [Piece], after: [Piece], gap: Str) -> Text {
-  (before.map(piece => Text(piece.text)) + [middle] + after.map(piece => Text(piece.text))).join(gap)
+  (before.map(piece => Text(piece.text)) + [middle] + after.map(piece => Text(piece.text))).join(
+    gap
+  )
 }
 
 fn ModelHeading.kept_before(self) -> List<Piece> {

@@ -1,5 +1,6 @@
 // Shortens a long heading to the phrase that sets it apart, such as "parental leave" in "How to
 // apply for parental leave".
+import ./bands { has_band }
 import ./speech { Sound }
 import ./tokens { is_cut_from }
 
@@ -38,12 +39,12 @@ pub fn Vocabulary.of(headings: [Text]) -> Vocabulary {
 pub fn Vocabulary.shorten(self, heading: Str, wording: Str) -> Text {
   claim is_cut_from(result, heading)
   claim if has_negation(heading) { result == heading }
+  claim if has_band(heading) { result == heading }
   claim if speech.has_sign(heading) { result == heading }
 
   words = speech.words(heading)
-  if words.size <= short_size or words.any(word => speech.is_sign(word)) or has_negation(heading) {
-    return heading
-  }
+  if words.size <= short_size or words.any(word => speech.is_sign(word)) { return heading }
+  if has_negation(heading) or has_band(heading) { return heading }
 
   said = Wording { sound: speech.sound(wording), words: Set.of(speech.words(wording)) }
   phrases(heading)

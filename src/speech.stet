@@ -123,7 +123,7 @@ fn name_of(written: Str) -> Text? {
 }
 
 // Emoji become gaps first, since some have letters as their compatibility form, as ℹ and ™ do.
-fn plain_form(stem: [Char]) -> List<Char> {
+pub fn plain_form(stem: [Char]) -> List<Char> {
   if stem.all(char => Int(char) < 128) { return stem }
 
   visible = stem.filter(char => not unicode.is_default_ignorable(char))
