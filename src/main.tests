@@ -243,6 +243,27 @@ test "a number with no joiner by it doesn't stop a cut" with scenarios {
   )
 }
 
+test "a name keeps its A, and an article is still dropped" with scenarios {
+  with_tool(
+    () => expect_labels(
+      [
+        "Vaccination against hepatitis A: how to book",
+        "Screening against hepatitis B: how to book",
+        "Guide to A level results for staff",
+        "A guide to the pay rates",
+        "Parking: A note for staff and site visitors",
+      ],
+      [
+        "Vaccination against hepatitis A",
+        "Screening against hepatitis B",
+        "A level results",
+        "pay rates",
+        "site visitors",
+      ],
+    )
+  )
+}
+
 test "a label keeps the comparison sign at the start of its heading" with scenarios {
   input = page("hr/", [link("More", "/p1", ["≤ 5 years"]), link("More", "/p2", ["Parking"])])
   expected = """
