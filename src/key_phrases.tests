@@ -35,6 +35,47 @@ test "a capital A that names something isn't a filler" {
   expect shortened(["What to do about the Building A lifts", "Parking"])[0] == "Building A lifts"
 }
 
+// What comes before a capital letter, and whether a heading can be cut at its punctuation.
+table Lead    | text: Str     | is_pause: Bool {
+  word        | "block"       | false
+  filler      | "to"          | false
+  full_stop   | "parking."    | false
+  invisible   | "to \u{200e}" | false
+  comma       | "parking,"    | true
+  colon       | "parking:"    | true
+  semicolon   | "parking;"    | true
+  question    | "what for?"   | true
+  exclamation | "new!"        | true
+  dash        | "parking –"   | true
+  bar         | "parking |"   | true
+}
+
+type Affix = u8 where it < 9
+data Lettered { lead: Lead, affix: Affix, is_followed: Bool }
+
+// Each of these has an X where the letter goes.
+const letter_spellings: List<Text> = ["X", "X:", "X,", "X.", "X*", "‘X’", "(X)", "X's", "X\u{200e}"]
+
+test "a capital A is cut as a B is, or as an a is if it opens the heading or follows a pause" (
+  opening: Affix?,
+  letters: List<Lettered>,
+) {
+  var written = List<Text>(), plain = List<Text>()
+  if opening is some(affix) {
+    written.push(letter_spellings[affix].replace("X", "A"))
+    plain.push(letter_spellings[affix].replace("X", "a"))
+  }
+
+  for letter in letters {
+    template = "{letter.lead.text} {letter_spellings[letter.affix]}"
+      + if letter.is_followed { " level" } else { "" }
+    written.push(template.replace("X", "A"))
+    plain.push(template.replace("X", if letter.lead.is_pause { "a" } else { "B" }))
+  }
+
+  expect phrases(written.join(" ")) == phrases(plain.join(" ")).map(text => text.replace("B", "A"))
+}
+
 test "a heading is left whole if no phrase could stand for it" {
   for headings in [
     ["Flights from New York to Los Angeles", "Flights from Los Angeles to New York"],
