@@ -1,8 +1,9 @@
 // Shortens a long heading to the phrase that sets it apart, such as "parental leave" in "How to
 // apply for parental leave".
 import ./bands { has_band }
+import ./signs
 import ./speech { Sound }
-import ./tokens { is_cut_from }
+import ./tokens { Tokens, is_cut_from }
 
 // A heading of up to this many words is short enough as it is.
 const short_size = 5
@@ -113,8 +114,7 @@ fn phrases(heading: Str) -> List<Text> {
     proof tokens.run_has_no_new_stem(pieces, start, at)
     proof tokens.run_has_no_new_stem(pieces, start, at + 1)
     token = pieces.text(at)
-    is_name = token == "A" and start < at  // as in "Building A"
-    if not is_name and speech.words(token).all(word => fillers.has(word)) {
+    if speech.words(token).all(word => fillers.has(word)) and not has_name(pieces, at) {
       if start < at { found.push(pieces.excerpt(start, at)) }
       start = at + 1
     } else if without_pause(token) != token or at + 1 == pieces.size() {
@@ -124,6 +124,21 @@ fn phrases(heading: Str) -> List<Text> {
   }
 
   found
+}
+
+// A capital A names something, as in "Building A", unless it's where any word might have a capital.
+fn has_name(pieces: Tokens, at: Size) -> Bool {
+  speech.plain_form(pieces.text(at).char_list())
+      .split_where(char => char is not 'a'..='z' | 'A'..='Z')
+      .any(letters => letters is ['A'])
+    and at > 0
+    and not is_pause(pieces.text(at - 1))
+}
+
+// Says whether a heading can be cut at this token's punctuation, as at "Parking:" or at a dash.
+fn is_pause(token: Str) -> Bool {
+  without_pause(token) != token
+    or (speech.is_silent(token) and not signs.is_blank(token.char_list()))
 }
 
 fn without_pause(text: Str) -> Text {
