@@ -264,6 +264,27 @@ test "a name keeps its A, and an article is still dropped" with scenarios {
   )
 }
 
+test "a label keeps a minus sign, but not a bullet" with scenarios {
+  input = page("hr/", [
+    link("Details", "a", ["− 80 °C freezers"]),
+    link("Details", "b", ["− 20 °C freezers in the wet lab"]),
+    link("Details", "c", ["- 4 new fridges"]),
+    link("− 5 °C", "d", ["Stores"]),
+    link("− 5 °C", "e", ["Vans"]),
+    link("5 °C", "f", ["Cellars"]),
+  ])
+  with_tool(() => {
+    expect proposals(run_command("", input: input).stdout) == [
+      `Proposed label: "Details: − 80 °C freezers"`,
+      `Proposed label: "Details: − 20 °C freezers in the wet lab"`,
+      `Proposed label: "Details: 4 new fridges"`,
+      `Proposed label: "− 5 °C: Stores"`,
+      `Proposed label: "− 5 °C: Vans"`,
+      `Proposed label: "5 °C: Cellars"`,
+    ]
+  })
+}
+
 test "a label keeps the comparison sign at the start of its heading" with scenarios {
   input = page("hr/", [link("More", "/p1", ["≤ 5 years"]), link("More", "/p2", ["Parking"])])
   expected = """
