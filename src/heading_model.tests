@@ -1,12 +1,13 @@
-// A slow, plain version of the rules in NOTES.md on which headings with numbers are never cut. It
+// A slow, plain version of the rules in NOTES.md on what a label keeps around a number. It
 // calls none of the program's code, since its table says what each piece is.
 
-// A silent piece is decoration if it's at one end of a heading.
+// A silent piece is decoration if it's at one end of a text, unless it's a number's minus sign.
 pub table Piece | text: Str    | is_silent: Bool | is_number: Bool | is_joiner: Bool {
   word          | "years"      | false           | false           | false
   number        | "18"         | false           | true            | false
   to            | "to"         | false           | false           | true
   hyphen        | "-"          | true            | false           | true
+  minus | "−" | true | false | false
   filler        | "for"        | false           | false           | false
   amount        | "£1,000"     | false           | true            | false
   code          | "(B2)"       | false           | true            | false
@@ -38,7 +39,7 @@ pub fn ModelHeading.text(self) -> Text { written(@before, @after, @gap.text) }
 pub fn ModelHeading.whole(self) -> Text { written(@kept_before(), @kept_after(), @gap.text) }
 
 pub fn ModelHeading.must_stay_whole(self) -> Bool {
-  has_band(@kept_before()) or has_band(@kept_after())
+  [@kept_before(), @kept_after()].any(pieces => has_band(pieces) or first_minus(pieces) is not none)
 }
 
 fn written(before: [Piece], after: [Piece], gap: Str) -> Text {
@@ -48,7 +49,8 @@ fn written(before: [Piece], after: [Piece], gap: Str) -> Text {
 }
 
 fn ModelHeading.kept_before(self) -> List<Piece> {
-  @before[(@before.find_where(piece => not piece.is_silent) else @before.size)..]
+  first_heard = @before.find_where(piece => not piece.is_silent) else @before.size
+  @before[min(first_heard, first_minus(@before) else first_heard)..]
 }
 
 fn ModelHeading.kept_after(self) -> List<Piece> {
@@ -65,4 +67,13 @@ fn has_band(pieces: [Piece]) -> Bool {
   }
 
   false
+}
+
+// The other numbers don't start with their digit.
+fn first_minus(pieces: [Piece]) -> Size? {
+  for at, piece in pieces {
+    if piece is :minus and pieces.get(at + 1) is some(:number | :fraction) { return at }
+  }
+
+  none
 }

@@ -34,6 +34,15 @@ test "decoration in front of a sign is dropped, even if it touches the sign" {
 
 expect tidy("->≥ grade C") == "≥ grade C" and tidy("»->5 years") == "»->5 years"
 
+test "decoration in front of a minus sign is dropped, but not a bracket" {
+  for decoration in ["", "» ", "- ", "− ", "•", "✅\u{fe0f}", "–"] {
+    expect tidy("{decoration}− 80 °C") == "− 80 °C"
+  }
+
+  expect tidy("» (− 80 °C)") == "(− 80 °C)" and tidy("−\u{200e} 80") == "−\u{200e} 80"
+  expect tidy("•−80 °C") == "•−80 °C" and tidy("−) 80 °C") == "80 °C"
+}
+
 test "the nearest heading is used if it's enough" {
   expect best_drafts(["HR > Dental", "Care > Vision"]) == ["Details: Dental", "Details: Vision"]
   expect best_drafts(["HR", "HR > Dental"]) == ["Details: HR", "Details: Dental"]
@@ -87,11 +96,16 @@ test "a heading isn't cut to a phrase that only repeats the link" {
     == "Annual report: About the annual report for 2026"
 }
 
+// A direction mark isn't printed, and any run of spaces is printed as one.
+fn as_printed(text: Str) -> Text { unicode.words(text.replace("\u{200e}", "")).join(" ") }
+
 fn expect_cut_as_modeled(heading: ModelHeading) {
-  // A piece that's invisible isn't printed, and any run of spaces is printed as one.
-  shown = unicode.words(best_draft("Details", heading.text()).replace("\u{200e}", "")).join(" ")
-  is_whole = shown == "Details: {ModelHeading { ..heading, gap: :space }.whole()}"
+  whole = as_printed(heading.whole())
+  is_whole = as_printed(best_draft("Details", heading.text())) == "Details: {whole}"
   expect (heading.text(), is_whole) == (heading.text(), heading.must_stay_whole())
+
+  // A wording is never cut, and has the same decoration dropped.
+  expect as_printed(best_draft(heading.text(), "Pay")) == "{whole}: Pay"
 }
 
 test "a long heading stays whole exactly if the model says that it must" (heading: ModelHeading) {
@@ -101,7 +115,7 @@ test "a long heading stays whole exactly if the model says that it must" (headin
 test "every short run of pieces, at either end of a heading, is cut as the model says" {
   var runs: List<List<Piece>> = [[]]
   for _ in 0..4 {
-    runs = runs.flat_map(run => Piece.all[..4].map(piece => run + [piece]))
+    runs = runs.flat_map(run => Piece.all[..5].map(piece => run + [piece]))
     for run in runs {
       expect_cut_as_modeled(ModelHeading { before: run, after: [], gap: :space })
       expect_cut_as_modeled(ModelHeading { before: [], after: run, gap: :space })
