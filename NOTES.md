@@ -11,7 +11,7 @@ None.
 5. Links that their headings can't tell apart go to a person, and get no made-up difference.
 6. A shared problem counts each page once, and the fix that helps the most pages comes first.
 7. A heading with a negation, or with a joiner by a number, is never cut, in any label that the report proposes. It appears whole, or not at all.
-8. No label that the report proposes drops a comparison sign from its wording, or from a heading that it uses. Each is kept as it's written there, and a heading that has one is never cut.
+8. No label that the report proposes drops a comparison sign, or a minus sign that has spaces and then a digit after it, from its wording, or from a heading that it uses. Each is kept as it's written there, and a heading that has one is never cut.
 9. Whichever accepted fixes and proposals are adopted, none of their labels sounds like a link to another place on any page that it reaches. A proposal reaches only the pages that it's proposed on.
 10. A fix is refused only for a real clash, and a refused or unused fix rewords nothing.
 11. No conflict that the accepted fixes leave is missed. With `--fixes`, rules 1 to 8 are about the site with those fixes made.
@@ -42,7 +42,8 @@ Sound
 
 Labels
 - A label is the link's wording, a colon, and the headings that it needs, outermost first. Going outward from the link, a heading is needed if it rules out a link to another place. One that has no words, or only repeats the wording, is ignored.
-- Decoration in front of a comparison sign is dropped. That includes a bullet, an arrow or an emoji that touches the sign, as in "•≥ grade C", but not a bracket or a quote.
+- The minus sign of rule 8 is − (U+2212), and it isn't heard. Its digit may be in any form, as in "− ½". A hyphen or a dash that opens a text and has a space after it is a bullet, and is dropped.
+- Decoration in front of a comparison sign or such a minus sign is dropped. That includes a bullet, an arrow or an emoji that touches the sign, as in "•≥ grade C", but not a bracket or a quote.
 - A link goes to a person if another that sounds alike, and leads elsewhere, has all of its headings in the same order, counting outward from the link.
 - A heading of over five words is cut to a phrase of two to five, between filler words or punctuation, if that phrase has a word that the conflict's other headings lack and doesn't just repeat the link's wording, and rules 7 and 8 allow it. Headings that sound alike count as one, with the words of them all.
 - A capital "A" counts as "B" would, whatever touches it, unless it opens the heading or directly follows punctuation that a heading can be cut at. Then it's a filler. That punctuation is `, : ; ? !` at the end of a word, or a silent mark between spaces, such as a dash, but not a word's full stop. Case isn't heard, so another heading with "a" doesn't lack the word "A".

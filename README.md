@@ -131,6 +131,7 @@ Only tested, on examples and on generated inputs:
 - A long heading is cut to a short phrase unless it has a comparison sign or a negation, such as "not", "nobody" or "mustn't". That rule can't catch every negative meaning: a cut can still drop a word such as "avoid" or "cancelled".
 - Nor is a heading cut if it seems to have a band, such as "18 – 25", "up to 2" or "5 or more". That's a guess from a dash or a joining word by a number that has a digit, so it misses "five or more".
 - A capital "A" is kept as a name, as in "hepatitis A", unless it opens the heading or directly follows punctuation that a heading can be cut at, as in "Parking: A note for staff". So "A level results for staff in Leeds" and "Exams: A level results for staff" still lose theirs, and a heading in capitals can keep an article.
+- A label keeps the minus sign in "− 80 °C", and a heading with one is never cut. But the sign isn't heard, so that wording conflicts with "80 °C". An opening hyphen or dash, as in "- 80 °C", is taken for a bullet and dropped.
 - ´, \` and ′ aren't apostrophes, so a heading with "mustn´t" can be cut. So can one with "notᵃ", since only superscript digits count as footnote marks.
 - A cut compares headings by their written words, so beside "Phase 2 for staff", "Guide to phase two for managers" is cut to "phase two", which describes both.
 - At most three labels are tried for a link, and another link's unused one counts as taken, so a link can go to a person though a longer label is free. That's better than a label that's easy to confuse.

@@ -7,7 +7,7 @@ pub table Piece | text: Str    | is_silent: Bool | is_number: Bool | is_joiner: 
   number        | "18"         | false           | true            | false
   to            | "to"         | false           | false           | true
   hyphen        | "-"          | true            | false           | true
-  minus | "−" | true | false | false
+  minus         | "−"          | true            | false           | false
   filler        | "for"        | false           | false           | false
   amount        | "£1,000"     | false           | true            | false
   code          | "(B2)"       | false           | true            | false

@@ -40,12 +40,12 @@ pub fn Vocabulary.of(headings: [Text]) -> Vocabulary {
 pub fn Vocabulary.shorten(self, heading: Str, wording: Str) -> Text {
   claim is_cut_from(result, heading)
   claim if has_negation(heading) { result == heading }
-  claim if has_band(heading) { result == heading }
+  claim if has_band(heading) or has_minus(heading) { result == heading }
   claim if speech.has_sign(heading) { result == heading }
 
   words = speech.words(heading)
   if words.size <= short_size or words.any(word => speech.is_sign(word)) { return heading }
-  if has_negation(heading) or has_band(heading) { return heading }
+  if has_negation(heading) or has_band(heading) or has_minus(heading) { return heading }
 
   said = Wording { sound: speech.sound(wording), words: Set.of(speech.words(wording)) }
   phrases(heading)
@@ -74,6 +74,16 @@ fn has_listed_negation(word: Str) -> Bool {
       if not negations.any(negation => negation.starts_with(run)) { break }
       if negations.has(run) { return true }
     }
+  }
+
+  false
+}
+
+fn has_minus(heading: Str) -> Bool {
+  chars = heading.char_list()
+  pieces = tokens.split(chars)
+  for at in 0..pieces.size() {
+    if pieces.ends_in_minus(at) { return true }
   }
 
   false

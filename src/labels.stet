@@ -181,7 +181,7 @@ fn tidy(text: Str) -> Text {
   chars = text.char_list()
   pieces = tokens.split(chars)
   var start = 0, end = pieces.size()
-  while start < end and not is_heard(pieces, start) {
+  while start < end and not is_heard(pieces, start) and not pieces.ends_in_minus(start) {
     invariant 0 <= start <= end and spoken_in(pieces.stems(start, end)) == spoken(text)
 
     proof words_join(pieces, start, start + 1, end)
@@ -218,10 +218,19 @@ proof fn words_join(pieces: Tokens, start: Int, middle: Int, end: Int) {
   tokens.runs_join(pieces, start, middle, end)
 }
 
-// Drops decoration that touches an opening sign, as in "•≥ grade C".
+// Drops decoration that touches an opening sign, as in "•≥ grade C" and "•− 80 °C".
 fn trim_before_sign(text: Str) -> Text {
   claim stems(result) == stems(text)
 
   bare = tokens.trim_start(text)
-  if bare != text and speech.starts_with_sign(bare) { bare } else { text }
+  if bare != text and (speech.starts_with_sign(bare) or starts_with_minus(bare)) {
+    bare
+  } else {
+    text
+  }
+}
+
+fn starts_with_minus(text: Str) -> Bool {
+  chars = text.char_list()
+  text.starts_with("−") and tokens.split(chars).ends_in_minus(0)
 }

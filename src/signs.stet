@@ -43,6 +43,12 @@ pub fn starts_with_number(chars: [Char]) -> Bool {
   chars.first_where(char => not is_skipped(char)) is some(first) and can_start_number(first)
 }
 
+pub fn starts_with_digit(chars: [Char]) -> Bool {
+  chars.first_where(char => not is_skipped(char)) is some(first)
+    and can_start_number(first)
+    and unicode.category(first) is not :currency_symbol
+}
+
 // A proof's tokens can be of any size, and code's can't.
 pub spec fn ends_in_angle(token: [Char]) -> Bool {
   claim if result { token.last() is some(last) and last is not ':' | ',' }

@@ -158,6 +158,13 @@ pub fn Tokens.ends_in_sign(self, at: Size) -> Bool {
   ends_in_sign(without_leaders(@parts[at]), @parts[at + 1..])
 }
 
+// A minus sign isn't heard, but it belongs to the digit after it, as in "− 80 °C".
+pub fn Tokens.ends_in_minus(self, at: Size) -> Bool {
+  @parts[at].last_where(char => signs.is_visible(char)) is some('−')
+    and @parts[at + 1..].first_where(token => not signs.is_blank(token)) is some(next)
+    and signs.starts_with_digit(next)
+}
+
 pub fn Tokens.is_number(self, at: Size) -> Bool {
   require at < @size()
   claim if @is_number_from(at) { result or @is_number_from(at + 1) }
