@@ -366,6 +366,38 @@ test "an arrow, or an angle before no number, is still decoration" with scenario
   })
 }
 
+test "an arrow made with = is silent, and a label drops all of an arrow" with scenarios {
+  input = page("hr/", [
+    link("More =>", "a", ["Pay"]),
+    link("More", "b", ["Tax"]),
+    link("More==>", "c", ["Leave =>"]),
+    link("More->", "d", ["Travel"]),
+  ])
+  with_tool(() => {
+    result = run_command("", input: input)
+    expect result.exit_code == 1 and result.stdout.contains(`"More =>" leads to 4 places:`)
+    expect proposals(result.stdout) == [
+      `Proposed label: "More: Pay"`,
+      `Proposed label: "More: Tax"`,
+      `Proposed label: "More: Leave"`,
+      `Proposed label: "More: Travel"`,
+    ]
+  })
+}
+
+test "=> is heard before a number, and so is any other =" with scenarios {
+  wordings = ["=> 5 years", "5 years", "Total = net", "Total net", "<= Back", "Back"]
+  input = page("hr/", List.filled_by(wordings.size, at => link(wordings[at], "n{at}", ["Pay"])))
+  with_tool(() => {
+    expect run_command("", input: input)
+      == CommandResult { stdout: "Checked 6 links on 1 page. Found no conflicts.\n" }
+    expect_labels(
+      ["=> 5 years", "5 years", "Pay for staff with => 8 months of service", "Orders==> £500"],
+      ["=> 5 years", "5 years", "=> 8 months", "Orders==> £500"],
+    )
+  })
+}
+
 test "a shared problem's label keeps its comparison sign" with scenarios {
   band = link("More", "/p1", ["> £500"])
   input = page("hr/", [band, link("More", "/p2", ["Parking"])])
@@ -919,6 +951,29 @@ test "a fix is judged on the whole site, so a clash outside the section refuses 
       exit_code: 2,
       stderr: "links-heard: the extract has no page in the section http://i.test/typo/\n",
     }
+  })
+}
+
+test "a silent arrow makes no difference to a fix, or to a section's conflicts" with scenarios {
+  lines: List<Text> = [fix("Info", "/info", "Help ==>"), fix("More", "/pay", "Pay")]
+  input = page("hr/", [
+    link("More =>", "/pay"),
+    link("More", "/tax"),
+    link("Info=>", "/info"),
+    link("Help", "/help"),
+  ])
+  expected = """
+    Section http://i.test/hr/
+    Tried 2 fixes: 1 accepted, 1 refused, 0 unused. Conflicts go from 1 to 0.
+      Line 1, "Help ==>": refused. It reaches 1 link on 1 page, and clashes on 1 page:
+        On http://i.test/hr/ it sounds like link 4, "Help"
+      Line 2, "Pay": accepted. It reaches 1 link on 1 page, and helps 1 page.
+
+    Checked 4 links on 1 page. Found no conflicts.
+
+    """
+  with_tool(() => {
+    expect run_with_fixes(lines, input, "hr") == CommandResult { exit_code: 1, stdout: expected }
   })
 }
 
