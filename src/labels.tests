@@ -2,7 +2,7 @@ import tasks
 import unicode
 import ./heading_model { ModelHeading, Piece }
 import ./sample_headings { spellings_of }
-import ./sign_model { Sign }
+import ./sign_model { Arrow, Scrap, Sign }
 
 // Makes a link for each path, such as "HR > Pay", each to a place of its own.
 fn links_under(paths: [Str]) -> List<Link> {
@@ -41,6 +41,18 @@ test "decoration in front of a minus sign is dropped, but not a bracket" {
 
   expect tidy("» (− 80 °C)") == "(− 80 °C)" and tidy("−\u{200e} 80") == "−\u{200e} 80"
   expect tidy("•−80 °C") == "•−80 °C" and tidy("−) 80 °C") == "80 °C"
+}
+
+test "an arrow at the end leaves no trace, whatever is before it" (scraps: List<Scrap>) {
+  text = "More{sign_model.text_of(scraps)}"
+  for arrow in Arrow.all {
+    // Without a gap, the text's last character could be part of the shaft.
+    is_apart = text.replace("\u{200e}", "").char_list().last() != arrow.shaft
+    for ending in ["", ".", " »", "->"] {
+      expect tidy("{text} {arrow.text}{ending}") == tidy(text)
+      if is_apart { expect tidy("{text}{arrow.text}{ending}") == tidy(text) }
+    }
+  }
 }
 
 test "the nearest heading is used if it's enough" {
@@ -134,6 +146,12 @@ test "each joiner keeps a band whole, whatever its case and the punctuation that
       }
     }
   }
+}
+
+test "a cut never parts an arrow that's heard from its number" {
+  band = "{each("", "service ", "service")}{each("=>", "==>", "＝＞")}{each("", " ", " \u{200e} ")}5 years"
+  label = best_draft("Details", "Pay for staff with {band}: 2027 for you")
+  expect label == "Details: {band}"
 }
 
 type Word = pay | rates | payrates | online | the

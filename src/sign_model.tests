@@ -1,5 +1,5 @@
-// A slow, plain version of the rule for comparison signs in NOTES.md, and texts to try it on. It
-// calls none of the program's code.
+// A slow, plain version of the rules for comparison signs and arrows in NOTES.md, and texts to try
+// them on. It calls none of the program's code.
 
 // The pieces that decide whether an angle is a sign, and some that let a heading be cut.
 pub table Scrap | text: Str {
@@ -58,6 +58,35 @@ fn sign_between(before: Str, after: Str) -> Sign? {
   if sign is :at_most | :at_least { return sign }
   if ["<", ">", "-", "="].any(shaft => before.ends_with(shaft)) { return none }
 
-  next = after[sign.written.size..].char_list().first_where(char => not char.is_space())
-  if next is some('0'..='9' | '£') { sign } else { none }
+  if starts_with_number(after[sign.written.size..]) { sign } else { none }
+}
+
+fn starts_with_number(text: Str) -> Bool {
+  text.char_list().first_where(char => not char.is_space()) is some('0'..='9' | '£')
+}
+
+// Redraws each silent "=>" with hyphens, so that every "=" that's left is one to be heard.
+pub fn with_hyphen_arrows(text: Str) -> Text {
+  chars = text.replace("\u{200e}", "").char_list()
+  var redrawn = ""
+  for at, char in chars {
+    after_shaft =
+      Text.from_chars(chars[(chars[at..].find_where(next => next != '=') else 0) + at..])
+    is_shaft =
+      char == '=' and after_shaft.starts_with(">") and not starts_with_number(after_shaft[1..])
+    redrawn.push_char(if is_shaft { '-' } else { char })
+  }
+
+  redrawn
+}
+
+pub table Arrow | text: Str                     | shaft: Char {
+  equals        | "=>"                          | '='
+  long_equals   | "===>"                        | '='
+  hyphen        | "->"                          | '-'
+  long_hyphen   | "-->"                         | '-'
+  two_heads     | "=>>"                         | '='
+  wide          | "＝＞"                        | '='
+  half_wide     | "－>"                         | '-'
+  marked        | "=\u{200e}=\u{200e}>\u{200e}" | '='
 }

@@ -1,5 +1,5 @@
 import ./sample_headings { Apostrophe }
-import ./sign_model { Scrap, Sign }
+import ./sign_model { Arrow, Scrap, Sign }
 
 expect words("What’s new: R&D, v1.2 (£1,000) »")
   == ["whats", "new", "r", "&", "d", "v1.2", "£", "1000"]
@@ -99,7 +99,14 @@ test "every other character is heard as its compatibility form is" {
     char = Char.of(u32(code)) else continue
     plain = unicode.nfkd("{char}")
     if plain == "{char}" or emoji.has(char) { continue }
-    for (before, after) in [("", ""), ("a", "b"), ("1", "000"), ("<", " 5"), ("", "> 5")] {
+    for (before, after) in [
+      ("", ""),
+      ("a", "b"),
+      ("1", "000"),
+      ("<", " 5"),
+      ("", "> 5"),
+      ("", ">"),
+    ] {
       // ₨ is heard as "Rs", but unlike those letters it makes a sign of an angle before it.
       if before == "<" and unicode.category(char) is :currency_symbol { continue }
       expect (char, words("{before}{char}{after}")) == (char, words("{before}{plain}{after}"))
@@ -128,7 +135,7 @@ test "every apostrophe is heard as a straight one is" (before: Text, after: Text
 }
 
 fn expect_signs_as_modeled(text: Str) {
-  (signs, stretches) = sign_model.cut_at_signs(text)
+  (signs, stretches) = sign_model.cut_at_signs(sign_model.with_hyphen_arrows(text))
   var expected = List<Text>()
   for at, stretch in stretches {
     expected.append(words(stretch.replace("<", " ").replace(">", " ")))
@@ -138,7 +145,9 @@ fn expect_signs_as_modeled(text: Str) {
   expect (text, words(text)) == (text, expected)
 }
 
-test "each comparison sign is a word, and no other angle is heard" (scraps: List<Scrap>) {
+test "each comparison sign is a word, and no other angle or silent arrow is heard" (
+  scraps: List<Scrap>,
+) {
   expect_signs_as_modeled(sign_model.text_of(scraps))
 }
 
@@ -157,6 +166,17 @@ test "two bands sound alike exactly if their signs mean the same" {
     expect (band == sound("Grade 20{other.written}{amount}")) == (one.heard == other.heard)
     for phrase in ["", "=", "less than", "more than", "greater than", "at most", "at least"] {
       expect band != sound("Grade 20 {phrase} {amount}")
+    }
+  }
+}
+
+test "wordings that differ only by a silent arrow sound alike" (first: Text, second: Text) {
+  for arrow in Arrow.all {
+    for gap in ["", " "] {
+      mark = "{gap}{arrow.text}{gap}"
+      expect sound("{first}x{mark}") == sound("{first}x")
+      expect sound("{mark}x{second}") == sound("x{second}")
+      expect sound("{first}x{mark}x{second}") == sound("{first}x x{second}")
     }
   }
 }
