@@ -16,6 +16,7 @@ None.
 10. A fix is refused only for a real clash, and a refused or unused fix rewords nothing.
 11. No conflict that the accepted fixes leave is missed. With `--fixes`, rules 1 to 8 are about the site with those fixes made.
 12. With `--section`, no conflict on a page of the section is left out, and none on another page is counted. Rules 2, 6 and 11 are then about the section's pages, but rules 9 and 10 are still about the whole site.
+13. Wordings that differ only by a silent arrow sound alike.
 
 ## Other rules
 The extract
@@ -36,12 +37,14 @@ Sound
 - Case, spacing, invisible characters, Unicode compatibility forms, punctuation, arrows and emoji aren't heard. Accents, the gaps between numbers, decimal points, `& + # % @ =`, currency signs and comparison signs are. So is the digit on a keycap emoji.
 - "&" sounds like "and", and "zero" to "twelve" like their digits. Spacing isn't heard there either, so "D1", "D one" and "Done" sound alike. Those words, and the fillers, negations and joiners below, are English only.
 - `≤` and `≥` are always comparison signs. `<`, `>`, `<=` and `>=` are if the next thing in the same wording or heading, after any spaces, is a digit or a currency sign, unless they come directly after `<`, `>`, `-` or `=`, as in "-> 2027". Any other `<` or `>` is silent.
-- Invisible characters and compatibility forms make no difference to that either, so "＜５" has a sign, and so has "< ½ day".
+- "=>", with one "=" or several, is a silent arrow, unless the next thing after any spaces is a digit or a currency sign. Then each "=" is heard, and a cut never parts it from that number. Any other "=" is heard too, as in "<= Back".
+- Invisible characters and compatibility forms make no difference to signs or arrows either, so "＜５" has a sign, and so has "< ½ day".
 - A comparison sign is a word of its own. `<=` sounds like `≤`, and `>=` like `≥`. Otherwise they all differ, and none sounds like words such as "less than".
 - Links with no spoken words all sound alike. If they conflict, they go to a person.
 
 Labels
 - A label is the link's wording, a colon, and the headings that it needs, outermost first. Going outward from the link, a heading is needed if it rules out a link to another place. One that has no words, or only repeats the wording, is ignored.
+- A label drops the whole of a silent "=>", or of "->" with any number of hyphens, from the end of a wording or a heading, even where it touches a word.
 - The minus sign of rule 8 is − (U+2212), and it isn't heard. Its digit may be in any form, as in "− ½". A hyphen or a dash that opens a text and has a space after it is a bullet, and is dropped.
 - Decoration in front of a comparison sign or such a minus sign is dropped. That includes a bullet, an arrow or an emoji that touches the sign, as in "•≥ grade C", but not a bracket or a quote.
 - A link goes to a person if another that sounds alike, and leads elsewhere, has all of its headings in the same order, counting outward from the link.

@@ -128,6 +128,7 @@ Only tested, on examples and on generated inputs:
 - Check by hand any links that only a script tells apart. Several with `href="#"` count as one place, and aren't reported.
 - Pages whose addresses differ only after a `#`, such as `/#/hr` and `/#/it`, count as one page, so check those by hand too.
 - A comparison sign is heard, and a label keeps it, as in "More: ≤ 5 years". Since "More >" is common, `<` and `>` only count as signs before a digit or a currency sign. That's a guess: "< five years" and "< -5 °C" still lose their sign, and a decorative one before a number, as in "< 2026 archive", is heard and kept. Other symbols, such as ≠ and ⩽, are silent.
+- "=>" is a silent arrow, so "More =>" conflicts with "More". Before a digit or a currency sign it's heard and kept, since "=> 5 years" may mean "at least". That's a guess too: "=> five years" loses it, and "=> 2027 calendar" doesn't conflict with "2027 calendar". Nor does "<= Back" with "Back".
 - A long heading is cut to a short phrase unless it has a comparison sign or a negation, such as "not", "nobody" or "mustn't". That rule can't catch every negative meaning: a cut can still drop a word such as "avoid" or "cancelled".
 - Nor is a heading cut if it seems to have a band, such as "18 – 25", "up to 2" or "5 or more". That's a guess from a dash or a joining word by a number that has a digit, so it misses "five or more".
 - A capital "A" is kept as a name, as in "hepatitis A", unless it opens the heading or directly follows punctuation that a heading can be cut at, as in "Parking: A note for staff". So "A level results for staff in Leeds" and "Exams: A level results for staff" still lose theirs, and a heading in capitals can keep an article.

@@ -1,7 +1,6 @@
 // Shortens a long heading to the phrase that sets it apart, such as "parental leave" in "How to
 // apply for parental leave".
 import ./bands { has_band }
-import ./signs
 import ./speech { Sound }
 import ./tokens { Tokens, is_cut_from }
 
@@ -109,22 +108,27 @@ fn stands_alone(phrase: Str) -> Bool {
       .any(char => char is '(' | ')' | '[' | ']' | '"' | '“' | '”' | '«' | '»')
 }
 
-// Splits a heading at its filler words and its punctuation.
+// Splits a heading at its filler words and its punctuation, but never between "=>" and its number.
 fn phrases(heading: Str) -> List<Text> {
-  proved require not tokens.has_closing_sign(tokens.stems(heading))
   claim every phrase in result { is_cut_from(phrase, heading) }
 
   chars = heading.char_list()
   pieces = tokens.split(chars)
-  var found = List<Text>(), start = 0
+  var found = List<Text>(), start = 0, awaits_number = false
   for at in 0..pieces.size() {
-    invariant 0 <= start <= at
+    invariant 0 <= start <= at and (awaits_number or pieces.reads_alone(start, at))
     invariant every phrase in found { is_cut_from(phrase, heading) }
 
     proof tokens.run_has_no_new_stem(pieces, start, at)
     proof tokens.run_has_no_new_stem(pieces, start, at + 1)
+    is_awaited = awaits_number
+    awaits_number = pieces.ends_in_sign(at) or (is_awaited and pieces.is_blank(at))
+    if awaits_number { continue }
+
     token = pieces.text(at)
-    if speech.words(token).all(word => fillers.has(word)) and not has_name(pieces, at) {
+    if not is_awaited
+        and speech.words(token).all(word => fillers.has(word))
+        and not has_name(pieces, at) {
       if start < at { found.push(pieces.excerpt(start, at)) }
       start = at + 1
     } else if without_pause(token) != token or at + 1 == pieces.size() {
@@ -142,13 +146,13 @@ fn has_name(pieces: Tokens, at: Size) -> Bool {
       .split_where(char => char is not 'a'..='z' | 'A'..='Z')
       .any(letters => letters is ['A'])
     and at > 0
-    and not is_pause(pieces.text(at - 1))
+    and not is_pause(pieces, at - 1)
 }
 
 // Says whether a heading can be cut at this token's punctuation, as at "Parking:" or at a dash.
-fn is_pause(token: Str) -> Bool {
-  without_pause(token) != token
-    or (speech.is_silent(token) and not signs.is_blank(token.char_list()))
+fn is_pause(pieces: Tokens, at: Size) -> Bool {
+  token = pieces.text(at)
+  without_pause(token) != token or (speech.is_silent(token) and not pieces.is_blank(at))
 }
 
 fn without_pause(text: Str) -> Text {

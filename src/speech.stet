@@ -9,7 +9,9 @@ pub type Sound = distinct Text
 // Returns the words that are spoken, in lower case. A symbol that's read out is a word of its own.
 // Apostrophes can't be heard, so they're dropped. If they're kept, they all become straight.
 pub fn words(text: Str, keep_apostrophes: Bool = false) -> List<Text> {
-  claim if tokens.has_closing_sign(tokens.stems(text)) { result.any(word => is_sign(word)) }
+  claim every stem in tokens.stems(text) {
+    if stem.1 and signs.ends_in_angle(stem.0) { result.any(word => is_sign(word)) }
+  }
 
   // Each word comes from one stem, whatever is around it. The proof about a label's words needs
   // that.
@@ -51,6 +53,11 @@ fn words_of(stem: [Char], ends_in_sign: Bool, keep_apostrophes: Bool) -> List<Te
 
   if ends_in_sign and signs.closing_angle(stem) is some(angle) {
     return words_in(stem[..angle.start], keep_apostrophes) + ["{angle.sign}"]
+  }
+
+  // Without its head, an arrow's shaft is heard as any other = is.
+  if ends_in_sign and signs.closing_arrow(stem) is some(arrow) {
+    return words_in(stem[..arrow.head], keep_apostrophes)
   }
 
   words_in(stem, keep_apostrophes)

@@ -1,11 +1,12 @@
 // Cuts texts up and joins them, in ways that are proved to make no new word. A token is what's
 // between a text's spaces, and its stem is the token without the decoration at its start or the
-// punctuation at its end.
+// punctuation and arrows at its end.
 import ./signs
 
 part proofs/tokens
 
 // The Bool says whether the stem ends in a sign, as "Orders>" does if the next token is a number.
+// "=>" counts as one here, since it too is only heard before a number.
 pub type Stem = ([Char], Bool)
 
 pub spec fn stems(text: Str) -> List<Stem> { stems_in(text.chars.remaining()) }
@@ -17,7 +18,7 @@ pub spec fn stems_in(chars: [Char]) -> List<Stem> {
 
 spec fn stems_of(parts: [List<Char>], is_before_number: Bool) -> List<Stem> {
   claim every stem in result {
-    if stem.1 { signs.ends_in_angle(stem.0) }
+    if stem.1 { signs.is_awaiting_number(stem.0) }
   }
 
   last = parts.last() else return []
@@ -27,7 +28,7 @@ spec fn stems_of(parts: [List<Char>], is_before_number: Bool) -> List<Stem> {
 
 spec fn token_stems(token: [Char], is_before_number: Bool) -> List<Stem> {
   bare = bare_of(token)
-  if is_before_number and signs.ends_in_angle(bare) { return [(bare, true)] }
+  if is_before_number and signs.is_awaiting_number(bare) { return [(bare, true)] }
   if stem_of(bare).size == 0 { [] } else { [(stem_of(bare), false)] }
 }
 
@@ -50,6 +51,7 @@ pub spec fn has_closing_sign(found: [Stem]) -> Bool { found.any(stem => stem.1) 
 spec fn tokens_in(chars: [Char]) -> List<List<Char>> { chars.split_where(char => char.is_space()) }
 
 spec fn stem_of(token: [Char]) -> List<Char> {
+  if signs.arrow_start(token) is some(start) { return stem_of(token[..start]) }
   if token.last() is some(last) and is_trailer(last) {
     stem_of(token[..token.size - 1])
   } else {
@@ -85,7 +87,7 @@ fn without_leaders(token: [Char]) -> [Char] {
 pub fn find_stems(chars: [Char]) -> List<Stem> {
   claim result == stems_in(chars)
   claim every stem in result {
-    if stem.1 { signs.ends_in_angle(stem.0) }
+    if stem.1 { signs.is_awaiting_number(stem.0) }
   }
 
   parts = chars.split_where(char => char.is_space())
@@ -104,9 +106,9 @@ pub fn find_stems(chars: [Char]) -> List<Stem> {
 }
 
 fn ends_in_sign(bare: [Char], rest: [[Char]]) -> Bool {
-  claim result == (signs.ends_in_angle(bare) and is_number_next(rest, false))
+  claim result == (signs.is_awaiting_number(bare) and is_number_next(rest, false))
 
-  signs.closing_angle(bare) is not none and starts_with_number(rest)
+  signs.awaits_number(bare) and starts_with_number(rest)
 }
 
 fn starts_with_number(parts: [[Char]]) -> Bool {
@@ -123,9 +125,30 @@ fn without_trailers(token: [Char]) -> [Char] {
   claim result == stem_of(token)
 
   var end = token.size
-  while end > 0 and is_trailer(token[end - 1]) { end -= 1 }
+  while last_trailer(token[..end]) is some(start) {
+    invariant 0 <= end <= token.size and stem_of(token[..end]) == stem_of(token)
+
+    end = start
+  }
 
   token[..end]
+}
+
+// Finds where the arrow or the punctuation mark starts that a token ends with.
+fn last_trailer(token: [Char]) -> Size? {
+  claim match result {
+    some(start) => start < token.size
+      and stem_of(token[..start]) == stem_of(token)
+      and token[start..].all(char => is_in_trailer(char))
+    none => stem_of(token) == token
+  }
+
+  if signs.closing_arrow(token) is some(arrow) { return arrow.start }
+  if token.last() is some(last) and is_trailer(last) { token.size - 1 } else { none }
+}
+
+spec fn is_in_trailer(char: Char) -> Bool {
+  is_trailer(char) or signs.is_arrow_part(char) or not signs.is_visible(char)
 }
 
 pub type Tokens { parts: List<[Char]> }
@@ -141,6 +164,11 @@ pub spec fn Tokens.is_number_from(self, at: Int) -> Bool {
   0 <= at <= @parts.size and is_number_next(@parts[at..], false)
 }
 
+// The run has the same stems in its own text as it would alone.
+pub spec fn Tokens.reads_alone(self, start: Int, end: Int) -> Bool {
+  0 <= start <= end <= @parts.size and @stems(start, end) == stems_of(@parts[start..end], false)
+}
+
 pub fn split(chars: [Char]) -> Tokens {
   claim result.stems(0, result.size()) == stems_in(chars)
 
@@ -151,6 +179,8 @@ pub fn split(chars: [Char]) -> Tokens {
 pub fn Tokens.size(self) -> Size { @parts.size }
 
 pub fn Tokens.text(self, at: Size) -> Text { @excerpt(at, at + 1) }
+
+pub fn Tokens.is_blank(self, at: Size) -> Bool { signs.is_blank(@parts[at]) }
 
 pub fn Tokens.ends_in_sign(self, at: Size) -> Bool {
   claim result == has_closing_sign(@stems(at, at + 1))
@@ -177,9 +207,7 @@ pub fn Tokens.excerpt(self, start: Size, end: Size) -> Text {
   require start <= end <= @size()
 
   // An excerpt reads as it did in its text, unless it parts a sign from its number.
-  claim if not (@is_number_from(end) and has_closing_sign(@stems(start, end))) {
-    stems(result) == @stems(start, end)
-  }
+  claim if @reads_alone(start, end) { stems(result) == @stems(start, end) }
 
   var chars = List<Char>()
   for at in start..end {
@@ -191,7 +219,6 @@ pub fn Tokens.excerpt(self, start: Size, end: Size) -> Text {
     chars.extend(@parts[at])
   }
 
-  proof number_only_matters_to_signs(@parts[start..end], @is_number_from(end))
   text_of(chars)
 }
 
@@ -205,19 +232,24 @@ pub fn trim_start(text: Str) -> Text {
   text_of(without_leaders(chars[..end]) + chars[end..])
 }
 
-// Drops the punctuation at the end, as far back as `should_drop` accepts it.
+// Drops the punctuation and arrows at the end of the last token, as far back as `should_drop`
+// accepts them. It's given an arrow's first character, and the arrow is dropped whole or not at
+// all.
 pub fn trim_end(text: Str, should_drop: fn(Char) -> Bool) -> Text {
   claim stems(result) == stems(text)
 
-  var chars = text.char_list()
-  while chars.last() is some(last) and is_trailer(last) and should_drop(last) {
-    invariant stems_in(chars) == stems(text)
+  chars = text.char_list()
+  token_start = (chars.find_last_where(char => char.is_space()) else -1) + 1
+  bare = without_leaders(chars[token_start..])
+  var end = bare.size
+  while last_trailer(bare[..end]) is some(start) and should_drop(bare[start]) {
+    invariant 0 <= end <= bare.size and stem_of(bare[..end]) == stem_of(bare)
+    invariant bare[end..].all(char => is_in_trailer(char))
 
-    proof trailer_is_ignored(chars[..chars.size - 1], last, false)
-    _ = chars.pop()
+    end = start
   }
 
-  text_of(chars)
+  text_of(chars[..chars.size - (bare.size - end)])
 }
 
 pub type Mark = Char where it == ':' or it == ','

@@ -60,16 +60,6 @@ proof fn empty_tokens_are_ignored(parts: [List<Char>], next: Bool) {
   }
 }
 
-proof fn number_only_matters_to_signs(parts: [List<Char>], next: Bool) {
-  claim if not has_closing_sign(stems_of(parts, next)) {
-    stems_of(parts, next) == stems_of(parts, false)
-  }
-
-  if parts.last() is some(last) {
-    number_only_matters_to_signs(parts[..parts.size - 1], is_number_next([last], next))
-  }
-}
-
 proof fn trailer_joins_last_token(chars: [Char], trailer: Char) {
   require is_trailer(trailer)
 
