@@ -125,6 +125,7 @@ fn phrases(heading: Str) -> List<Text> {
     awaits_number = pieces.ends_in_sign(at) or (is_awaited and pieces.is_blank(at))
     if awaits_number { continue }
 
+    proof tokens.run_reads_alone(pieces, start, at)
     token = pieces.text(at)
     if not is_awaited
         and speech.words(token).all(word => fillers.has(word))

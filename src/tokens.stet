@@ -249,6 +249,7 @@ pub fn trim_end(text: Str, should_drop: fn(Char) -> Bool) -> Text {
     end = start
   }
 
+  proof trailers_are_ignored(chars[..token_start], chars[token_start..], bare.size - end)
   text_of(chars[..chars.size - (bare.size - end)])
 }
 

@@ -60,37 +60,36 @@ proof fn empty_tokens_are_ignored(parts: [List<Char>], next: Bool) {
   }
 }
 
-proof fn trailer_joins_last_token(chars: [Char], trailer: Char) {
-  require is_trailer(trailer)
+pub proof fn run_reads_alone(pieces: Tokens, start: Int, at: Int) {
+  require 0 <= start <= at < pieces.size(), not has_closing_sign(pieces.stems(at, at + 1))
+  require pieces.reads_alone(start, at) or not pieces.is_blank(at)
+  claim pieces.reads_alone(start, at + 1)
+}
 
+proof fn mark_joins_last_token(chars: [Char], mark: Mark) {
   spec parts = tokens_in(chars)
   claim parts.size > 0
-  claim tokens_in(chars + [trailer])
-    == parts[..parts.size - 1] + [parts[parts.size - 1] + [trailer]]
+  claim tokens_in(chars + [mark]) == parts[..parts.size - 1] + [parts[parts.size - 1] + [mark]]
 }
 
-proof fn trailer_keeps_stem(token: [Char], trailer: Char, next: Bool) {
-  require is_trailer(trailer), not next or trailer is ':' | ','
-  claim token_stems(token + [trailer], next) == token_stems(token, false)
+proof fn mark_keeps_stem(token: [Char], mark: Mark, next: Bool) {
+  claim token_stems(token + [mark], next) == token_stems(token, false)
 }
 
-proof fn trailer_is_no_number(token: [Char], trailer: Char, next: Bool) {
-  require is_trailer(trailer), not next or trailer is ':' | ','
-  claim is_number_next([token + [trailer]], next) == is_number_next([token], false)
+proof fn mark_is_no_number(token: [Char], mark: Mark, next: Bool) {
+  claim is_number_next([token + [mark]], next) == is_number_next([token], false)
 
-  prove not signs.is_number_start(trailer)
+  prove not signs.is_number_start(mark)
 }
 
 // A number that comes next makes a sign of the trailer >, but not of a mark.
-proof fn trailer_is_ignored(chars: [Char], trailer: Char, next: Bool) {
-  require is_trailer(trailer), not next or trailer is ':' | ','
-  claim stems_of(tokens_in(chars + [trailer]), next) == stems_in(chars)
-  claim if not next { stems_in(chars + [trailer]) == stems_in(chars) }
+proof fn mark_is_ignored(chars: [Char], mark: Mark, next: Bool) {
+  claim stems_of(tokens_in(chars + [mark]), next) == stems_in(chars)
 
-  trailer_joins_last_token(chars, trailer)
+  mark_joins_last_token(chars, mark)
   parts = tokens_in(chars)
-  trailer_keeps_stem(parts[parts.size - 1], trailer, next)
-  trailer_is_no_number(parts[parts.size - 1], trailer, next)
+  mark_keeps_stem(parts[parts.size - 1], mark, next)
+  mark_is_no_number(parts[parts.size - 1], mark, next)
 }
 
 proof fn mark_splits_stems(before: [Char], mark: Mark, after: [Char]) {
@@ -98,7 +97,7 @@ proof fn mark_splits_stems(before: [Char], mark: Mark, after: [Char]) {
 
   space_splits_tokens(before + [mark], after)
   stems_split(tokens_in(before + [mark]), tokens_in(after), false)
-  trailer_is_ignored(before, mark, is_number_next(tokens_in(after), false))
+  mark_is_ignored(before, mark, is_number_next(tokens_in(after), false))
 }
 
 proof fn bare_has_no_leaders(token: [Char]) { claim bare_of(bare_of(token)) == bare_of(token) }
@@ -117,4 +116,49 @@ proof fn leaders_are_ignored(token: [Char], rest: [Char]) {
   first_token_splits(bare_of(token), rest)
   stems_split([token], tokens_in(rest)[1..], false)
   stems_split([bare_of(token)], tokens_in(rest)[1..], false)
+}
+
+proof fn last_token_splits(rest: [Char], token: [Char]) {
+  require not token.any(char => char.is_space()), rest.size == 0 or rest[rest.size - 1].is_space()
+
+  spec parts = tokens_in(rest)
+  claim tokens_in(rest + token) == parts[..parts.size - 1] + [token]
+
+  token_is_not_split(token)
+  if rest.size > 0 {
+    prove rest + token == rest[..rest.size - 1] + [rest[rest.size - 1]] + token
+  }
+}
+
+proof fn trailers_leave_leaders(token: [Char], count: Int) {
+  spec bare = bare_of(token)
+
+  require 0 <= count <= bare.size, bare[bare.size - count..].all(char => is_in_trailer(char))
+
+  claim bare_of(token[..token.size - count]) == bare[..bare.size - count]
+}
+
+proof fn trailers_are_no_number(token: [Char], count: Int) {
+  require 0 <= count <= token.size, token[token.size - count..].all(char => is_in_trailer(char))
+  claim is_number_next([token[..token.size - count]], false) == is_number_next([token], false)
+
+  if signs.first_shown(token) is some(first) and is_in_trailer(first) {
+    prove not signs.is_number_start(first)
+  }
+}
+
+proof fn trailers_are_ignored(rest: [Char], token: [Char], count: Int) {
+  require not token.any(char => char.is_space()), rest.size == 0 or rest[rest.size - 1].is_space()
+
+  spec bare = bare_of(token)
+
+  require 0 <= count <= bare.size, bare[bare.size - count..].all(char => is_in_trailer(char))
+  require stem_of(bare[..bare.size - count]) == stem_of(bare)
+
+  claim stems_in(rest + token[..token.size - count]) == stems_in(rest + token)
+
+  last_token_splits(rest, token)
+  last_token_splits(rest, token[..token.size - count])
+  trailers_leave_leaders(token, count)
+  trailers_are_no_number(token, count)
 }
