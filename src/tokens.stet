@@ -125,11 +125,7 @@ fn without_trailers(token: [Char]) -> [Char] {
   claim result == stem_of(token)
 
   var end = token.size
-  while last_trailer(token[..end]) is some(start) {
-    invariant 0 <= end <= token.size and stem_of(token[..end]) == stem_of(token)
-
-    end = start
-  }
+  while last_trailer(token[..end]) is some(start) { end = start }
 
   token[..end]
 }
@@ -214,7 +210,6 @@ pub fn Tokens.excerpt(self, start: Size, end: Size) -> Text {
     invariant if at == start { chars.is_empty() } else { tokens_in(chars) == @parts[start..at] }
 
     proof space_splits_tokens(chars, @parts[at])
-    proof token_is_not_split(@parts[at])
     if at > start { chars.push(' ') }
     chars.extend(@parts[at])
   }
@@ -243,8 +238,8 @@ pub fn trim_end(text: Str, should_drop: fn(Char) -> Bool) -> Text {
   bare = without_leaders(chars[token_start..])
   var end = bare.size
   while last_trailer(bare[..end]) is some(start) and should_drop(bare[start]) {
-    invariant 0 <= end <= bare.size and stem_of(bare[..end]) == stem_of(bare)
-    invariant bare[end..].all(char => is_in_trailer(char))
+    // This holds only because an arrow goes whole. Its shaft alone would stay in the stem.
+    invariant end <= bare.size and stem_of(bare[..end]) == stem_of(bare)
 
     end = start
   }

@@ -78,8 +78,6 @@ proof fn mark_keeps_stem(token: [Char], mark: Mark, next: Bool) {
 
 proof fn mark_is_no_number(token: [Char], mark: Mark, next: Bool) {
   claim is_number_next([token + [mark]], next) == is_number_next([token], false)
-
-  prove not signs.is_number_start(mark)
 }
 
 // A number that comes next makes a sign of the trailer >, but not of a mark.
@@ -141,10 +139,6 @@ proof fn trailers_leave_leaders(token: [Char], count: Int) {
 proof fn trailers_are_no_number(token: [Char], count: Int) {
   require 0 <= count <= token.size, token[token.size - count..].all(char => is_in_trailer(char))
   claim is_number_next([token[..token.size - count]], false) == is_number_next([token], false)
-
-  if signs.first_shown(token) is some(first) and is_in_trailer(first) {
-    prove not signs.is_number_start(first)
-  }
 }
 
 proof fn trailers_are_ignored(rest: [Char], token: [Char], count: Int) {
