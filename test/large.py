@@ -60,3 +60,13 @@ for piece in ["<", "< ", "<= ", "≤", "<5", "> 5 ", "•", " ", "\u200e ", "<\u
     report = audit([("odd/", [link("Go", "a", band), link("Go", "b", "Leave")])], timeout=20)
     shown = " ".join(band.replace("\u200e", "").split())
     assert f'        Proposed label: "Go: {shown}"' in report, piece
+
+# Each heading has very many pieces that a band, a minus sign, an A or an arrow could be read into.
+for piece in ["=", "=>", "=> ", "->", "=\u200e", "\u200e ", "− ", "- ", "¹", "A "]:
+    cold = f"− 80 x{piece * 100_000}x in the wet lab"
+    long = f"Parental leave for x{piece * 100_000}x (for staff) of the ({piece * 100_000})"
+    links = [link("Go" + "==>" * 100_000, "a", cold), link("Go", "b", long)]
+    report = audit([("odd/", links)], timeout=20)
+    shown = " ".join(cold.replace("\u200e", "").split())
+    assert f'        Proposed label: "Go: {shown}"' in report, piece
+    assert '        Proposed label: "Go: Parental leave"' in report, piece
