@@ -93,8 +93,8 @@ Proved of conflicts and labels:
 - A link gets a label or goes to a person exactly if it sounds like a link to another place on its page. So links to the same place never conflict with each other, and no conflict is missed.
 - A proposed label doesn't sound like a link to another place on its page, as that's worded today or as it's proposed. So you can adopt some of a page's proposals and leave the rest.
 - A proposed label has only words from its link and that link's headings, spelled as they are there. Comparison signs count as words.
-- A proposed label keeps every word and sign of its link's wording. If it has a word that could only have come from a heading with a sign, it keeps all of that heading's words and signs too.
-- The step that shortens headings leaves one whole if it finds a negation or a comparison sign there.
+- A proposed label keeps every word and comparison sign of its link's wording. If it has a word that could only have come from a heading with such a sign, it keeps all of that heading's words and comparison signs too.
+- The step that shortens headings leaves one whole if it finds a negation, a band, a minus sign or a comparison sign there.
 - Each link in a conflict is recorded once, with its number and its label or its reason for going to a person, under the right page, sound and place. Each conflict has at least two places, and the counts of links and pages checked are right.
 - Shared problems are in order of how many pages they list, and each lists at least two.
 
@@ -116,9 +116,12 @@ Only tested, on examples and on generated inputs:
 - That the command passes the accepted fixes and the section on to the proved code.
 - Finding the spoken words between a text's spaces, and deciding what sounds alike. Every emoji, compatibility character and digit is tried.
 - Telling a comparison sign from decoration, and that a printed label has just the signs of its wording and headings, in order and as they're written. These are compared with a plain model.
+- That a silent arrow changes no sound, and that a label drops all of one from the end of a wording or a heading.
 - That a link gets a short label when its headings allow one, and goes to a person when they don't. This is compared with a plain model of the rules in NOTES.md.
 - That a label begins with its link's wording and adds something to it, and the order of its words and how often each appears.
-- Finding negations, and that every proposed label has all the words of a heading with one, or doesn't use that heading.
+- Finding negations, with or without footnote marks, and that every proposed label has all the words of a heading with one, or doesn't use that heading.
+- Finding bands and minus signs, and that a label has all of a heading with one, and keeps its wording's minus sign. These are compared with a plain model.
+- That a capital "A" is cut as a "B" would be, wherever it counts as a name.
 - The printed report, with its totals of conflicts, labels and links for a person, and the exit code. These are compared with a plain model. That printing a label keeps its words is tested too.
 - That every shared problem is listed, which pages share it, the order of ties, and the label shown with its count of pages. These are compared with a plain model too.
 - The printed verdicts on fixes, with their counts, the pages and the link or line that a refusal names, and the exit code. These are compared with a plain model, as are the proposals that are left.
@@ -129,10 +132,10 @@ Only tested, on examples and on generated inputs:
 - Pages whose addresses differ only after a `#`, such as `/#/hr` and `/#/it`, count as one page, so check those by hand too.
 - A comparison sign is heard, and a label keeps it, as in "More: ≤ 5 years". Since "More >" is common, `<` and `>` only count as signs before a digit or a currency sign. That's a guess: "< five years" and "< -5 °C" still lose their sign, and a decorative one before a number, as in "< 2026 archive", is heard and kept. Other symbols, such as ≠ and ⩽, are silent.
 - "=>" is a silent arrow, so "More =>" conflicts with "More". Before a digit or a currency sign it's heard and kept, since "=> 5 years" may mean "at least". That's a guess too: "=> five years" loses it, and "=> 2027 calendar" doesn't conflict with "2027 calendar". Nor does "<= Back" with "Back".
-- A long heading is cut to a short phrase unless it has a comparison sign or a negation, such as "not", "nobody" or "mustn't". That rule can't catch every negative meaning: a cut can still drop a word such as "avoid" or "cancelled".
-- Nor is a heading cut if it seems to have a band, such as "18 – 25", "up to 2" or "5 or more". That's a guess from a dash or a joining word by a number that has a digit, so it misses "five or more".
+- A long heading is cut to a short phrase unless it has a comparison sign, a spaced minus sign, a band or a negation, such as "not", "nobody" or "mustn't". That rule can't catch every negative meaning: a cut can still drop a word such as "avoid" or "cancelled".
+- A band, such as "18 – 25", "up to 2" or "5 or more", is guessed from a dash or a joining word by a number that has a digit. So a heading with "five or more" can still be cut to one end of its band.
 - A capital "A" is kept as a name, as in "hepatitis A", unless it opens the heading or directly follows punctuation that a heading can be cut at, as in "Parking: A note for staff". So "A level results for staff in Leeds" and "Exams: A level results for staff" still lose theirs, and a heading in capitals can keep an article.
-- A label keeps the minus sign in "− 80 °C", and a heading with one is never cut. But the sign isn't heard, so that wording conflicts with "80 °C". An opening hyphen or dash, as in "- 80 °C", is taken for a bullet and dropped.
+- A label keeps a minus sign (−) that has a space and a digit after it, as in "− 80 °C", and such a heading is never cut. But the sign isn't heard, so that wording conflicts with "80 °C". An opening hyphen or dash, as in "- 80 °C", is taken for a bullet and dropped.
 - ´, \` and ′ aren't apostrophes, so a heading with "mustn´t" can be cut. So can one with "notᵃ", since only superscript digits count as footnote marks.
 - A cut compares headings by their written words, so beside "Phase 2 for staff", "Guide to phase two for managers" is cut to "phase two", which describes both.
 - At most three labels are tried for a link, and another link's unused one counts as taken, so a link can go to a person though a longer label is free. That's better than a label that's easy to confuse.
