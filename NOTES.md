@@ -46,7 +46,7 @@ Labels
 - A label is the link's wording, a colon, and the headings that it needs, outermost first. Going outward from the link, a heading is needed if it rules out a link to another place. One that has no words, or only repeats the wording, is ignored.
 - A label drops the whole of a silent "=>", or of "->" with any number of hyphens, from the end of a wording or a heading, even where it touches a word.
 - The minus sign of rule 8 is − (U+2212), and it isn't heard. Its digit may be in any form, as in "− ½". A hyphen or a dash that opens a text and has a space after it is a bullet, and is dropped.
-- Decoration in front of a comparison sign or such a minus sign is dropped. That includes a bullet, an arrow or an emoji that touches the sign, as in "•≥ grade C", but not a bracket or a quote.
+- Decoration in front of a comparison sign or such a minus sign is dropped. That includes a bullet, an arrow or an emoji that touches the sign, as in "•≥ grade C", but not a bracket or a quote. A touching "=>" stays, and so does a "->" that touches a minus sign, though neither is heard.
 - A link goes to a person if another that sounds alike, and leads elsewhere, has all of its headings in the same order, counting outward from the link.
 - A heading of over five words is cut to a phrase of two to five, between filler words or punctuation, if that phrase has a word that the conflict's other headings lack and doesn't just repeat the link's wording, and rules 7 and 8 allow it. Headings that sound alike count as one, with the words of them all.
 - A capital "A" counts as "B" would, whatever touches it, unless it opens the heading or directly follows punctuation that a heading can be cut at. Then it's a filler. That punctuation is `, : ; ? !` at the end of a word, or a silent mark between spaces, such as a dash, but not a word's full stop. Case isn't heard, so another heading with "a" doesn't lack the word "A".

@@ -40,6 +40,7 @@ test "decoration in front of a minus sign is dropped, but not a bracket" {
   }
 
   expect tidy("» (− 80 °C)") == "(− 80 °C)" and tidy("−\u{200e} 80") == "−\u{200e} 80"
+  expect tidy("->− 80 °C") == "->− 80 °C" and tidy("=>− 80 °C") == "=>− 80 °C"
   expect tidy("•−80 °C") == "•−80 °C" and tidy("−) 80 °C") == "80 °C"
 }
 
