@@ -7,16 +7,14 @@ None.
 1. Links that go to the same place are never reported as conflicting with each other.
 2. No conflict is missed: every link that sounds like a link to somewhere else on its page gets a proposed label, or goes to a person.
 3. A proposed label uses only words from its link and that link's headings. Comparison signs count as words.
-4. A proposed label never sounds like another destination's label on that page, whether that's its present wording or its proposed one.
+4. Whichever proposals and accepted fixes are adopted, none of their labels sounds like a link to another place on any page that it reaches, whether that link has its present wording or a new one. A proposal reaches only the pages that it's proposed on.
 5. Links that their headings can't tell apart go to a person, and get no made-up difference.
 6. A shared problem counts each page once, and the fix that helps the most pages comes first.
-7. A heading with a negation, or with a joiner by a number, is never cut, in any label that the report proposes. It appears whole, or not at all.
-8. No label that the report proposes drops a comparison sign, or a minus sign that has spaces and then a digit after it, from its wording, or from a heading that it uses. Each is kept as it's written there, and a heading that has one is never cut.
-9. Whichever accepted fixes and proposals are adopted, none of their labels sounds like a link to another place on any page that it reaches. A proposal reaches only the pages that it's proposed on.
-10. A fix is refused only for a real clash, and a refused or unused fix rewords nothing.
-11. No conflict that the accepted fixes leave is missed. With `--fixes`, rules 1 to 8 are about the site with those fixes made.
-12. With `--section`, no conflict on a page of the section is left out, and none on another page is counted. Rules 2, 6 and 11 are then about the section's pages, but rules 9 and 10 are still about the whole site.
-13. Wordings that differ only by a silent arrow sound alike.
+7. A proposed label never cuts a heading that has a negation, a joiner by a number, a comparison sign, or a minus sign with spaces and then a digit after it. Such a heading appears whole, or not at all. The label keeps each of those signs as it's written, in its wording and in the headings that it uses.
+8. A fix is refused only for a real clash, and a refused or unused fix rewords nothing.
+9. Wordings that differ only by a silent arrow sound alike.
+
+With `--fixes`, rules 1 to 7 are about the site with the accepted fixes made. With `--section`, rules 2 and 6 are about the section's pages, and no conflict on another page is counted, but rules 4 and 8 are still about the whole site.
 
 ## Other rules
 The extract
@@ -45,10 +43,10 @@ Sound
 Labels
 - A label is the link's wording, a colon, and the headings that it needs, outermost first. Going outward from the link, a heading is needed if it rules out a link to another place. One that has no words, or only repeats the wording, is ignored.
 - A label drops the whole of a silent "=>", or of "->" with any number of hyphens, from the end of a wording or a heading, even where it touches a word.
-- The minus sign of rule 8 is − (U+2212), and it isn't heard. Its digit may be in any form, as in "− ½". A hyphen or a dash that opens a text and has a space after it is a bullet, and is dropped.
+- The minus sign of rule 7 is − (U+2212), and it isn't heard. Its digit may be in any form, as in "− ½". A hyphen or a dash that opens a text and has a space after it is a bullet, and is dropped.
 - Decoration in front of a comparison sign or such a minus sign is dropped. That includes a bullet, an arrow or an emoji that touches the sign, as in "•≥ grade C", but not a bracket or a quote. A touching "=>" stays, and so does a "->" that touches a minus sign, though neither is heard.
 - A link goes to a person if another that sounds alike, and leads elsewhere, has all of its headings in the same order, counting outward from the link.
-- A heading of over five words is cut to a phrase of two to five, between filler words or punctuation, if that phrase has a word that the conflict's other headings lack and doesn't just repeat the link's wording, and rules 7 and 8 allow it. Headings that sound alike count as one, with the words of them all.
+- A heading of over five words is cut to a phrase of two to five, between filler words or punctuation, if that phrase has a word that the conflict's other headings lack and doesn't just repeat the link's wording, and rule 7 allows it. Headings that sound alike count as one, with the words of them all.
 - A capital "A" counts as "B" would, whatever touches it, unless it opens the heading or directly follows punctuation that a heading can be cut at. Then it's a filler. That punctuation is `, : ; ? !` at the end of a word, or a silent mark between spaces, such as a dash, but not a word's full stop. Case isn't heard, so another heading with "a" doesn't lack the word "A".
 - A negation is a whole word, in any case, whatever punctuation or superscript digits are next to it, so "Nobody's", "shouldn't've" and "not¹" each have one. It's either a word that ends in n't, with a straight or a curly apostrophe (’ ‘ ʼ), or one of: arent, cannot, cant, doesnt, dont, except, excluding, isnt, neither, never, no, nobody, non, none, nor, not, nothing, nowhere, unless, without, wont.
 - A joiner is by a number if it's directly before one, or is the first or second piece after one. The pieces are what's between a heading's spaces, once the decoration at its ends is dropped, and one that's invisible doesn't count. A number is a piece with a digit, in any form, such as "B2", "½" or "m²".
