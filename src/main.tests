@@ -1007,3 +1007,252 @@ test "a section's report is the one that its pages would get alone, whatever the
     }
   })
 }
+
+test "spellings of one page, jump, mailbox or phone number don't conflict" with scenarios {
+  input = page("hr/", [
+    link("Pay", "pay"),
+    link("Pay", "HTTP://I.test:80/it/../hr//%70ay?"),
+    link("Top", "#"),
+    link("Top", "/hr/#top"),
+    link("Email", "mailto:HR@i.test"),
+    link("Email", "MAILTO:hr%40i.test"),
+    link("Call", "tel:+44 (20) 7946-0000"),
+    link("Call", "tel:+442079460000"),
+  ])
+  expected = "Checked 8 links on 1 page. Found no conflicts.\n"
+  with_tool(() => {
+    expect run_command("", input: input) == CommandResult { stdout: expected }
+  })
+}
+
+test "the report tells another page, a jump, the top and an invalid address apart" with scenarios {
+  input = page(
+    "hr/",
+    [
+      link("Help", "#faq", ["IT desk"]),
+      link("Help", "/hr/#faq", ["Questions"]),
+      link("Help", "/hr/", ["Start"]),
+      link("Help", "http://[", ["Old desk"]),
+    ],
+    base: "/it/",
+  )
+  expected = """
+    Checked 4 links on 1 page. Found 1 conflict on 1 page.
+    Proposed 3 labels, and left 1 link for a person.
+
+    Page http://i.test/hr/
+      "Help" leads to 4 places:
+        the page http://i.test/it/#faq
+          link 1, "Help", under "IT desk"
+            Proposed label: "Help: IT desk"
+        #faq within the same page
+          link 2, "Help", under "Questions"
+            Proposed label: "Help: Questions"
+        the top of the same page
+          link 3, "Help", under "Start"
+            Proposed label: "Help: Start"
+        the invalid address http://[
+          link 4, "Help", under "Old desk"
+            Needs a person: its address isn't valid.
+
+    """
+  with_tool(() => {
+    expect run_command("", input: input) == CommandResult { exit_code: 1, stdout: expected }
+  })
+}
+
+test "a label that's taken gets another heading, or its link goes to a person" with scenarios {
+  input = page("hr/", [
+    link("More", "pay", ["Staff", "Pay"]),
+    link("More", "leave", ["Leave"]),
+    link("More", "tax", ["Tax"]),
+    link("More pay", "rise"),
+    link("More (leave)", "extra"),
+  ])
+  expected = """
+    Checked 5 links on 1 page. Found 1 conflict on 1 page.
+    Proposed 2 labels, and left 1 link for a person.
+
+    Page http://i.test/hr/
+      "More" leads to 3 places:
+        the page http://i.test/hr/pay
+          link 1, "More", under "Staff" > "Pay"
+            Proposed label: "More: Staff, Pay"
+        the page http://i.test/hr/leave
+          link 2, "More", under "Leave"
+            Needs a person: the labels that its headings give could mean another link.
+        the page http://i.test/hr/tax
+          link 3, "More", under "Tax"
+            Proposed label: "More: Tax"
+
+    """
+  with_tool(() => {
+    expect run_command("", input: input) == CommandResult { exit_code: 1, stdout: expected }
+  })
+}
+
+test "symbols and numbers conflict if they sound alike, and a label skips a heading that both have"
+    with scenarios {
+  input = page("hr/", [
+    link("Q&A", "may", ["Meetings", "2026", "May"]),
+    link("Q and A", "may-27", ["Meetings", "2027", "May"]),
+    link("Step 2", "a", ["Joining"]),
+    link("STEP TWO", "b", ["Leaving"]),
+    link("Section 1.12", "c"),
+    link("Section 11.2", "d"),
+  ])
+  expected = """
+    Checked 6 links on 1 page. Found 2 conflicts on 1 page.
+    Proposed 4 labels, and left 0 links for a person.
+
+    Page http://i.test/hr/
+      "Q&A" leads to 2 places:
+        the page http://i.test/hr/may
+          link 1, "Q&A", under "Meetings" > "2026" > "May"
+            Proposed label: "Q&A: 2026"
+        the page http://i.test/hr/may-27
+          link 2, "Q and A", under "Meetings" > "2027" > "May"
+            Proposed label: "Q and A: 2027"
+      "Step 2" leads to 2 places:
+        the page http://i.test/hr/a
+          link 3, "Step 2", under "Joining"
+            Proposed label: "Step 2: Joining"
+        the page http://i.test/hr/b
+          link 4, "STEP TWO", under "Leaving"
+            Proposed label: "STEP TWO: Leaving"
+
+    """
+  with_tool(() => {
+    expect run_command("", input: input) == CommandResult { exit_code: 1, stdout: expected }
+  })
+}
+
+test "a shared problem counts the page that its link leads to, and a jump on each page"
+    with scenarios {
+  input = page("hr/", [link("More", "/news", ["News"]), link("More", "#menu")])
+    + page("it/", [link("More", "/news", ["Latest"]), link("More", "#menu")])
+    + page("news", [link("More", "/news", ["News"]), link("More", "/jobs", ["Jobs"])])
+  expected = """
+    Checked 6 links on 3 pages. Found 3 conflicts on 3 pages.
+    Proposed 4 labels, and left 2 links for a person.
+
+    Shared problems, by how many pages one fix would help
+      1. 3 pages: "More", which leads to the page http://i.test/news
+        Proposed on 2 of them: "More: News". A person should check the rest.
+      2. 2 pages: "More", which leads to #menu within the same page
+        Needs a person: no label was proposed.
+
+    Page http://i.test/hr/
+      "More" leads to 2 places:
+        the page http://i.test/news
+          link 1, "More", under "News"
+            Proposed label: "More: News"
+        #menu within the same page
+          link 2, "More", under no heading
+            Needs a person: its headings don't set it apart.
+
+    Page http://i.test/it/
+      "More" leads to 2 places:
+        the page http://i.test/news
+          link 1, "More", under "Latest"
+            Proposed label: "More: Latest"
+        #menu within the same page
+          link 2, "More", under no heading
+            Needs a person: its headings don't set it apart.
+
+    Page http://i.test/news
+      "More" leads to 2 places:
+        the top of the same page
+          link 1, "More", under "News"
+            Proposed label: "More: News"
+        the page http://i.test/jobs
+          link 2, "More", under "Jobs"
+            Proposed label: "More: Jobs"
+
+    """
+  with_tool(() => {
+    expect run_command("", input: input) == CommandResult { exit_code: 1, stdout: expected }
+  })
+}
+
+test "a fix for one page is accepted in a section, while one for every page is refused"
+    with scenarios {
+  lines: List<Text> = [
+    fix("More", "/news", "Latest"),
+    fix("More", "/jobs", "Vacancies", only_on: "hr/"),
+  ]
+  input = page("hr/", [link("More", "/news", ["News"]), link("More", "/jobs", ["Jobs"])])
+    + page("it/", [link("More", "/news", ["News"]), link("Latest", "/it/blog")])
+  expected = """
+    Section http://i.test/hr/
+    Tried 2 fixes: 1 accepted, 1 refused, 0 unused. Conflicts go from 1 to 0.
+      Line 1, "Latest": refused. It reaches 2 links on 2 pages, and clashes on 1 page:
+        On http://i.test/it/ it sounds like link 2, "Latest"
+      Line 2, "Vacancies": accepted. It reaches 1 link on 1 page, and helps 1 page.
+
+    Checked 2 links on 1 page. Found no conflicts.
+
+    """
+  with_tool(() => {
+    expect run_with_fixes(lines, input, section: "hr/")
+      == CommandResult { exit_code: 1, stdout: expected }
+  })
+}
+
+test "an arrow, a minus sign and a joiner each keep their number in a label" with scenarios {
+  input = page("hr/", [
+    link("Details", "a", ["Pay for staff with => 8 months of service"]),
+    link("Details", "b", ["•− 80 °C freezers"]),
+    link("Details", "c", ["Leave for staff with 5 and/or 6 children"]),
+    link("Details", "d", ["Guide to day-to-day claims for 2027"]),
+  ])
+  expected = """
+    Checked 4 links on 1 page. Found 1 conflict on 1 page.
+    Proposed 4 labels, and left 0 links for a person.
+
+    Page http://i.test/hr/
+      "Details" leads to 4 places:
+        the page http://i.test/hr/a
+          link 1, "Details", under "Pay for staff with => 8 months of service"
+            Proposed label: "Details: => 8 months"
+        the page http://i.test/hr/b
+          link 2, "Details", under "•− 80 °C freezers"
+            Proposed label: "Details: − 80 °C freezers"
+        the page http://i.test/hr/c
+          link 3, "Details", under "Leave for staff with 5 and/or 6 children"
+            Proposed label: "Details: Leave for staff with 5 and/or 6 children"
+        the page http://i.test/hr/d
+          link 4, "Details", under "Guide to day-to-day claims for 2027"
+            Proposed label: "Details: day-to-day claims"
+
+    """
+  with_tool(() => {
+    expect run_command("", input: input) == CommandResult { exit_code: 1, stdout: expected }
+  })
+}
+
+test "a superscript letter isn't a footnote mark, so it hides a negation" with scenarios {
+  with_tool(
+    () => expect_labels(
+      ["Do notᵃ attempt to reset tripped fire alarms", "Parking"],
+      ["reset tripped fire alarms", "Parking"],
+    )
+  )
+}
+
+test "two hyphens aren't a joiner, so they don't stop a cut" with scenarios {
+  with_tool(
+    () => expect_labels(
+      ["Fees for staff aged 18 -- 25 years in London", "Parking"],
+      ["staff aged 18", "Parking"],
+    )
+  )
+}
+
+test "a label keeps the < of <=>" with scenarios {
+  input = page("hr/", [link("More<=>", "a", ["Pay"]), link("More", "b", ["Tax"])])
+  with_tool(() => {
+    expect proposals(run_command("", input: input).stdout)
+      == [`Proposed label: "More<: Pay"`, `Proposed label: "More: Tax"`]
+  })
+}

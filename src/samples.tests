@@ -7,10 +7,14 @@ pub fn link(text: Str, href: Str, headings: [Text] = []) -> Text {
   json.object().text("text", text).text("href", href).texts("headings", headings).finish()
 }
 
-pub fn page(path: Str, links: [Text]) -> Text { page_at("http://i.test/{path}", links) }
+pub fn page(path: Str, links: [Text], base: Str? = none) -> Text {
+  page_at("http://i.test/{path}", links, base)
+}
 
-pub fn page_at(url: Str, links: [Text]) -> Text {
-  json.object().text("url", url).raw_list("links", links).finish() + "\n"
+pub fn page_at(url: Str, links: [Text], base: Str? = none) -> Text {
+  var line = json.object().text("url", url)
+  if base is some(href) { line = line.text("base", href) }
+  line.raw_list("links", links).finish() + "\n"
 }
 
 // A `to` that starts with a slash stands for that page of the site.
