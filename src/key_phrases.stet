@@ -122,7 +122,7 @@ fn phrases(heading: Str) -> List<Text> {
     proof tokens.run_has_no_new_stem(pieces, start, at)
     proof tokens.run_has_no_new_stem(pieces, start, at + 1)
     is_awaited = awaits_number
-    awaits_number = pieces.ends_in_sign(at) or (is_awaited and pieces.is_blank(at))
+    awaits_number = pieces.binds_to_number(at) or (is_awaited and pieces.is_blank(at))
     if awaits_number { continue }
 
     proof tokens.run_reads_alone(pieces, start, at)

@@ -207,7 +207,7 @@ fn is_heard(pieces: Tokens, at: Size) -> Bool {
   claim if not result { spoken_in(pieces.stems(at, at + 1)).is_empty() }
   claim if not result and pieces.is_number_from(at) { pieces.is_number_from(at + 1) }
 
-  pieces.ends_in_sign(at) or pieces.is_number(at) or not speech.is_silent(pieces.text(at))
+  pieces.binds_to_number(at) or pieces.is_number(at) or not speech.is_silent(pieces.text(at))
 }
 
 proof fn words_join(pieces: Tokens, start: Int, middle: Int, end: Int) {

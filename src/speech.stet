@@ -10,57 +10,55 @@ pub type Sound = distinct Text
 // Apostrophes can't be heard, so they're dropped. If they're kept, they all become straight.
 pub fn words(text: Str, keep_apostrophes: Bool = false) -> List<Text> {
   claim every stem in tokens.stems(text) {
-    if stem.1 and signs.ends_in_angle(stem.0) { result.any(word => is_sign(word)) }
+    if stem.binds_to_number and signs.ends_in_angle(stem.chars) {
+      result.any(word => is_sign(word))
+    }
   }
 
   // Each word comes from one stem, whatever is around it. The proof about a label's words needs
   // that.
-  claim result == tokens.stems(text).flat_map(stem => words_in_any(stem, keep_apostrophes))
+  claim result == tokens.stems(text).flat_map(stem => stem_words(stem, keep_apostrophes))
   claim if not keep_apostrophes { result == spoken(text) }
   claim every word in result {
-    any stem in tokens.stems(text) { words_in_any(stem, keep_apostrophes).has(word) }
+    any stem in tokens.stems(text) { stem_words(stem, keep_apostrophes).has(word) }
   }
 
   claim every stem in tokens.stems(text) {
-    every word in words_in_any(stem, keep_apostrophes) { result.has(word) }
+    every word in stem_words(stem, keep_apostrophes) { result.has(word) }
   }
 
   chars = text.char_list()
-  tokens.find_stems(chars).flat_map(stem => words_of(stem.0, stem.1, keep_apostrophes))
+  tokens.find_stems(chars).flat_map(stem => words_of(stem, keep_apostrophes))
 }
 
 pub spec fn spoken(text: Str) -> List<Text> { spoken_in(tokens.stems(text)) }
 
 pub spec fn spoken_in(stems: [Stem]) -> List<Text> {
-  stems.flat_map(stem => words_in_any(stem, false))
+  stems.flat_map(stem => stem_words(stem, false))
 }
 
 pub spec fn has_sign(text: Str) -> Bool { spoken(text).any(word => is_sign(word)) }
 
-// A proof's stems can be of any size, and code's can't.
-pub spec fn words_in_any(stem: Stem, keep_apostrophes: Bool) -> List<Text> {
+pub spec fn stem_words(stem: Stem, keep_apostrophes: Bool) -> List<Text> {
   opaque
-  (chars, ends_in_sign) = stem
-  if chars.size <= Size.max_items() and words_of(chars, ends_in_sign, keep_apostrophes) returns _ {
-    words_of(chars, ends_in_sign, keep_apostrophes)
-  } else {
-    []
-  }
+  if words_of(stem, keep_apostrophes) returns _ { words_of(stem, keep_apostrophes) } else { [] }
 }
 
-fn words_of(stem: [Char], ends_in_sign: Bool, keep_apostrophes: Bool) -> List<Text> {
-  claim if ends_in_sign and signs.ends_in_angle(stem) { result.any(word => is_sign(word)) }
+fn words_of(stem: Stem, keep_apostrophes: Bool) -> List<Text> {
+  claim if stem.binds_to_number and signs.ends_in_angle(stem.chars) {
+    result.any(word => is_sign(word))
+  }
 
-  if ends_in_sign and signs.closing_angle(stem) is some(angle) {
-    return words_in(stem[..angle.start], keep_apostrophes) + ["{angle.sign}"]
+  if stem.binds_to_number and signs.closing_angle(stem.chars) is some(angle) {
+    return words_in(stem.chars[..angle.start], keep_apostrophes) + ["{angle.sign}"]
   }
 
   // Without its head, an arrow's shaft is heard as any other = is.
-  if ends_in_sign and signs.closing_arrow(stem) is some(arrow) {
-    return words_in(stem[..arrow.head], keep_apostrophes)
+  if stem.binds_to_number and signs.closing_arrow(stem.chars) is some(arrow) {
+    return words_in(stem.chars[..arrow.head], keep_apostrophes)
   }
 
-  words_in(stem, keep_apostrophes)
+  words_in(stem.chars, keep_apostrophes)
 }
 
 fn words_in(stem: [Char], keep_apostrophes: Bool) -> List<Text> {

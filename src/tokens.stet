@@ -5,9 +5,9 @@ import ./signs
 
 part proofs/tokens
 
-// The Bool says whether the stem ends in a sign, as "Orders>" does if the next token is a number.
-// "=>" counts as one here, since it too is only heard before a number.
-pub type Stem = ([Char], Bool)
+// A stem binds to a number if it ends in an angle or in "=>", and the next token starts with a
+// number, as in "Orders> £500" and "=> 5 years". Only then is that ending kept, and heard.
+pub data Stem { chars: [Char], binds_to_number: Bool }
 
 pub spec fn stems(text: Str) -> List<Stem> { stems_in(text.chars.remaining()) }
 
@@ -18,7 +18,7 @@ pub spec fn stems_in(chars: [Char]) -> List<Stem> {
 
 spec fn stems_of(parts: [List<Char>], is_before_number: Bool) -> List<Stem> {
   claim every stem in result {
-    if stem.1 { signs.is_awaiting_number(stem.0) }
+    if stem.binds_to_number { signs.is_awaiting_number(stem.chars) }
   }
 
   last = parts.last() else return []
@@ -28,8 +28,13 @@ spec fn stems_of(parts: [List<Char>], is_before_number: Bool) -> List<Stem> {
 
 spec fn token_stems(token: [Char], is_before_number: Bool) -> List<Stem> {
   bare = bare_of(token)
-  if is_before_number and signs.is_awaiting_number(bare) { return [(bare, true)] }
-  if stem_of(bare).size == 0 { [] } else { [(stem_of(bare), false)] }
+  if is_before_number and signs.is_awaiting_number(bare) {
+    return [Stem { chars: bare, binds_to_number: true }]
+  }
+
+  // A proof's tokens can be of any size, but no text that the program can hold has a longer one.
+  chars = stem_of(bare)
+  if 0 < chars.size <= Size.max_items() { [Stem { chars, binds_to_number: false }] } else { [] }
 }
 
 // The parts may be blank, and then it depends on what they're before.
@@ -46,7 +51,7 @@ spec fn bare_of(token: [Char]) -> List<Char> {
   token[(token[..end].find_where(char => signs.is_arrow_part(char)) else end)..]
 }
 
-pub spec fn has_closing_sign(found: [Stem]) -> Bool { found.any(stem => stem.1) }
+pub spec fn has_bound_stem(found: [Stem]) -> Bool { found.any(stem => stem.binds_to_number) }
 
 spec fn tokens_in(chars: [Char]) -> List<List<Char>> { chars.split_where(char => char.is_space()) }
 
@@ -87,7 +92,7 @@ fn without_leaders(token: [Char]) -> [Char] {
 pub fn find_stems(chars: [Char]) -> List<Stem> {
   claim result == stems_in(chars)
   claim every stem in result {
-    if stem.1 { signs.is_awaiting_number(stem.0) }
+    if stem.binds_to_number { signs.is_awaiting_number(stem.chars) }
   }
 
   parts = chars.split_where(char => char.is_space())
@@ -97,15 +102,15 @@ pub fn find_stems(chars: [Char]) -> List<Stem> {
 
     proof stems_grow(parts, at)
     bare = without_leaders(token)
-    has_sign = ends_in_sign(bare, parts[at + 1..])
-    stem = if has_sign { bare } else { without_trailers(bare) }
-    if not stem.is_empty() { found.push((stem, has_sign)) }
+    is_bound = binds_to_number(bare, parts[at + 1..])
+    kept = if is_bound { bare } else { without_trailers(bare) }
+    if not kept.is_empty() { found.push(Stem { chars: kept, binds_to_number: is_bound }) }
   }
 
   found
 }
 
-fn ends_in_sign(bare: [Char], rest: [[Char]]) -> Bool {
+fn binds_to_number(bare: [Char], rest: [[Char]]) -> Bool {
   claim result == (signs.is_awaiting_number(bare) and is_number_next(rest, false))
 
   signs.awaits_number(bare) and starts_with_number(rest)
@@ -178,10 +183,10 @@ pub fn Tokens.text(self, at: Size) -> Text { @excerpt(at, at + 1) }
 
 pub fn Tokens.is_blank(self, at: Size) -> Bool { signs.is_blank(@parts[at]) }
 
-pub fn Tokens.ends_in_sign(self, at: Size) -> Bool {
-  claim result == has_closing_sign(@stems(at, at + 1))
+pub fn Tokens.binds_to_number(self, at: Size) -> Bool {
+  claim result == has_bound_stem(@stems(at, at + 1))
 
-  ends_in_sign(without_leaders(@parts[at]), @parts[at + 1..])
+  binds_to_number(without_leaders(@parts[at]), @parts[at + 1..])
 }
 
 // A minus sign isn't heard, but it belongs to the digit after it, as in "− 80 °C".
@@ -202,7 +207,8 @@ pub fn Tokens.is_number(self, at: Size) -> Bool {
 pub fn Tokens.excerpt(self, start: Size, end: Size) -> Text {
   require start <= end <= @size()
 
-  // An excerpt reads as it did in its text, unless it parts a sign from its number.
+  // An excerpt reads as it did in its text, unless it parts a stem from the number that it binds
+  // to.
   claim if @reads_alone(start, end) { stems(result) == @stems(start, end) }
 
   var chars = List<Char>()

@@ -1,6 +1,6 @@
 import unicode
 
-expect find_stems("» Pay: 1,000?! (v1.2)".char_list()).map(stem => Text.from_chars(stem.0))
+expect find_stems("» Pay: 1,000?! (v1.2)".char_list()).map(stem => Text.from_chars(stem.chars))
   == ["Pay", "1,000", "(v1.2)"]
 
 expect trim_end("Pay!?", char => char == '?') == "Pay!" and trim_end("Pay!?", _ => true) == "Pay"

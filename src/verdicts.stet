@@ -239,6 +239,6 @@ fn has_only_words_of(link: Link, label: Str) -> Bool {
 
 spec fn has_words_of(words: Set<Text>, text: Str) -> Bool {
   every stem in tokens.stems(text) {
-    every word in speech.words_in_any(stem, false) { words.has(word) }
+    every word in speech.stem_words(stem, false) { words.has(word) }
   }
 }

@@ -61,7 +61,7 @@ proof fn empty_tokens_are_ignored(parts: [List<Char>], next: Bool) {
 }
 
 pub proof fn run_reads_alone(pieces: Tokens, start: Int, at: Int) {
-  require 0 <= start <= at < pieces.size(), not has_closing_sign(pieces.stems(at, at + 1))
+  require 0 <= start <= at < pieces.size(), not has_bound_stem(pieces.stems(at, at + 1))
   require pieces.reads_alone(start, at) or not pieces.is_blank(at)
   claim pieces.reads_alone(start, at + 1)
 }
