@@ -49,7 +49,7 @@ Labels
 - A heading of over five words is cut to a phrase of two to five, between filler words or punctuation, if that phrase has a word that the conflict's other headings lack and doesn't just repeat the link's wording, and rule 7 allows it. Headings that sound alike count as one, with the words of them all.
 - A capital "A" counts as "B" would, whatever touches it, unless it opens the heading or directly follows punctuation that a heading can be cut at. Then it's a filler. That punctuation is `, : ; ? !` at the end of a word, or a silent mark between spaces, such as a dash, but not a word's full stop. Case isn't heard, so another heading with "a" doesn't lack the word "A".
 - A negation is a whole word, in any case, whatever punctuation or superscript digits are next to it, so "Nobody's", "shouldn't've" and "not¹" each have one. It's either a word that ends in n't, with a straight or a curly apostrophe (’ ‘ ʼ), or one of: arent, cannot, cant, doesnt, dont, except, excluding, isnt, neither, never, no, nobody, non, none, nor, not, nothing, nowhere, unless, without, wont.
-- A joiner is by a number if it's directly before one, or is the first or second piece after one. The pieces are what's between a heading's spaces, once the decoration at its ends is dropped, and one that's invisible doesn't count. A number is a piece with a digit, in any form, such as "B2", "½" or "m²".
+- A joiner is by a number if it's directly before one, or is the first or second token after one. The tokens are what's between a heading's spaces, once the decoration at its ends is dropped, and one that's invisible doesn't count. A number is a token with a digit, in any form, such as "B2", "½" or "m²".
 - A joiner is a lone dash (- – —), or one of: and, from, least, most, or, to. Its case and the punctuation that touches it make no difference. So "and/or" is one, but "day-to-day", "--" and "->" aren't.
 - If the label is taken, the whole headings are tried, and then one more heading. A label that two destinations could both have goes to neither.
 - Two links to one place may get different labels, since each uses its own headings.

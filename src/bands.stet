@@ -6,13 +6,13 @@ import ./speech
 
 const joiners: List<Text> = ["and", "from", "least", "most", "or", "to"]
 
-// Looks for a joiner that's directly before a number, or is the first or second piece after one.
+// Looks for a joiner that's directly before a number, or is the first or second token after one.
 // The decoration at the heading's ends has to be dropped first, since a dash there is a bullet.
 pub fn has_band(heading: Str) -> Bool {
-  pieces = unicode.words(heading).filter(piece => not signs.is_blank(piece.char_list()))
-  for at, piece in pieces {
-    if not is_number(piece) { continue }
-    if [-1, 1, 2].any(offset => pieces.get(at + offset) is some(near) and is_joiner(near)) {
+  tokens = unicode.words(heading).filter(token => not signs.is_blank(token.char_list()))
+  for at, token in tokens {
+    if not contains_digit(token) { continue }
+    if [-1, 1, 2].any(offset => tokens.get(at + offset) is some(near) and is_joiner(near)) {
       return true
     }
   }
@@ -20,18 +20,18 @@ pub fn has_band(heading: Str) -> Bool {
   false
 }
 
-fn is_number(piece: Str) -> Bool { speech.plain_form(piece.char_list()).any(unicode.is_digit) }
+fn contains_digit(token: Str) -> Bool { speech.plain_form(token.char_list()).any(unicode.is_digit) }
 
 // "and/or" is a joiner, and "day-to-day" isn't. Some punctuation is heard as a word of its own.
-fn is_joiner(piece: Str) -> Bool {
-  words = speech.words(piece).filter(word => word is not "&" | "#" | "%" | "@")
-  if words.is_empty() { is_lone_dash(piece) } else { words.all(word => joiners.has(word)) }
+fn is_joiner(token: Str) -> Bool {
+  words = speech.words(token).filter(word => word is not "&" | "#" | "%" | "@")
+  if words.is_empty() { is_lone_dash(token) } else { words.all(word => joiners.has(word)) }
 }
 
 // Punctuation may touch the dash, but not another dash or the head of an arrow.
-fn is_lone_dash(piece: Str) -> Bool {
+fn is_lone_dash(token: Str) -> Bool {
   rest =
-    speech.plain_form(piece.char_list()).filter(char => is_dash(char) or not is_punctuation(char))
+    speech.plain_form(token.char_list()).filter(char => is_dash(char) or not is_punctuation(char))
   rest is [only] and is_dash(only)
 }
 

@@ -1,8 +1,8 @@
 // A slow, plain version of the rules in NOTES.md on what a label keeps around a number. It
-// calls none of the program's code, since its table says what each piece is.
+// calls none of the program's code, since its table says what each token is.
 
-// A silent piece is decoration if it's at one end of a text, unless it's a number's minus sign.
-pub table Piece | text: Str    | is_silent: Bool | is_number: Bool | is_joiner: Bool {
+// A silent token is decoration if it's at one end of a text, unless it's a number's minus sign.
+pub table Token | text: Str    | is_silent: Bool | is_number: Bool | is_joiner: Bool {
   word          | "years"      | false           | false           | false
   number        | "18"         | false           | true            | false
   to            | "to"         | false           | false           | true
@@ -28,9 +28,9 @@ pub table Gap | text: Str {
   invisible   | " \u{200e} "
 }
 
-pub data ModelHeading { before: List<Piece>, after: List<Piece>, gap: Gap }
+pub data ModelHeading { before: List<Token>, after: List<Token>, gap: Gap }
 
-// Every heading has these words between its pieces, so it's long, and has a phrase to be cut to.
+// Every heading has these words between its tokens, so it's long, and has a phrase to be cut to.
 const middle: Text = "Guide for parental leave for staff"
 
 pub fn ModelHeading.text(self) -> Text { written(@before, @after, @gap.text) }
@@ -39,27 +39,27 @@ pub fn ModelHeading.text(self) -> Text { written(@before, @after, @gap.text) }
 pub fn ModelHeading.whole(self) -> Text { written(@kept_before(), @kept_after(), @gap.text) }
 
 pub fn ModelHeading.must_stay_whole(self) -> Bool {
-  [@kept_before(), @kept_after()].any(pieces => has_band(pieces) or first_minus(pieces) is not none)
+  [@kept_before(), @kept_after()].any(tokens => has_band(tokens) or first_minus(tokens) is not none)
 }
 
-fn written(before: [Piece], after: [Piece], gap: Str) -> Text {
-  (before.map(piece => Text(piece.text)) + [middle] + after.map(piece => Text(piece.text))).join(
+fn written(before: [Token], after: [Token], gap: Str) -> Text {
+  (before.map(token => Text(token.text)) + [middle] + after.map(token => Text(token.text))).join(
     gap
   )
 }
 
-fn ModelHeading.kept_before(self) -> List<Piece> {
-  first_heard = @before.find_where(piece => not piece.is_silent) else @before.size
+fn ModelHeading.kept_before(self) -> List<Token> {
+  first_heard = @before.find_where(token => not token.is_silent) else @before.size
   @before[min(first_heard, first_minus(@before) else first_heard)..]
 }
 
-fn ModelHeading.kept_after(self) -> List<Piece> {
-  @after[..(@after.find_last_where(piece => not piece.is_silent) else -1) + 1]
+fn ModelHeading.kept_after(self) -> List<Token> {
+  @after[..(@after.find_last_where(token => not token.is_silent) else -1) + 1]
 }
 
-fn has_band(pieces: [Piece]) -> Bool {
-  for number_at, number in pieces {
-    for joiner_at, joiner in pieces {
+fn has_band(tokens: [Token]) -> Bool {
+  for number_at, number in tokens {
+    for joiner_at, joiner in tokens {
       if number.is_number and joiner.is_joiner and joiner_at - number_at is -1 | 1 | 2 {
         return true
       }
@@ -70,9 +70,9 @@ fn has_band(pieces: [Piece]) -> Bool {
 }
 
 // The other numbers don't start with their digit.
-fn first_minus(pieces: [Piece]) -> Size? {
-  for at, piece in pieces {
-    if piece is :minus and pieces.get(at + 1) is some(:number | :fraction) { return at }
+fn first_minus(tokens: [Token]) -> Size? {
+  for at, token in tokens {
+    if token is :minus and tokens.get(at + 1) is some(:number | :fraction) { return at }
   }
 
   none

@@ -2,7 +2,7 @@
 // apply for parental leave".
 import ./bands { has_band }
 import ./speech { Sound }
-import ./tokens { Tokens, is_cut_from }
+import ./tokens { Tokens, is_cut_from, stems, trim_end }
 
 // A heading of up to this many words is short enough as it is.
 const short_size = 5
@@ -80,9 +80,9 @@ fn has_listed_negation(word: Str) -> Bool {
 
 fn has_minus(heading: Str) -> Bool {
   chars = heading.char_list()
-  pieces = tokens.split(chars)
-  for at in 0..pieces.size() {
-    if pieces.ends_in_minus(at) { return true }
+  tokens = Tokens.of(chars)
+  for at in 0..tokens.size() {
+    if tokens.ends_in_minus(at) { return true }
   }
 
   false
@@ -113,27 +113,27 @@ fn phrases(heading: Str) -> List<Text> {
   claim every phrase in result { is_cut_from(phrase, heading) }
 
   chars = heading.char_list()
-  pieces = tokens.split(chars)
+  tokens = Tokens.of(chars)
   var found = List<Text>(), start = 0, awaits_number = false
-  for at in 0..pieces.size() {
-    invariant 0 <= start <= at and (awaits_number or pieces.reads_alone(start, at))
+  for at in 0..tokens.size() {
+    invariant 0 <= start <= at and (awaits_number or tokens.reads_alone(start, at))
     invariant every phrase in found { is_cut_from(phrase, heading) }
 
-    proof tokens.run_has_no_new_stem(pieces, start, at)
-    proof tokens.run_has_no_new_stem(pieces, start, at + 1)
+    proof tokens.run_has_no_new_stem(start, at)
+    proof tokens.run_has_no_new_stem(start, at + 1)
     is_awaited = awaits_number
-    awaits_number = pieces.binds_to_number(at) or (is_awaited and pieces.is_blank(at))
+    awaits_number = tokens.binds_to_number(at) or (is_awaited and tokens.is_blank(at))
     if awaits_number { continue }
 
-    proof tokens.run_reads_alone(pieces, start, at)
-    token = pieces.text(at)
+    proof tokens.run_reads_alone(start, at)
+    token = tokens.text(at)
     if not is_awaited
         and speech.words(token).all(word => fillers.has(word))
-        and not has_name(pieces, at) {
-      if start < at { found.push(pieces.excerpt(start, at)) }
+        and not has_name(tokens, at) {
+      if start < at { found.push(tokens.excerpt(start, at)) }
       start = at + 1
-    } else if without_pause(token) != token or at + 1 == pieces.size() {
-      found.push(without_pause(pieces.excerpt(start, at + 1)))
+    } else if without_pause(token) != token or at + 1 == tokens.size() {
+      found.push(without_pause(tokens.excerpt(start, at + 1)))
       start = at + 1
     }
   }
@@ -142,22 +142,22 @@ fn phrases(heading: Str) -> List<Text> {
 }
 
 // A capital A names something, as in "Building A", unless it's where any word might have a capital.
-fn has_name(pieces: Tokens, at: Size) -> Bool {
-  speech.plain_form(pieces.text(at).char_list())
+fn has_name(tokens: Tokens, at: Size) -> Bool {
+  speech.plain_form(tokens.text(at).char_list())
       .split_where(char => char is not 'a'..='z' | 'A'..='Z')
       .any(letters => letters is ['A'])
     and at > 0
-    and not is_pause(pieces, at - 1)
+    and not is_pause(tokens, at - 1)
 }
 
 // Says whether a heading can be cut at this token's punctuation, as at "Parking:" or at a dash.
-fn is_pause(pieces: Tokens, at: Size) -> Bool {
-  token = pieces.text(at)
-  without_pause(token) != token or (speech.is_silent(token) and not pieces.is_blank(at))
+fn is_pause(tokens: Tokens, at: Size) -> Bool {
+  token = tokens.text(at)
+  without_pause(token) != token or (speech.is_silent(token) and not tokens.is_blank(at))
 }
 
 fn without_pause(text: Str) -> Text {
-  claim tokens.stems(result) == tokens.stems(text)
+  claim stems(result) == stems(text)
 
-  tokens.trim_end(text, char => char is ',' | ':' | ';' | '?' | '!')
+  trim_end(text, char => char is ',' | ':' | ';' | '?' | '!')
 }

@@ -2,7 +2,7 @@
 import ./key_phrases { Vocabulary }
 import ./pages { Destination, Link }
 import ./speech { Sound, has_sign, spoken, spoken_in }
-import ./tokens { Tokens, is_cut_from, stems }
+import ./tokens { Tokens, is_cut_from, stems, trim_end, trim_start }
 
 data Heading { text: Text, sound: Sound }
 
@@ -38,7 +38,7 @@ pub spec fn is_true_to(label: Str, link: Link) -> Bool {
   is_taken_from(label, link) and keeps_signs(label, link)
 }
 
-// The text is one of the link's headings, or a piece of one that has no sign.
+// The text is one of the link's headings, or an excerpt of one that has no sign.
 spec fn stands_for_heading(text: Str, link: Link) -> Bool {
   any heading in link.headings {
     is_cut_from(text, heading) and (not has_sign(heading) or spoken(text) == spoken(heading))
@@ -157,21 +157,21 @@ fn label(link: Link, nearest_first: [Text]) -> Text {
   proved require every heading in nearest_first { stands_for_heading(heading, link) }
   claim is_true_to(result, link)
 
-  parts = [tidy(link.text), tokens.join(nearest_first.reversed(), ',')]
-  joined = tokens.join(parts, ':')
-  prove every heading in nearest_first { is_cut_from(heading, parts[1]) }
-  proof whole_has_all_words(parts[0], joined)
+  halves = [tidy(link.text), tokens.join(nearest_first.reversed(), ',')]
+  joined = tokens.join(halves, ':')
+  prove every heading in nearest_first { is_cut_from(heading, halves[1]) }
+  proof whole_has_all_words(halves[0], joined)
   prove every heading in nearest_first { has_all_words(joined, heading) }
-  prove every stem in stems(parts[1]) {
+  prove every stem in stems(halves[1]) {
     any heading in nearest_first { stems(heading).has(stem) }
   }
 
   joined
 }
 
-proof fn whole_has_all_words(piece: Str, whole: Str) {
-  require is_cut_from(piece, whole)
-  claim has_all_words(whole, piece)
+proof fn whole_has_all_words(excerpt: Str, whole: Str) {
+  require is_cut_from(excerpt, whole)
+  claim has_all_words(whole, excerpt)
 }
 
 // Drops extra spaces, and decoration at either end, as in "» Read more…".
@@ -179,50 +179,52 @@ fn tidy(text: Str) -> Text {
   claim is_cut_from(result, text) and spoken(result) == spoken(text)
 
   chars = text.char_list()
-  pieces = tokens.split(chars)
-  var start = 0, end = pieces.size()
-  while start < end and not is_heard(pieces, start) and not pieces.ends_in_minus(start) {
-    invariant 0 <= start <= end and spoken_in(pieces.stems(start, end)) == spoken(text)
+  tokens = Tokens.of(chars)
+  var start = 0, end = tokens.size()
+  while start < end and not is_heard(tokens, start) and not tokens.ends_in_minus(start) {
+    invariant 0 <= start <= end and spoken_in(tokens.run_stems(start, end)) == spoken(text)
 
-    proof words_join(pieces, start, start + 1, end)
+    proof words_join(tokens, start, start + 1, end)
     start += 1
   }
 
-  while start < end and not is_heard(pieces, end - 1) {
-    invariant start <= end <= pieces.size() and not pieces.is_number_from(end)
-    invariant spoken_in(pieces.stems(start, end)) == spoken(text)  // No word has been lost.
+  while start < end and not is_heard(tokens, end - 1) {
+    invariant start <= end <= tokens.size() and not tokens.is_number_from(end)
+    invariant spoken_in(tokens.run_stems(start, end)) == spoken(text)  // No word has been lost.
 
-    proof words_join(pieces, start, end - 1, end)  // As above, a silent token takes no word away.
+    proof words_join(tokens, start, end - 1, end)  // As above, a silent token takes no word away.
     end -= 1
   }
 
-  proof tokens.run_has_no_new_stem(pieces, start, end)
-  kept = trim_before_sign(pieces.excerpt(start, end))
+  proof tokens.run_has_no_new_stem(start, end)
+  kept = trim_before_sign(tokens.excerpt(start, end))
   is_quoted = kept.contains("«")
-  tokens.trim_end(kept, char => char != '»' or not is_quoted)
+  trim_end(kept, char => char != '»' or not is_quoted)
 }
 
 // No number is silent, but testing for one shows the proof that a sign never loses its number.
-fn is_heard(pieces: Tokens, at: Size) -> Bool {
-  claim if not result { spoken_in(pieces.stems(at, at + 1)).is_empty() }
-  claim if not result and pieces.is_number_from(at) { pieces.is_number_from(at + 1) }
+fn is_heard(tokens: Tokens, at: Size) -> Bool {
+  claim if not result { spoken_in(tokens.run_stems(at, at + 1)).is_empty() }
+  claim if not result and tokens.is_number_from(at) { tokens.is_number_from(at + 1) }
 
-  pieces.binds_to_number(at) or pieces.is_number(at) or not speech.is_silent(pieces.text(at))
+  tokens.binds_to_number(at)
+    or tokens.starts_with_number(at)
+    or not speech.is_silent(tokens.text(at))
 }
 
-proof fn words_join(pieces: Tokens, start: Int, middle: Int, end: Int) {
-  require 0 <= start <= middle <= end <= pieces.size()
-  claim spoken_in(pieces.stems(start, end))
-    == spoken_in(pieces.stems(start, middle)) + spoken_in(pieces.stems(middle, end))
+proof fn words_join(tokens: Tokens, start: Int, middle: Int, end: Int) {
+  require 0 <= start <= middle <= end <= tokens.size()
+  claim spoken_in(tokens.run_stems(start, end))
+    == spoken_in(tokens.run_stems(start, middle)) + spoken_in(tokens.run_stems(middle, end))
 
-  tokens.runs_join(pieces, start, middle, end)
+  tokens.runs_join(start, middle, end)
 }
 
 // Drops decoration that touches an opening sign, as in "•≥ grade C" and "•− 80 °C".
 fn trim_before_sign(text: Str) -> Text {
   claim stems(result) == stems(text)
 
-  bare = tokens.trim_start(text)
+  bare = trim_start(text)
   if bare != text and (speech.starts_with_sign(bare) or starts_with_minus(bare)) {
     bare
   } else {
@@ -232,5 +234,5 @@ fn trim_before_sign(text: Str) -> Text {
 
 fn starts_with_minus(text: Str) -> Bool {
   chars = text.char_list()
-  text.starts_with("−") and tokens.split(chars).ends_in_minus(0)
+  text.starts_with("−") and Tokens.of(chars).ends_in_minus(0)
 }

@@ -1,6 +1,6 @@
 import tasks
 import unicode
-import ./heading_model { ModelHeading, Piece }
+import ./heading_model { ModelHeading, Token }
 import ./sample_headings { spellings_of }
 import ./sign_model { Arrow, Scrap, Sign }
 
@@ -125,10 +125,10 @@ test "a long heading stays whole exactly if the model says that it must" (headin
   expect_cut_as_modeled(heading)
 }
 
-test "every short run of pieces, at either end of a heading, is cut as the model says" {
-  var runs: List<List<Piece>> = [[]]
+test "every short run of tokens, at either end of a heading, is cut as the model says" {
+  var runs: List<List<Token>> = [[]]
   for _ in 0..4 {
-    runs = runs.flat_map(run => Piece.all[..5].map(piece => run + [piece]))
+    runs = runs.flat_map(run => Token.all[..5].map(token => run + [token]))
     for run in runs {
       expect_cut_as_modeled(ModelHeading { before: run, after: [], gap: :space })
       expect_cut_as_modeled(ModelHeading { before: [], after: run, gap: :space })
@@ -138,7 +138,7 @@ test "every short run of pieces, at either end of a heading, is cut as the model
 
 test "each joiner keeps a band whole, whatever its case and the punctuation that touches it" {
   for joiner in ["and", "from", "least", "most", "or", "to", "-", "–", "—"] {
-    // The spellings that are left out put another word in the joiner's piece.
+    // The spellings that are left out put another word in the joiner's token.
     for spelling in spellings_of(joiner)
         .filter(text => speech.words(text) == speech.words(joiner)) {
       for band in ["{spelling} 18", "18 {spelling}", "18 years {spelling}"] {

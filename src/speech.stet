@@ -94,7 +94,7 @@ pub fn sound(text: Str) -> Sound {
     for run in word.char_list().chunks_by(char => unicode.is_digit(char) or char == '.') {
       written = Text.from_chars(run)
       name = name_of(written)
-      is_digits = name is none and has_digit(run, 0)
+      is_digits = name is none and is_digit_at(run, 0)
       if is_digits and is_after_digits { heard.push(' ') }
       heard.add(name else written)
       is_after_digits = is_digits
@@ -165,15 +165,15 @@ fn is_spoken_symbol(char: Char) -> Bool {
 }
 
 fn is_decimal_point(chars: [Char], at: Size) -> Bool {
-  chars[at] == '.' and has_digit(chars, at - 1) and has_digit(chars, at + 1)
+  chars[at] == '.' and is_digit_at(chars, at - 1) and is_digit_at(chars, at + 1)
 }
 
 fn is_thousands_comma(chars: [Char], at: Size) -> Bool {
   chars[at] == ','
-    and [-1, 1, 2, 3].all(offset => has_digit(chars, at + offset))
-    and not has_digit(chars, at + 4)
+    and [-1, 1, 2, 3].all(offset => is_digit_at(chars, at + offset))
+    and not is_digit_at(chars, at + 4)
 }
 
-fn has_digit(chars: [Char], at: Int) -> Bool {
+fn is_digit_at(chars: [Char], at: Int) -> Bool {
   chars.get(at) is some(char) and unicode.is_digit(char)
 }

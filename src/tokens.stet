@@ -16,13 +16,13 @@ pub spec fn stems_in(chars: [Char]) -> List<Stem> {
   stems_of(tokens_in(chars), false)
 }
 
-spec fn stems_of(parts: [List<Char>], is_before_number: Bool) -> List<Stem> {
+spec fn stems_of(tokens: [List<Char>], is_before_number: Bool) -> List<Stem> {
   claim every stem in result {
     if stem.binds_to_number { signs.is_awaiting_number(stem.chars) }
   }
 
-  last = parts.last() else return []
-  earlier = stems_of(parts[..parts.size - 1], is_number_next([last], is_before_number))
+  last = tokens.last() else return []
+  earlier = stems_of(tokens[..tokens.size - 1], is_number_next([last], is_before_number))
   earlier + token_stems(last, is_before_number)
 }
 
@@ -37,10 +37,10 @@ spec fn token_stems(token: [Char], is_before_number: Bool) -> List<Stem> {
   if 0 < chars.size <= Size.max_items() { [Stem { chars, binds_to_number: false }] } else { [] }
 }
 
-// The parts may be blank, and then it depends on what they're before.
-spec fn is_number_next(parts: [List<Char>], is_before_number: Bool) -> Bool {
-  token = parts.first() else return is_before_number
-  first = signs.first_shown(token) else return is_number_next(parts[1..], is_before_number)
+// The tokens may be blank, and then it depends on what they're before.
+spec fn is_number_next(tokens: [List<Char>], is_before_number: Bool) -> Bool {
+  token = tokens.first() else return is_before_number
+  first = signs.first_shown(token) else return is_number_next(tokens[1..], is_before_number)
   signs.is_number_start(first)
 }
 
@@ -64,8 +64,8 @@ spec fn stem_of(token: [Char]) -> List<Char> {
   }
 }
 
-pub spec fn is_cut_from(piece: Str, whole: Str) -> Bool {
-  every stem in stems(piece) { stems(whole).has(stem) }
+pub spec fn is_cut_from(excerpt: Str, whole: Str) -> Bool {
+  every stem in stems(excerpt) { stems(whole).has(stem) }
 }
 
 fn is_trailer(char: Char) -> Bool {
@@ -95,14 +95,14 @@ pub fn find_stems(chars: [Char]) -> List<Stem> {
     if stem.binds_to_number { signs.is_awaiting_number(stem.chars) }
   }
 
-  parts = chars.split_where(char => char.is_space())
+  tokens = chars.split_where(char => char.is_space())
   var found = List<Stem>()
-  for at, token in parts {
-    invariant found == stems_of(parts[..at], is_number_next(parts[at..], false))
+  for at, token in tokens {
+    invariant found == stems_of(tokens[..at], is_number_next(tokens[at..], false))
 
-    proof stems_grow(parts, at)
+    proof stems_grow(tokens, at)
     bare = without_leaders(token)
-    is_bound = binds_to_number(bare, parts[at + 1..])
+    is_bound = binds_to_number(bare, tokens[at + 1..])
     kept = if is_bound { bare } else { without_trailers(bare) }
     if not kept.is_empty() { found.push(Stem { chars: kept, binds_to_number: is_bound }) }
   }
@@ -113,13 +113,13 @@ pub fn find_stems(chars: [Char]) -> List<Stem> {
 fn binds_to_number(bare: [Char], rest: [[Char]]) -> Bool {
   claim result == (signs.is_awaiting_number(bare) and is_number_next(rest, false))
 
-  signs.awaits_number(bare) and starts_with_number(rest)
+  signs.awaits_number(bare) and opens_with_number(rest)
 }
 
-fn starts_with_number(parts: [[Char]]) -> Bool {
-  claim result == is_number_next(parts, false)
+fn opens_with_number(tokens: [[Char]]) -> Bool {
+  claim result == is_number_next(tokens, false)
 
-  for token in parts {
+  for token in tokens {
     if not signs.is_blank(token) { return signs.starts_with_number(token) }
   }
 
@@ -152,55 +152,55 @@ spec fn is_in_trailer(char: Char) -> Bool {
   is_trailer(char) or signs.is_arrow_part(char) or not signs.is_visible(char)
 }
 
-pub type Tokens { parts: List<[Char]> }
-  claim every token in @parts { not token.any(char => char.is_space()) }
+pub type Tokens { items: List<[Char]> }
+  claim every token in @items { not token.any(char => char.is_space()) }
 
 // The stems that a run of the tokens has in its own text.
-pub spec fn Tokens.stems(self, start: Int, end: Int) -> List<Stem> {
-  if not (0 <= start <= end <= @parts.size) { return [] }
-  stems_of(@parts[start..end], @is_number_from(end))
+pub spec fn Tokens.run_stems(self, start: Int, end: Int) -> List<Stem> {
+  if not (0 <= start <= end <= @items.size) { return [] }
+  stems_of(@items[start..end], @is_number_from(end))
 }
 
 pub spec fn Tokens.is_number_from(self, at: Int) -> Bool {
-  0 <= at <= @parts.size and is_number_next(@parts[at..], false)
+  0 <= at <= @items.size and is_number_next(@items[at..], false)
 }
 
 // The run has the same stems in its own text as it would alone.
 pub spec fn Tokens.reads_alone(self, start: Int, end: Int) -> Bool {
-  0 <= start <= end <= @parts.size and @stems(start, end) == stems_of(@parts[start..end], false)
+  0 <= start <= end <= @items.size and @run_stems(start, end) == stems_of(@items[start..end], false)
 }
 
-pub fn split(chars: [Char]) -> Tokens {
-  claim result.stems(0, result.size()) == stems_in(chars)
+pub fn Tokens.of(chars: [Char]) -> Tokens {
+  claim result.run_stems(0, result.size()) == stems_in(chars)
 
   proof empty_tokens_are_ignored(tokens_in(chars), false)
-  Tokens { parts: chars.split_where(char => char.is_space()).filter(token => token.size > 0) }
+  Tokens { items: chars.split_where(char => char.is_space()).filter(token => token.size > 0) }
 }
 
-pub fn Tokens.size(self) -> Size { @parts.size }
+pub fn Tokens.size(self) -> Size { @items.size }
 
 pub fn Tokens.text(self, at: Size) -> Text { @excerpt(at, at + 1) }
 
-pub fn Tokens.is_blank(self, at: Size) -> Bool { signs.is_blank(@parts[at]) }
+pub fn Tokens.is_blank(self, at: Size) -> Bool { signs.is_blank(@items[at]) }
 
 pub fn Tokens.binds_to_number(self, at: Size) -> Bool {
-  claim result == has_bound_stem(@stems(at, at + 1))
+  claim result == has_bound_stem(@run_stems(at, at + 1))
 
-  binds_to_number(without_leaders(@parts[at]), @parts[at + 1..])
+  binds_to_number(without_leaders(@items[at]), @items[at + 1..])
 }
 
 // A minus sign isn't heard, but it belongs to the digit after it, as in "− 80 °C".
 pub fn Tokens.ends_in_minus(self, at: Size) -> Bool {
-  @parts[at].last_where(char => signs.is_visible(char)) is some('−')
-    and @parts[at + 1..].first_where(token => not signs.is_blank(token)) is some(next)
+  @items[at].last_where(char => signs.is_visible(char)) is some('−')
+    and @items[at + 1..].first_where(token => not signs.is_blank(token)) is some(next)
     and signs.starts_with_digit(next)
 }
 
-pub fn Tokens.is_number(self, at: Size) -> Bool {
+pub fn Tokens.starts_with_number(self, at: Size) -> Bool {
   require at < @size()
   claim if @is_number_from(at) { result or @is_number_from(at + 1) }
 
-  signs.starts_with_number(@parts[at])
+  signs.starts_with_number(@items[at])
 }
 
 // Puts one space between each token and the next.
@@ -209,15 +209,15 @@ pub fn Tokens.excerpt(self, start: Size, end: Size) -> Text {
 
   // An excerpt reads as it did in its text, unless it parts a stem from the number that it binds
   // to.
-  claim if @reads_alone(start, end) { stems(result) == @stems(start, end) }
+  claim if @reads_alone(start, end) { stems(result) == @run_stems(start, end) }
 
   var chars = List<Char>()
   for at in start..end {
-    invariant if at == start { chars.is_empty() } else { tokens_in(chars) == @parts[start..at] }
+    invariant if at == start { chars.is_empty() } else { tokens_in(chars) == @items[start..at] }
 
-    proof space_splits_tokens(chars, @parts[at])
+    proof space_splits_tokens(chars, @items[at])
     if at > start { chars.push(' ') }
-    chars.extend(@parts[at])
+    chars.extend(@items[at])
   }
 
   text_of(chars)
@@ -256,33 +256,33 @@ pub fn trim_end(text: Str, should_drop: fn(Char) -> Bool) -> Text {
 
 pub type Mark = Char where it == ':' or it == ','
 
-// Puts the mark and a space between each piece and the next. The mark keeps an angle at the end of
-// one piece from becoming a sign.
-pub fn join(pieces: [Text], mark: Mark) -> Text {
+// Puts the mark and a space between each text and the next. The mark keeps an angle at the end of
+// one text from becoming a sign.
+pub fn join(texts: [Text], mark: Mark) -> Text {
   claim every stem in stems(result) {
-    any piece in pieces { stems(piece).has(stem) }
+    any text in texts { stems(text).has(stem) }
   }
 
-  claim every piece in pieces { is_cut_from(piece, result) }
+  claim every text in texts { is_cut_from(text, result) }
 
   var chars = List<Char>()
-  for at, piece in pieces {
+  for at, text in texts {
     invariant if at == 0 { chars.is_empty() }
     invariant every stem in stems_in(chars) {
-      any done in pieces { stems(done).has(stem) }
+      any done in texts { stems(done).has(stem) }
     }
 
     invariant every done in 0..at {
-      every stem in stems(pieces[done]) { stems_in(chars).has(stem) }
+      every stem in stems(texts[done]) { stems_in(chars).has(stem) }
     }
 
     if at > 0 {
-      proof mark_splits_stems(chars, mark, piece.chars.remaining())
+      proof mark_splits_stems(chars, mark, text.chars.remaining())
       chars.push(mark)
       chars.push(' ')
     }
 
-    chars.append(piece.char_list())
+    chars.append(text.char_list())
   }
 
   text_of(chars)

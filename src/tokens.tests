@@ -9,8 +9,8 @@ expect join([], ':') == "" and join(["a", "b", "c"], ',') == "a, b, c"
 test "a text is split at any kind of space" (first: Text, second: Text) {
   text = "{first}\u{a0}\n{second}"
   chars = text.char_list()
-  pieces = split(chars)
+  tokens = Tokens.of(chars)
   expected = unicode.words(text).map(token => Text(token))
-  expect List.filled_by(pieces.size(), at => pieces.text(at)) == expected
-  expect pieces.excerpt(0, pieces.size()) == expected.join(" ")
+  expect List.filled_by(tokens.size(), at => tokens.text(at)) == expected
+  expect tokens.excerpt(0, tokens.size()) == expected.join(" ")
 }

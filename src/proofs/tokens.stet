@@ -27,49 +27,48 @@ proof fn stems_split(before: [List<Char>], after: [List<Char>], next: Bool) {
   }
 }
 
-proof fn stems_grow(parts: [List<Char>], at: Int) {
-  require 0 <= at < parts.size
+proof fn stems_grow(tokens: [List<Char>], at: Int) {
+  require 0 <= at < tokens.size
 
-  spec next = is_number_next(parts[at + 1..], false)
-  claim stems_of(parts[..at + 1], next)
-    == stems_of(parts[..at], is_number_next(parts[at..], false)) + token_stems(parts[at], next)
+  spec next = is_number_next(tokens[at + 1..], false)
+  claim stems_of(tokens[..at + 1], next)
+    == stems_of(tokens[..at], is_number_next(tokens[at..], false)) + token_stems(tokens[at], next)
 }
 
-pub proof fn runs_join(pieces: Tokens, start: Int, middle: Int, end: Int) {
-  require 0 <= start <= middle <= end <= pieces.size()
-  claim pieces.stems(start, end) == pieces.stems(start, middle) + pieces.stems(middle, end)
+pub proof fn Tokens.runs_join(self, start: Int, middle: Int, end: Int) {
+  require 0 <= start <= middle <= end <= @size()
+  claim @run_stems(start, end) == @run_stems(start, middle) + @run_stems(middle, end)
 
-  parts = pieces.parts
-  lookahead_splits(parts[middle..end], parts[end..], false)
-  stems_split(parts[start..middle], parts[middle..end], pieces.is_number_from(end))
+  lookahead_splits(@items[middle..end], @items[end..], false)
+  stems_split(@items[start..middle], @items[middle..end], @is_number_from(end))
 }
 
-pub proof fn run_has_no_new_stem(pieces: Tokens, start: Int, end: Int) {
-  require 0 <= start <= end <= pieces.size()
-  claim every stem in pieces.stems(start, end) { pieces.stems(0, pieces.size()).has(stem) }
+pub proof fn Tokens.run_has_no_new_stem(self, start: Int, end: Int) {
+  require 0 <= start <= end <= @size()
+  claim every stem in @run_stems(start, end) { @run_stems(0, @size()).has(stem) }
 
-  runs_join(pieces, 0, start, end)
-  runs_join(pieces, 0, end, pieces.size())
+  @runs_join(0, start, end)
+  @runs_join(0, end, @size())
 }
 
-proof fn empty_tokens_are_ignored(parts: [List<Char>], next: Bool) {
-  claim stems_of(parts.filter(token => token.size > 0), next) == stems_of(parts, next)
+proof fn empty_tokens_are_ignored(tokens: [List<Char>], next: Bool) {
+  claim stems_of(tokens.filter(token => token.size > 0), next) == stems_of(tokens, next)
 
-  if parts.last() is some(last) {
-    empty_tokens_are_ignored(parts[..parts.size - 1], is_number_next([last], next))
+  if tokens.last() is some(last) {
+    empty_tokens_are_ignored(tokens[..tokens.size - 1], is_number_next([last], next))
   }
 }
 
-pub proof fn run_reads_alone(pieces: Tokens, start: Int, at: Int) {
-  require 0 <= start <= at < pieces.size(), not has_bound_stem(pieces.stems(at, at + 1))
-  require pieces.reads_alone(start, at) or not pieces.is_blank(at)
-  claim pieces.reads_alone(start, at + 1)
+pub proof fn Tokens.run_reads_alone(self, start: Int, at: Int) {
+  require 0 <= start <= at < @size(), not has_bound_stem(@run_stems(at, at + 1))
+  require @reads_alone(start, at) or not @is_blank(at)
+  claim @reads_alone(start, at + 1)
 }
 
 proof fn mark_joins_last_token(chars: [Char], mark: Mark) {
-  spec parts = tokens_in(chars)
-  claim parts.size > 0
-  claim tokens_in(chars + [mark]) == parts[..parts.size - 1] + [parts[parts.size - 1] + [mark]]
+  spec tokens = tokens_in(chars)
+  claim tokens.size > 0
+  claim tokens_in(chars + [mark]) == tokens[..tokens.size - 1] + [tokens[tokens.size - 1] + [mark]]
 }
 
 proof fn mark_keeps_stem(token: [Char], mark: Mark, next: Bool) {
@@ -85,9 +84,9 @@ proof fn mark_is_ignored(chars: [Char], mark: Mark, next: Bool) {
   claim stems_of(tokens_in(chars + [mark]), next) == stems_in(chars)
 
   mark_joins_last_token(chars, mark)
-  parts = tokens_in(chars)
-  mark_keeps_stem(parts[parts.size - 1], mark, next)
-  mark_is_no_number(parts[parts.size - 1], mark, next)
+  tokens = tokens_in(chars)
+  mark_keeps_stem(tokens[tokens.size - 1], mark, next)
+  mark_is_no_number(tokens[tokens.size - 1], mark, next)
 }
 
 proof fn mark_splits_stems(before: [Char], mark: Mark, after: [Char]) {
@@ -119,8 +118,8 @@ proof fn leaders_are_ignored(token: [Char], rest: [Char]) {
 proof fn last_token_splits(rest: [Char], token: [Char]) {
   require not token.any(char => char.is_space()), rest.size == 0 or rest[rest.size - 1].is_space()
 
-  spec parts = tokens_in(rest)
-  claim tokens_in(rest + token) == parts[..parts.size - 1] + [token]
+  spec tokens = tokens_in(rest)
+  claim tokens_in(rest + token) == tokens[..tokens.size - 1] + [token]
 
   token_is_not_split(token)
   if rest.size > 0 {
