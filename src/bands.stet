@@ -1,5 +1,4 @@
-// Guesses whether a heading has a band, such as "18 – 25" or "5 or more". A phrase that's cut from
-// one could have just one of its ends.
+// Guesses whether a heading has a band, such as "18 – 25" or "5 or more".
 import unicode
 import ./signs
 import ./speech

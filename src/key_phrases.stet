@@ -1,6 +1,8 @@
 // Shortens a long heading to the phrase that sets it apart, such as "parental leave" in "How to
 // apply for parental leave".
 import ./bands { has_band }
+import ./minus_signs { has_minus }
+import ./negations { has_negation }
 import ./speech { Sound }
 import ./tokens { Tokens, is_cut_from, stems, trim_end }
 
@@ -10,13 +12,6 @@ const short_size = 5
 const fillers: List<Text> = [
   "a", "about", "an", "and", "are", "as", "at", "by", "for", "from", "how", "in", "is", "of", "on",
   "or", "our", "that", "the", "to", "what", "which", "who", "with", "you", "your",
-]
-
-// A phrase that's cut away from one of these could say the opposite of its heading. So could
-// one that's cut away from any word that ends in n't.
-const negations: List<Text> = [
-  "arent", "cannot", "cant", "doesnt", "dont", "except", "excluding", "isnt", "neither", "never",
-  "no", "nobody", "non", "none", "nor", "not", "nothing", "nowhere", "unless", "without", "wont",
 ]
 
 // Counts how many of a conflict's different headings have each word. Headings that sound alike
@@ -42,9 +37,7 @@ pub fn Vocabulary.shorten(self, heading: Str, wording: Str) -> Text {
   claim if has_band(heading) or has_minus(heading) { result == heading }
   claim if speech.has_sign(heading) { result == heading }
 
-  words = speech.words(heading)
-  if words.size <= short_size or words.any(word => speech.is_sign(word)) { return heading }
-  if has_negation(heading) or has_band(heading) or has_minus(heading) { return heading }
+  if stays_whole(heading) { return heading }
 
   said = Wording { sound: speech.sound(wording), words: Set.of(speech.words(wording)) }
   phrases(heading)
@@ -53,39 +46,15 @@ pub fn Vocabulary.shorten(self, heading: Str, wording: Str) -> Text {
     else heading
 }
 
-// An apostrophe may be inside a negation, as in "can't", or next to one, as in "nobody's" and
-// "shouldn't've". A footnote mark is heard as a digit, so it has to be parted from its word.
-fn has_negation(heading: Str) -> Bool {
-  unmarked = heading.char_list().map(char => if is_footnote_mark(char) { ' ' } else { char })
-  speech.words(Text.from_chars(unmarked), keep_apostrophes: true)
-    .any(word => word.ends_with("n't") or word.contains("n't'") or has_listed_negation(word))
-}
-
-fn is_footnote_mark(char: Char) -> Bool { char is '⁰' | '¹' | '²' | '³' | '⁴'..='⁹' }
-
-// Tries each run of the parts between a word's apostrophes.
-fn has_listed_negation(word: Str) -> Bool {
-  parts = word.split('\'').filter(part => not part.is_empty())
-  for first in 0..parts.size {
-    var run = ""
-    for part in parts[first..] {
-      run.add(part)
-      if not negations.any(negation => negation.starts_with(run)) { break }
-      if negations.has(run) { return true }
-    }
-  }
-
-  false
-}
-
-fn has_minus(heading: Str) -> Bool {
-  chars = heading.char_list()
-  tokens = Tokens.of(chars)
-  for at in 0..tokens.size() {
-    if tokens.ends_in_minus(at) { return true }
-  }
-
-  false
+// These are all the reasons not to cut a heading, whatever the other headings are: it's short
+// already, or a phrase from it could misstate it.
+fn stays_whole(heading: Str) -> Bool {
+  words = speech.words(heading)
+  words.size <= short_size
+    or words.any(word => speech.is_sign(word))  // "> 10 days of leave" isn't "10 days".
+    or has_negation(heading)  // "Do not attempt to reset alarms" isn't "reset alarms".
+    or has_band(heading)  // "Staff aged 18 – 25" isn't "Staff aged 18".
+    or has_minus(heading)  // "− 80 °C freezers" isn't "80 °C freezers".
 }
 
 fn Vocabulary.has_unique_word(self, phrase: Str) -> Bool {

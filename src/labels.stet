@@ -1,5 +1,6 @@
 // Drafts labels for links that sound alike. A draft still has to be checked against the whole page.
 import ./key_phrases { Vocabulary }
+import ./minus_signs { ends_in_minus, starts_with_minus }
 import ./pages { Destination, Link }
 import ./speech { Sound, has_sign, spoken, spoken_in }
 import ./tokens { Tokens, is_cut_from, stems, trim_end, trim_start }
@@ -181,7 +182,7 @@ fn tidy(text: Str) -> Text {
   chars = text.char_list()
   tokens = Tokens.of(chars)
   var start = 0, end = tokens.size()
-  while start < end and not is_heard(tokens, start) and not tokens.ends_in_minus(start) {
+  while start < end and not is_heard(tokens, start) and not ends_in_minus(tokens, start) {
     invariant 0 <= start <= end and spoken_in(tokens.run_stems(start, end)) == spoken(text)
 
     proof words_join(tokens, start, start + 1, end)
@@ -230,9 +231,4 @@ fn trim_before_sign(text: Str) -> Text {
   } else {
     text
   }
-}
-
-fn starts_with_minus(text: Str) -> Bool {
-  chars = text.char_list()
-  text.starts_with("−") and Tokens.of(chars).ends_in_minus(0)
 }

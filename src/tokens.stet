@@ -152,7 +152,7 @@ spec fn is_in_trailer(char: Char) -> Bool {
   is_trailer(char) or signs.is_arrow_part(char) or not signs.is_visible(char)
 }
 
-pub type Tokens { items: List<[Char]> }
+pub type Tokens { pub readonly items: List<[Char]> }
   claim every token in @items { not token.any(char => char.is_space()) }
 
 // The stems that a run of the tokens has in its own text.
@@ -187,13 +187,6 @@ pub fn Tokens.binds_to_number(self, at: Size) -> Bool {
   claim result == has_bound_stem(@run_stems(at, at + 1))
 
   binds_to_number(without_leaders(@items[at]), @items[at + 1..])
-}
-
-// A minus sign isn't heard, but it belongs to the digit after it, as in "− 80 °C".
-pub fn Tokens.ends_in_minus(self, at: Size) -> Bool {
-  @items[at].last_where(char => signs.is_visible(char)) is some('−')
-    and @items[at + 1..].first_where(token => not signs.is_blank(token)) is some(next)
-    and signs.starts_with_digit(next)
 }
 
 pub fn Tokens.starts_with_number(self, at: Size) -> Bool {
