@@ -77,37 +77,38 @@ fn stands_alone(phrase: Str) -> Bool {
       .any(char => char is '(' | ')' | '[' | ']' | '"' | '“' | '”' | '«' | '»')
 }
 
-// Splits a heading at its filler words and its punctuation, but never between "=>" and its number.
+// Splits a heading at its fillers, which are left out, and after each word that ends in a pause.
 fn phrases(heading: Str) -> List<Text> {
   claim every phrase in result { is_cut_from(phrase, heading) }
 
   chars = heading.char_list()
   tokens = Tokens.of(chars)
-  var found = List<Text>(), start = 0, awaits_number = false
-  for at in 0..tokens.size() {
-    invariant 0 <= start <= at and (awaits_number or tokens.reads_alone(start, at))
+  var found = List<Text>(), start = 0, at = 0
+  while at < tokens.size() {
+    invariant 0 <= start <= at <= tokens.size() and tokens.reads_alone(start, at)
     invariant every phrase in found { is_cut_from(phrase, heading) }
 
+    end = tokens.next_cut(at)
     proof tokens.run_has_no_new_stem(start, at)
-    proof tokens.run_has_no_new_stem(start, at + 1)
-    is_awaited = awaits_number
-    awaits_number = tokens.binds_to_number(at) or (is_awaited and tokens.is_blank(at))
-    if awaits_number { continue }
-
-    proof tokens.run_reads_alone(start, at)
-    token = tokens.text(at)
-    if not is_awaited
-        and speech.words(token).all(word => fillers.has(word))
-        and not has_name(tokens, at) {
+    proof tokens.run_has_no_new_stem(start, end)
+    proof tokens.run_reads_alone(start, end - 1)
+    if end == at + 1 and is_filler(tokens, at) {
       if start < at { found.push(tokens.excerpt(start, at)) }
-      start = at + 1
-    } else if without_pause(token) != token or at + 1 == tokens.size() {
-      found.push(without_pause(tokens.excerpt(start, at + 1)))
-      start = at + 1
+      start = end
+    } else if end == tokens.size() or ends_in_pause(tokens.text(end - 1)) {
+      found.push(without_pause(tokens.excerpt(start, end)))
+      start = end
     }
+
+    at = end
   }
 
   found
+}
+
+// A token with no words, such as a dash, is a filler too.
+fn is_filler(tokens: Tokens, at: Size) -> Bool {
+  speech.words(tokens.text(at)).all(word => fillers.has(word)) and not has_name(tokens, at)
 }
 
 // A capital A names something, as in "Building A", unless it's where any word might have a capital.
@@ -122,8 +123,10 @@ fn has_name(tokens: Tokens, at: Size) -> Bool {
 // Says whether a heading can be cut at this token's punctuation, as at "Parking:" or at a dash.
 fn is_pause(tokens: Tokens, at: Size) -> Bool {
   token = tokens.text(at)
-  without_pause(token) != token or (speech.is_silent(token) and not tokens.is_blank(at))
+  ends_in_pause(token) or (speech.is_silent(token) and not tokens.is_blank(at))
 }
+
+fn ends_in_pause(token: Str) -> Bool { without_pause(token) != token }
 
 fn without_pause(text: Str) -> Text {
   claim stems(result) == stems(text)

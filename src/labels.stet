@@ -175,7 +175,8 @@ proof fn whole_has_all_words(excerpt: Str, whole: Str) {
   claim has_all_words(whole, excerpt)
 }
 
-// Drops extra spaces, and decoration at either end, as in "» Read more…".
+// Drops extra spaces, and decoration at either end, as in "» Read more…". Whole tokens that aren't
+// heard go first, and then what touches the first and the last token that are left.
 fn tidy(text: Str) -> Text {
   claim is_cut_from(result, text) and spoken(result) == spoken(text)
 
@@ -199,8 +200,12 @@ fn tidy(text: Str) -> Text {
 
   proof tokens.run_has_no_new_stem(start, end)
   kept = trim_before_sign(tokens.excerpt(start, end))
-  is_quoted = kept.contains("«")
-  trim_end(kept, char => char != '»' or not is_quoted)
+
+  // A "»" that touches the last word is an arrow, as in "More»", and is dropped. But if a "«" is
+  // left in the text, as in "«Paie»", the "»" is taken to close that quote, and trimming stops
+  // there.
+  has_open_quote = kept.contains("«")
+  trim_end(kept, char => not (char == '»' and has_open_quote))
 }
 
 // No number is silent, but testing for one shows the proof that a sign never loses its number.

@@ -189,6 +189,19 @@ pub fn Tokens.binds_to_number(self, at: Size) -> Bool {
   binds_to_number(without_leaders(@items[at]), @items[at + 1..])
 }
 
+// Finds the first place after the token at `at` where the text can be cut. That's right after it,
+// unless it binds to a number, as in "=> 5".
+pub fn Tokens.next_cut(self, at: Size) -> Size {
+  require at < @size()
+  claim at < result <= @size() and not has_bound_stem(@run_stems(result - 1, result))
+  claim result == at + 1 or not @is_blank(result - 1)
+
+  var last = at
+  while @binds_to_number(last) or (last > at and @is_blank(last)) { last += 1 }
+
+  last + 1
+}
+
 pub fn Tokens.starts_with_number(self, at: Size) -> Bool {
   require at < @size()
   claim if @is_number_from(at) { result or @is_number_from(at + 1) }
