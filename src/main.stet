@@ -67,7 +67,7 @@ fn report_error(exit_code: u8, message: Str) -> u8 {
   io.report(exit_code, "links-heard: {system.unquoted_line(message)}")
 }
 
-fn main() -> u8 {
+pub fn main() -> u8 {
   options = cli.read<Options>("links-heard") catch e { return cli.report(e) }
   scope = read_scope(options.section) catch e { return report_error(2, e.message) }
   tried = read_fixes(options.fixes_file) catch e { return report_error(2, e.message) }

@@ -1,25 +1,12 @@
 // These tests run the real main, and the real Python, on a simulated machine.
 import tasks
 import server/scenarios { CommandResult, run_command, start_command, write_file }
-import ./fix_model { Drawn }
-import ./report_model { Row }
+import ./report_model { Rows }
+import ./runs { benefits, expect_labels, proposals, with_tool }
 import ./sample_headings { Negation, heading_with, spellings_of }
 import ./samples { fix, link, page, page_at }
 import ./sign_model { Scrap, signs_in }
 import ./speech
-
-fn benefits() -> Text {
-  page("hr", [
-    link("Details", "dental", ["Benefits", "Dental"]),
-    link("Home", "/"),
-    link("details »", "#vision", ["Benefits", "Vision"]),
-    link("DETAILS", "./dental#"),
-  ])
-}
-
-fn with_tool(scene: fn()) {
-  scenarios.run(main, autostart: false, files: [("in", benefits())], scene)
-}
 
 test "a conflict is reported by destination" with scenarios {
   expected = """
@@ -67,8 +54,6 @@ test "shared problems come before the pages, ranked" with scenarios {
   })
 }
 
-type Rows = List<Row> where it.size <= 30
-
 test "the report shows each verdict once, by its link, place and page, and its totals agree" (
   rows: Rows,
 ) with scenarios {
@@ -79,20 +64,6 @@ test "the report shows each verdict once, by its link, place and page, and its t
     expect printed.join("\n\n") == expected.join("\n")
     expect result.stderr == "" and result.exit_code == if expected.size > 1 { 1 } else { 0 }
   })
-}
-
-// Returns the report's lines that show a label, without their indentation.
-fn proposals(report: Str) -> List<Text> {
-  report.lines().filter(line => line.contains("  Proposed ")).map(line => Text(line.trim()))
-}
-
-// Expects these labels for a page that has a "Read more" link under each heading.
-fn expect_labels(headings: [Text], endings: [Text]) {
-  links = List.filled_by(headings.size, at => link("Read more", "n{at}", [headings[at]]))
-  result = run_command("", input: page("news/", links))
-  expect result.exit_code == 1
-  expect proposals(result.stdout)
-    == endings.map(ending => "Proposed label: \"Read more: {ending}\"")
 }
 
 test "a heading with a negation is proposed whole" with scenarios {
@@ -499,515 +470,6 @@ test "a reader that goes away ends the tool with 141" with scenarios {
   })
 }
 
-fn run_with_fixes(lines: [Text], extract: Str, section: Str? = none) -> CommandResult {
-  write_file("fixes", lines.join(""))
-  option: Text = if section is some(path) { " --section http://i.test/{path}" } else { "" }
-  run_command("--fixes fixes{option}", input: extract)
-}
-
-test "fixes that settle every conflict give exit code 0" with scenarios {
-  lines: List<Text> = [
-    fix("Contact Us", "HTTP://I.test:80/contact", "Contact the switchboard"),
-    fix("Download", "/hr/claim.pdf", "Download claim form (PDF)"),
-  ]
-  input = page("hr/", [
-    link("Contact us", "/contact"),
-    link("Contact us", "mailto:hr@i.test", ["HR"]),
-    link("Download", "claim.pdf", ["Forms"]),
-    link("Download", "claim.docx", ["Forms"]),
-    link("contact us »", "../contact"),
-  ])
-    + page("it/", [link("Contact us", "/contact")])
-    + page("contact", [
-      link("Contact us", "/contact"),
-      link("Contact us", "tel:+44 20 7946 0000", ["Phone"]),
-    ])
-  expected = """
-    Tried 2 fixes: 2 accepted, 0 refused, 0 unused. Conflicts go from 3 to 0.
-      Line 1, "Contact the switchboard": accepted. It reaches 4 links on 3 pages, and helps 2 pages.
-      Line 2, "Download claim form (PDF)": accepted. It reaches 1 link on 1 page, and helps 1 page.
-
-    Checked 8 links on 3 pages. Found no conflicts.
-
-    """
-  with_tool(() => {
-    expect run_with_fixes(lines, input) == CommandResult { stdout: expected }
-  })
-}
-
-test "a proposed label is refused as a fix if it clashes on pages that the report didn't list"
-    with scenarios {
-  lines: List<Text> = [fix("More", "/news", "More: News")]
-  input = page("hr/", [link("More", "/news", ["News"]), link("More", "/jobs", ["Jobs"])])
-    + page("it/", [
-      link("More", "/news", ["News"]),
-      link("More news", "/it/news"),
-      link("MORE NEWS", "/it/blog"),
-    ])
-    + page("legal/", [link("more news…", "/legal/news"), link("More", "/news", ["News"])])
-  expected = """
-    Tried 1 fix: 0 accepted, 1 refused, 0 unused. Conflicts go from 2 to 2.
-      Line 1, "More: News": refused. It reaches 3 links on 3 pages, and clashes on 2 pages:
-        On http://i.test/it/ it sounds like link 2, "More news"
-        On http://i.test/legal/ it sounds like link 1, "more news…"
-
-    Checked 7 links on 3 pages. Found 2 conflicts on 2 pages.
-    Proposed 2 labels, and left 2 links for a person.
-
-    Page http://i.test/hr/
-      "More" leads to 2 places:
-        the page http://i.test/news
-          link 1, "More", under "News"
-            Proposed label: "More: News"
-        the page http://i.test/jobs
-          link 2, "More", under "Jobs"
-            Proposed label: "More: Jobs"
-
-    Page http://i.test/it/
-      "More news" leads to 2 places:
-        the page http://i.test/it/news
-          link 2, "More news", under no heading
-            Needs a person: its headings don't set it apart.
-        the page http://i.test/it/blog
-          link 3, "MORE NEWS", under no heading
-            Needs a person: its headings don't set it apart.
-
-    """
-  with_tool(() => {
-    expect run_with_fixes(lines, input) == CommandResult { exit_code: 1, stdout: expected }
-  })
-}
-
-test "a label clashes with other fixes' labels and with old wordings, and an alternative may pass"
-    with scenarios {
-  lines: List<Text> = [
-    fix("Help", "/it/help", "Help & advice"),
-    fix("Help", "/hr/help", "Help and advice"),
-    fix("FAQ", "/faq", "Questions"),
-    fix("Questions", "/ask", "Ask a question"),
-    fix("Guide", "/it/guide", "Help and advice"),
-    fix("Help", "/it/help", "IT help"),
-  ]
-  input = page("hr/", [
-    link("Help", "/it/help"),
-    link("Help", "/hr/help"),
-    link("FAQ", "/faq"),
-    link("Questions", "/ask"),
-  ]) + page("it/", [link("Guide", "/it/guide")])
-  expected = """
-    Tried 6 fixes: 3 accepted, 3 refused, 0 unused. Conflicts go from 1 to 0.
-      Line 1, "Help & advice": refused. It reaches 1 link on 1 page, and clashes on 1 page:
-        On http://i.test/hr/ it sounds like the label on line 2
-      Line 2, "Help and advice": refused. It reaches 1 link on 1 page, and clashes on 1 page:
-        On http://i.test/hr/ it sounds like the label on line 1
-      Line 3, "Questions": refused. It reaches 1 link on 1 page, and clashes on 1 page:
-        On http://i.test/hr/ it sounds like link 4, "Questions"
-      Line 4, "Ask a question": accepted. It reaches 1 link on 1 page, and helps 0 pages.
-      Line 5, "Help and advice": accepted. It reaches 1 link on 1 page, and helps 0 pages.
-      Line 6, "IT help": accepted. It reaches 1 link on 1 page, and helps 1 page.
-
-    Checked 5 links on 2 pages. Found no conflicts.
-
-    """
-  with_tool(() => {
-    expect run_with_fixes(lines, input) == CommandResult { exit_code: 1, stdout: expected }
-  })
-}
-
-test "a fix can name a jump on every page, or an icon on one" with scenarios {
-  lines: List<Text> = [
-    fix("Skip", "#main", "Skip to content"),
-    fix("", "mailto:HR@i.test", "Email HR", only_on: "hr/#x"),
-  ]
-  input = page("hr/", [
-    link("Skip", "#main"),
-    link("Skip", "#menu"),
-    link("", "/search"),
-    link("✉️", "mailto:hr@i.test"),
-  ])
-    + page("it/", [
-      link("Skip", "/it/#main"),
-      link("Skip", "#menu"),
-      link("", "/search"),
-      link("✉️", "mailto:hr@i.test"),
-    ])
-  expected = """
-    Tried 2 fixes: 2 accepted, 0 refused, 0 unused. Conflicts go from 4 to 1.
-      Line 1, "Skip to content": accepted. It reaches 2 links on 2 pages, and helps 2 pages.
-      Line 2, "Email HR": accepted. It reaches 1 link on 1 page, and helps 1 page.
-
-    Checked 8 links on 2 pages. Found 1 conflict on 1 page.
-    Proposed 0 labels, and left 2 links for a person.
-
-    Page http://i.test/it/
-      "" leads to 2 places:
-        the page http://i.test/search
-          link 3, "", under no heading
-            Needs a person: it has no words to build a label on.
-        the action mailto:hr@i.test
-          link 4, "✉️", under no heading
-            Needs a person: it has no words to build a label on.
-
-    """
-  with_tool(() => {
-    expect run_with_fixes(lines, input) == CommandResult { exit_code: 1, stdout: expected }
-  })
-}
-
-test "proposals avoid the accepted labels and the old wordings" with scenarios {
-  lines: List<Text> = [
-    fix("Help", "/help", "Details: Pay"),
-    fix("Details: Leave", "/old-leave", "Archived leave rules"),
-    fix("Help", "/help", "Details tax", only_on: "elsewhere"),
-  ]
-  input = page("", [
-    link("Help", "/help"),
-    link("Details", "/pay", ["Staff", "Pay"]),
-    link("Details", "/leave", ["Staff", "Leave"]),
-    link("Details: Leave", "/old-leave"),
-    link("Details", "/tax", ["Tax"]),
-  ])
-  expected = """
-    Tried 3 fixes: 2 accepted, 0 refused, 1 unused. Conflicts go from 1 to 1.
-      Line 1, "Details: Pay": accepted. It reaches 1 link on 1 page, and helps 0 pages.
-      Line 2, "Archived leave rules": accepted. It reaches 1 link on 1 page, and helps 0 pages.
-      Line 3, "Details tax": unused. It reaches no link.
-
-    Checked 5 links on 1 page. Found 1 conflict on 1 page.
-    Proposed 3 labels, and left 0 links for a person.
-
-    Page http://i.test/
-      "Details" leads to 3 places:
-        the page http://i.test/pay
-          link 2, "Details", under "Staff" > "Pay"
-            Proposed label: "Details: Staff, Pay"
-        the page http://i.test/leave
-          link 3, "Details", under "Staff" > "Leave"
-            Proposed label: "Details: Staff, Leave"
-        the page http://i.test/tax
-          link 5, "Details", under "Tax"
-            Proposed label: "Details: Tax"
-
-    """
-  with_tool(() => {
-    expect run_with_fixes(lines, input) == CommandResult { exit_code: 1, stdout: expected }
-  })
-}
-
-test "a refused fix gives exit code 1, and blank lines count in the line numbers" with scenarios {
-  lines: List<Text> = [
-    "\n",
-    `{"text":"Pay","to":"http://i.test/pay/","label":"Pay rates","owner":"HR"}` + "\n",
-    "\n",
-    fix("Leave", "/leave", "Pay"),
-  ]
-  input = page("", [link("Pay", "/pay"), link("Leave", "/leave")])
-  expected = """
-    Tried 2 fixes: 0 accepted, 1 refused, 1 unused. Conflicts go from 0 to 0.
-      Line 2, "Pay rates": unused. It reaches no link.
-      Line 4, "Pay": refused. It reaches 1 link on 1 page, and clashes on 1 page:
-        On http://i.test/ it sounds like link 1, "Pay"
-
-    Checked 2 links on 1 page. Found no conflicts.
-
-    """
-  with_tool(() => {
-    expect run_with_fixes(lines, input) == CommandResult { exit_code: 1, stdout: expected }
-  })
-}
-
-test "a bad file of fixes gives no report, and says where it's bad" with scenarios {
-  with_tool(() => {
-    relative = `{"text":"Pay","to":"/pay","label":"Pay scales"}`
-    expect run_with_fixes([fix("Pay", "/pay", "Pay rates"), relative], benefits())
-      == CommandResult {
-        exit_code: 2,
-        stderr: "links-heard: fixes line 2: \"to\": must be an absolute address or a #fragment\n",
-      }
-
-    expect run_with_fixes([fix("Pay", "/pay", "»")], benefits()) == CommandResult {
-      exit_code: 2,
-      stderr: "links-heard: fixes line 1: \"label\": must have a spoken word\n",
-    }
-
-    expect run_command("--fixes x in")
-      == CommandResult { exit_code: 2, stderr: "links-heard: \"x\": no such file or folder\n" }
-  })
-}
-
-test "an empty file of fixes leaves the usual report as it is" with scenarios {
-  opening = "Tried 0 fixes: 0 accepted, 0 refused, 0 unused. Conflicts go from 1 to 1.\n\n"
-  with_tool(() => {
-    expect run_with_fixes([], benefits())
-      == CommandResult { exit_code: 1, stdout: opening + run_command("in").stdout }
-  })
-}
-
-test "a fix's label and its rival can't control the terminal or forge a line" with scenarios {
-  hostile = "\x1b[2J\nPage x"
-  input = page("", [link("Go", "/a"), link(hostile, "/b")])
-  with_tool(() => {
-    report = run_with_fixes([fix("Go", "/a", hostile)], input).stdout
-    expect report.count("Page x") == 2 and not report.has(0x1b) and not report.contains("\nPage x")
-  })
-}
-
-test "the fixes' verdicts, their counts and the exit code match a model" (drawn: Drawn)
-    with scenarios {
-  site = drawn.site()
-  with_tool(() => {
-    result = run_with_fixes(site.lines(), site.extract())
-    expect result.stdout.cut_text("\nChecked ").0 == site.opening()
-    expect result.stderr == "" and result.exit_code == site.exit_code()
-  })
-}
-
-// One conflict, between two links that many pages have.
-fn more_links() -> List<Text> {
-  [link("More", "/news", ["News"]), link("More", "/events", ["Events"])]
-}
-
-test "a section's totals, shared problems and conflicts cover only its pages" with scenarios {
-  input = page("hr/", [link("More", "/news", ["News"]), link("More", "leave", ["Leave"])])
-    + page("it/", more_links())
-    + page("hr/pay", more_links())
-    + page("it/kit", more_links())
-  expected = """
-    Section http://i.test/hr/
-    Checked 4 links on 2 pages. Found 2 conflicts on 2 pages.
-    Proposed 4 labels, and left 0 links for a person.
-
-    Shared problems, by how many pages one fix would help
-      1. 2 pages: "More", which leads to the page http://i.test/news
-        Proposed on all of them: "More: News"
-
-    Page http://i.test/hr/
-      "More" leads to 2 places:
-        the page http://i.test/news
-          link 1, "More", under "News"
-            Proposed label: "More: News"
-        the page http://i.test/hr/leave
-          link 2, "More", under "Leave"
-            Proposed label: "More: Leave"
-
-    Page http://i.test/hr/pay
-      "More" leads to 2 places:
-        the page http://i.test/news
-          link 1, "More", under "News"
-            Proposed label: "More: News"
-        the page http://i.test/events
-          link 2, "More", under "Events"
-            Proposed label: "More: Events"
-
-    """
-  with_tool(() => {
-    expect run_command("--section http://i.test/hr/", input: input)
-      == CommandResult { exit_code: 1, stdout: expected }
-  })
-}
-
-test "a section leaves out pages that only look like its own, but not links that lead out"
-    with scenarios {
-  input = page("hr", [link("Home", "/")])
-    + page("hr?p=2", [link("Home", "/")])
-    + page("hr/pay/rates?y=2027", [link("Help", "/it/help"), link("Help", "/hr/help")])
-    + ["hr-old/", "HR/", "it/hr/"].map(path => page(path, more_links())).join("")
-    + page_at("https://i.test/hr/", more_links())
-    + page_at("http://i.test:8443/hr/", more_links())
-  expected = """
-    Section http://i.test/hr/
-    Checked 4 links on 3 pages. Found 1 conflict on 1 page.
-    Proposed 0 labels, and left 2 links for a person.
-
-    Page http://i.test/hr/pay/rates?y=2027
-      "Help" leads to 2 places:
-        the page http://i.test/it/help
-          link 1, "Help", under no heading
-            Needs a person: its headings don't set it apart.
-        the page http://i.test/hr/help
-          link 2, "Help", under no heading
-            Needs a person: its headings don't set it apart.
-
-    """
-  with_tool(() => {
-    expect run_command("--section http://i.test/hr", input: input)
-      == CommandResult { exit_code: 1, stdout: expected }
-  })
-}
-
-test "conflicts outside the section don't give exit code 1" with scenarios {
-  input = page("hr/", [link("More", "/news", ["News"])])
-    + page("it/", more_links())
-    + page("hr/#pay", [link("Pay", "pay")])
-  with_tool(() => {
-    expect run_command("--section HTTP://I.test:80/it/../%68r//#main", input: input)
-      == CommandResult {
-        stdout: "Section http://i.test/hr/\nChecked 2 links on 1 page. Found no conflicts.\n",
-      }
-  })
-}
-
-test "a section can be a whole host" with scenarios {
-  own = page("", more_links())
-  input = own + page_at("http://i.test.org/", more_links())
-  with_tool(() => {
-    expect run_command("--section http://i.test", input: input) == CommandResult {
-      exit_code: 1,
-      stdout: "Section http://i.test/\n" + run_command("", input: own).stdout,
-    }
-  })
-}
-
-test "a section with no page gives no report, but a page with no links will do" with scenarios {
-  others = page("it/", more_links()) + page("hr-old/", [link("Home", "/")])
-  with_tool(() => {
-    for input in [others, ""] {
-      expect run_command("--section http://i.test/hr/", input: input) == CommandResult {
-        exit_code: 2,
-        stderr: "links-heard: the extract has no page in the section http://i.test/hr/\n",
-      }
-    }
-
-    expect run_command("--section http://i.test/hr/", input: others + page("hr", []))
-      == CommandResult {
-        stdout: "Section http://i.test/hr/\nChecked 0 links on 1 page. Found no conflicts.\n",
-      }
-  })
-}
-
-test "a bad section gives no report, and the message names the option" with scenarios {
-  with_tool(() => {
-    for address in ["http://i.test/hr/?p=1", "/hr/", "mailto:hr@i.test", ""] {
-      expect run_command("--section={address}", input: page("hr/?p=1", more_links()))
-        == CommandResult {
-          exit_code: 2,
-          stderr: "links-heard: --section: must be a page's absolute address, with no query\n",
-        }
-    }
-  })
-}
-
-test "a bad line outside the section still stops the run" with scenarios {
-  input = page("hr/", [link("Home", "/")]) + page("it/", [`{"text":"More"}`])
-  with_tool(() => {
-    result = run_command("--section http://i.test/hr/", input: input)
-    expect result.exit_code == 2 and result.stdout == ""
-    expect result.stderr.starts_with("links-heard: line 2: ")
-  })
-}
-
-test "with fixes, the section's line comes first, and only its conflicts are counted"
-    with scenarios {
-  help: List<Text> = [link("Help", "help"), link("Help", "/it/help")]
-  details: List<Text> = [link("Details", "leave", ["Leave"]), link("Details", "pay", ["Pay"])]
-  input = page("hr/", help + details) + page("it/", more_links()) + page("hr/pay", help)
-  expected = """
-    Section http://i.test/hr/
-    Tried 1 fix: 1 accepted, 0 refused, 0 unused. Conflicts go from 3 to 1.
-      Line 1, "HR help": accepted. It reaches 2 links on 2 pages, and helps 2 pages.
-
-    Checked 6 links on 2 pages. Found 1 conflict on 1 page.
-    Proposed 2 labels, and left 0 links for a person.
-
-    Page http://i.test/hr/
-      "Details" leads to 2 places:
-        the page http://i.test/hr/leave
-          link 3, "Details", under "Leave"
-            Proposed label: "Details: Leave"
-        the page http://i.test/hr/pay
-          link 4, "Details", under "Pay"
-            Proposed label: "Details: Pay"
-
-    """
-  with_tool(() => {
-    expect run_with_fixes([fix("Help", "/hr/help", "HR help")], input, section: "hr/")
-      == CommandResult { exit_code: 1, stdout: expected }
-  })
-}
-
-test "a fix is judged on the whole site, so a clash outside the section refuses it" with scenarios {
-  lines: List<Text> = [
-    fix("More", "/news", "Latest"),
-    fix("More", "/news", "Latest", only_on: "hr/"),
-    fix("Latest", "/it/blog", "IT blog"),
-  ]
-  input =
-    page("hr/", more_links()) + page("it/", [link("More", "/news"), link("Latest", "/it/blog")])
-  expected = """
-    Section http://i.test/hr/
-    Tried 3 fixes: 2 accepted, 1 refused, 0 unused. Conflicts go from 1 to 0.
-      Line 1, "Latest": refused. It reaches 2 links on 2 pages, and clashes on 1 page:
-        On http://i.test/it/ it sounds like link 2, "Latest"
-      Line 2, "Latest": accepted. It reaches 1 link on 1 page, and helps 1 page.
-      Line 3, "IT blog": accepted. It reaches 1 link on 1 page, and helps 0 pages.
-
-    Checked 2 links on 1 page. Found no conflicts.
-
-    """
-  with_tool(() => {
-    expect run_with_fixes(lines, input, section: "hr/")
-      == CommandResult { exit_code: 1, stdout: expected }
-    expect run_with_fixes(lines, input, section: "typo/") == CommandResult {
-      exit_code: 2,
-      stderr: "links-heard: the extract has no page in the section http://i.test/typo/\n",
-    }
-  })
-}
-
-test "a silent arrow makes no difference to a fix, or to a section's conflicts" with scenarios {
-  lines: List<Text> = [fix("Info", "/info", "Help ==>"), fix("More", "/pay", "Pay")]
-  input = page("hr/", [
-    link("More =>", "/pay"),
-    link("More", "/tax"),
-    link("Info=>", "/info"),
-    link("Help", "/help"),
-  ])
-  expected = """
-    Section http://i.test/hr/
-    Tried 2 fixes: 1 accepted, 1 refused, 0 unused. Conflicts go from 1 to 0.
-      Line 1, "Help ==>": refused. It reaches 1 link on 1 page, and clashes on 1 page:
-        On http://i.test/hr/ it sounds like link 4, "Help"
-      Line 2, "Pay": accepted. It reaches 1 link on 1 page, and helps 1 page.
-
-    Checked 4 links on 1 page. Found no conflicts.
-
-    """
-  with_tool(() => {
-    expect run_with_fixes(lines, input, "hr") == CommandResult { exit_code: 1, stdout: expected }
-  })
-}
-
-test "a section's verdicts, counts of conflicts and exit code match a model" (drawn: Drawn)
-    with scenarios {
-  site = drawn.site()
-  section = site.links[0].page
-  with_tool(() => {
-    result = run_with_fixes(site.lines(), site.extract(), section.name)
-    expect result.stdout.cut_text("\nChecked ").0
-      == "Section http://i.test/{section}/\n" + site.opening(section)
-    expect result.stderr == "" and result.exit_code == site.exit_code(section)
-  })
-}
-
-test "a section's report is the one that its pages would get alone, whatever the others have" (
-  own: Rows,
-  others: Rows,
-) with scenarios {
-  // The others have the same names and links, so they'd share problems if they were counted.
-  inside = report_model.extract(own).replace(`"url":"http://i.test/`, `"url":"http://i.test/a/`)
-  outside = report_model.extract(others)
-  with_tool(() => {
-    result = run_command("--section http://i.test/a", input: outside + inside + outside)
-    if own.is_empty() {
-      expect result.exit_code == 2 and result.stdout == "" and result.stderr.contains("no page")
-    } else {
-      alone = run_command("", input: inside)
-      expect result
-        == CommandResult { ..alone, stdout: "Section http://i.test/a/\n" + alone.stdout }
-    }
-  })
-}
-
 test "spellings of one page, jump, mailbox or phone number don't conflict" with scenarios {
   input = page("hr/", [
     link("Pay", "pay"),
@@ -1172,30 +634,6 @@ test "a shared problem counts the page that its link leads to, and a jump on eac
     """
   with_tool(() => {
     expect run_command("", input: input) == CommandResult { exit_code: 1, stdout: expected }
-  })
-}
-
-test "a fix for one page is accepted in a section, while one for every page is refused"
-    with scenarios {
-  lines: List<Text> = [
-    fix("More", "/news", "Latest"),
-    fix("More", "/jobs", "Vacancies", only_on: "hr/"),
-  ]
-  input = page("hr/", [link("More", "/news", ["News"]), link("More", "/jobs", ["Jobs"])])
-    + page("it/", [link("More", "/news", ["News"]), link("Latest", "/it/blog")])
-  expected = """
-    Section http://i.test/hr/
-    Tried 2 fixes: 1 accepted, 1 refused, 0 unused. Conflicts go from 1 to 0.
-      Line 1, "Latest": refused. It reaches 2 links on 2 pages, and clashes on 1 page:
-        On http://i.test/it/ it sounds like link 2, "Latest"
-      Line 2, "Vacancies": accepted. It reaches 1 link on 1 page, and helps 1 page.
-
-    Checked 2 links on 1 page. Found no conflicts.
-
-    """
-  with_tool(() => {
-    expect run_with_fixes(lines, input, section: "hr/")
-      == CommandResult { exit_code: 1, stdout: expected }
   })
 }
 

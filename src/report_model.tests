@@ -6,6 +6,7 @@ pub type PageName = news | jobs | hr
 
 // One line of an extract, which has one link or none.
 pub data Row { page: PageName, link: ModelLink? }
+pub type Rows = List<Row> where it.size <= 30
 
 pub fn extract(rows: [Row]) -> Text {
   var lines = ""
