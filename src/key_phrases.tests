@@ -1,6 +1,10 @@
-import ./sample_headings { Negation, heading_with, negative_words, spellings_of }
+// Tests where a long heading is cut. Each reason that one stays whole has its own tests, in
+// negations.tests, bands.tests, minus_signs.tests and signs.tests.
+import server/scenarios { CommandResult, run_command }
+import ./runs { expect_labels, with_tool }
+import ./samples { link, page }
 
-fn shortened(headings: [Text]) -> List<Text> {
+pub fn shortened(headings: [Text]) -> List<Text> {
   vocabulary = Vocabulary.of(headings)
   headings.map(heading => vocabulary.shorten(heading, "Details"))
 }
@@ -88,63 +92,55 @@ test "a heading is left whole if no phrase could stand for it" {
   }
 }
 
-test "a negation keeps a heading whole, whatever its case and the punctuation next to it" {
-  for word in negative_words + ["mustn't", "didn’t", "n't", "no\u{ad}body", "ｎｏｎｅ", "do'nt"] {
-    for spelling in spellings_of(word) {
-      for position in [0, 3, 7] {
-        heading = heading_with(spelling, u8(position))
-        expect shortened([heading]) == [heading]
-      }
-    }
-  }
+test "a name keeps its A, and an article is still dropped" with scenarios {
+  with_tool(
+    () => expect_labels(
+      [
+        "Vaccination against hepatitis A: how to book",
+        "Screening against hepatitis B: how to book",
+        "Guide to A level results for staff",
+        "A guide to the pay rates",
+        "Parking: A note for staff and site visitors",
+      ],
+      [
+        "Vaccination against hepatitis A",
+        "Screening against hepatitis B",
+        "A level results",
+        "pay rates",
+        "site visitors",
+      ],
+    )
+  )
 }
 
-type Footnote = u8 where it < 10
+test "an arrow, a minus sign and a joiner each keep their number in a label" with scenarios {
+  input = page("hr/", [
+    link("Details", "a", ["Pay for staff with => 8 months of service"]),
+    link("Details", "b", ["•− 80 °C freezers"]),
+    link("Details", "c", ["Leave for staff with 5 and/or 6 children"]),
+    link("Details", "d", ["Guide to day-to-day claims for 2027"]),
+  ])
+  expected = """
+    Checked 4 links on 1 page. Found 1 conflict on 1 page.
+    Proposed 4 labels, and left 0 links for a person.
 
-fn marks_for(footnotes: [Footnote]) -> Text {
-  Text.from_chars(footnotes.map(footnote => "⁰¹²³⁴⁵⁶⁷⁸⁹".char_list()[footnote]))
-}
+    Page http://i.test/hr/
+      "Details" leads to 4 places:
+        the page http://i.test/hr/a
+          link 1, "Details", under "Pay for staff with => 8 months of service"
+            Proposed label: "Details: => 8 months"
+        the page http://i.test/hr/b
+          link 2, "Details", under "•− 80 °C freezers"
+            Proposed label: "Details: − 80 °C freezers"
+        the page http://i.test/hr/c
+          link 3, "Details", under "Leave for staff with 5 and/or 6 children"
+            Proposed label: "Details: Leave for staff with 5 and/or 6 children"
+        the page http://i.test/hr/d
+          link 4, "Details", under "Guide to day-to-day claims for 2027"
+            Proposed label: "Details: day-to-day claims"
 
-test "a negation keeps a heading whole, whatever footnote marks are before or after it" (
-  negation: Negation,
-  before: List<Footnote>,
-  after: List<Footnote>,
-  position: u8,
-) {
-  for spelling in spellings_of("{marks_for(before)}{negation.text()}{marks_for(after)}") {
-    heading = heading_with(spelling, position)
-    expect shortened([heading]) == [heading]
-  }
-}
-
-test "a negation is found with any curly apostrophe" {
-  for word in ["mustnʼt", "mustn‘t"] {
-    heading = "Staff {word} try to reset tripped fire alarms safely"
-    expect shortened([heading]) == [heading]
-  }
-}
-
-test "part of a word isn't a negation, and nor is an nt with no apostrophe" {
-  for word in [
-    "payment",
-    "notice",
-    "north",
-    "nonetheless",
-    "minor",
-    "casino",
-    "notice¹",
-    "no1",
-    "no\u{ad}tice",
-    "mustnt",
-    "tenant's",
-    "n'th",
-    "plan t",
-    "plan-t",
-    "plan 't'",
-  ] {
-    for spelling in spellings_of(word) {
-      expect shortened(["How to reset tripped fire alarms safely for {spelling}"])
-        == ["reset tripped fire alarms safely"]
-    }
-  }
+    """
+  with_tool(() => {
+    expect run_command("", input: input) == CommandResult { exit_code: 1, stdout: expected }
+  })
 }

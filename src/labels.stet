@@ -177,7 +177,7 @@ proof fn whole_has_all_words(excerpt: Str, whole: Str) {
 
 // Drops extra spaces, and decoration at either end, as in "» Read more…". Whole tokens that aren't
 // heard go first, and then what touches the first and the last token that are left.
-fn tidy(text: Str) -> Text {
+pub fn tidy(text: Str) -> Text {
   claim is_cut_from(result, text) and spoken(result) == spoken(text)
 
   chars = text.char_list()

@@ -1,7 +1,4 @@
 import tasks
-import unicode
-import ./heading_model { ModelHeading, Token }
-import ./sample_headings { spellings_of }
 import ./sign_model { Arrow, Scrap, Sign }
 
 // Makes a link for each path, such as "HR > Pay", each to a place of its own.
@@ -33,16 +30,6 @@ test "decoration in front of a sign is dropped, even if it touches the sign" {
 }
 
 expect tidy("->≥ grade C") == "≥ grade C" and tidy("»->5 years") == "»->5 years"
-
-test "decoration in front of a minus sign is dropped, but not a bracket" {
-  for decoration in ["", "» ", "- ", "− ", "•", "✅\u{fe0f}", "–"] {
-    expect tidy("{decoration}− 80 °C") == "− 80 °C"
-  }
-
-  expect tidy("» (− 80 °C)") == "(− 80 °C)" and tidy("−\u{200e} 80") == "−\u{200e} 80"
-  expect tidy("->− 80 °C") == "->− 80 °C" and tidy("=>− 80 °C") == "=>− 80 °C"
-  expect tidy("•−80 °C") == "•−80 °C" and tidy("−) 80 °C") == "80 °C"
-}
 
 test "an arrow at the end leaves no trace, whatever is before it" (scraps: List<Scrap>) {
   text = "More{sign_model.text_of(scraps)}"
@@ -99,7 +86,7 @@ test "a long heading is tried short, and then whole" {
 }
 
 // Returns the best draft for a link whose only rival has no heading.
-fn best_draft(text: Str, heading: Str) -> Text {
+pub fn best_draft(text: Str, heading: Str) -> Text {
   rival = Link { text, headings: [], destination: :jump("other") }
   draft([Link { text, headings: [heading], destination: :jump("own") }, rival])[0][0]
 }
@@ -107,46 +94,6 @@ fn best_draft(text: Str, heading: Str) -> Text {
 test "a heading isn't cut to a phrase that only repeats the link" {
   expect best_draft("Annual report", "About the annual report for 2026")
     == "Annual report: About the annual report for 2026"
-}
-
-// A direction mark isn't printed, and any run of spaces is printed as one.
-fn as_printed(text: Str) -> Text { unicode.words(text.replace("\u{200e}", "")).join(" ") }
-
-fn expect_cut_as_modeled(heading: ModelHeading) {
-  whole = as_printed(heading.whole())
-  is_whole = as_printed(best_draft("Details", heading.text())) == "Details: {whole}"
-  expect (heading.text(), is_whole) == (heading.text(), heading.must_stay_whole())
-
-  // A wording is never cut, and has the same decoration dropped.
-  expect as_printed(best_draft(heading.text(), "Pay")) == "{whole}: Pay"
-}
-
-test "a long heading stays whole exactly if the model says that it must" (heading: ModelHeading) {
-  expect_cut_as_modeled(heading)
-}
-
-test "every short run of tokens, at either end of a heading, is cut as the model says" {
-  var runs: List<List<Token>> = [[]]
-  for _ in 0..4 {
-    runs = runs.flat_map(run => Token.all[..5].map(token => run + [token]))
-    for run in runs {
-      expect_cut_as_modeled(ModelHeading { before: run, after: [], gap: :space })
-      expect_cut_as_modeled(ModelHeading { before: [], after: run, gap: :space })
-    }
-  }
-}
-
-test "each joiner keeps a band whole, whatever its case and the punctuation that touches it" {
-  for joiner in ["and", "from", "least", "most", "or", "to", "-", "–", "—"] {
-    // The spellings that are left out put another word in the joiner's token.
-    for spelling in spellings_of(joiner)
-        .filter(text => speech.words(text) == speech.words(joiner)) {
-      for band in ["{spelling} 18", "18 {spelling}", "18 years {spelling}"] {
-        heading = "Parental leave for staff aged {band} over"
-        expect best_draft("Details", heading) == "Details: {heading}"
-      }
-    }
-  }
 }
 
 test "a cut never parts an arrow that's heard from its number" {

@@ -3,7 +3,6 @@ import tasks
 import server/scenarios { CommandResult, run_command, start_command, write_file }
 import ./report_model { Rows }
 import ./runs { benefits, expect_labels, proposals, with_tool }
-import ./sample_headings { Negation, heading_with, spellings_of }
 import ./samples { fix, link, page, page_at }
 import ./sign_model { Scrap, signs_in }
 import ./speech
@@ -63,196 +62,6 @@ test "the report shows each verdict once, by its link, place and page, and its t
     printed = result.stdout.split_text("\n\n").filter(section => not section.starts_with("Shared"))
     expect printed.join("\n\n") == expected.join("\n")
     expect result.stderr == "" and result.exit_code == if expected.size > 1 { 1 } else { 0 }
-  })
-}
-
-test "a heading with a negation is proposed whole" with scenarios {
-  conflicts: List<List<Text>> = [
-    ["Staff mustn't attempt to reset tripped fire alarms", "Parking"],
-    [
-      "What to do if you didn’t get a pay rise",
-      "WHY YOU SHOULDN'T REPLY TO UNEXPECTED PASSWORD EMAILS",
-      "If you haven't, sign up for annual flu jabs",
-    ],
-    [
-      "Nobody is allowed to prop open fire doors",
-      "None of the staff car parks are open",
-      "Neither of the goods lifts is working today",
-      "Nothing to pay for annual flu jabs",
-    ],
-    ["Nobody's allowed to prop open fire doors", "You shouldn’t've tried to reset fire alarms"],
-  ]
-  with_tool(() => {
-    for headings in conflicts { expect_labels(headings, headings) }
-  })
-}
-
-test "a word that only looks like a negation doesn't stop a cut" with scenarios {
-  negated = "Rules for staff who dont pay into the pension scheme"
-  with_tool(
-    () => expect_labels(
-      [
-        "Notice of payment for the student grant",
-        "Changes to the north entrance from March",
-        negated,
-      ],
-      ["student grant", "north entrance", negated],
-    )
-  )
-}
-
-test "a footnote mark doesn't hide a negation, or make one" with scenarios {
-  warnings: List<Text> = [
-    "It is not¹ safe for you to reset tripped fire alarms",
-    "Staff mustn't² reset the tripped smoke alarms",
-  ]
-  with_tool(
-    () => expect_labels(
-      warnings + ["Notice¹ of payment for the student grant"],
-      warnings + ["student grant"],
-    )
-  )
-}
-
-test "an outer heading with a negation is proposed whole" with scenarios {
-  input = page("hr/", [
-    link("Details", "a", ["Staff who weren't in the company pension scheme", "Forms"]),
-    link("Details", "b", ["Staff who are in the union savings plan", "Forms"]),
-  ])
-  with_tool(() => {
-    expect proposals(run_command("", input: input).stdout) == [
-      `Proposed label: "Details: Staff who weren't in the company pension scheme"`,
-      `Proposed label: "Details: union savings plan"`,
-    ]
-  })
-}
-
-test "a shared problem's label keeps a heading with a negation whole" with scenarios {
-  lifts = "Visitors shouldn't try to use fire lifts during alarms"
-  footer = [
-    link("More", "/lifts", [lifts]),
-    link("More", "/leave", ["How to apply for parental leave"]),
-  ]
-  on_each_page: List<Text> = [
-    "Proposed label: \"More: {lifts}\"",
-    `Proposed label: "More: parental leave"`,
-  ]
-  with_tool(() => {
-    expect proposals(run_command("", input: page("a/", footer) + page("b/", footer)).stdout)
-      == [
-        "Proposed on all of them: \"More: {lifts}\"",
-        `Proposed on all of them: "More: parental leave"`,
-      ]
-        + on_each_page
-        + on_each_page
-  })
-}
-
-type Place = a | b | c
-type Section = negated | long | short
-data SampleLink { is_on_both_pages: Bool, place: Place, sections: List<Section> }
-
-test "any label in the report has all of a heading with a negation, or none of it" (
-  negation: Negation,
-  spelling: u8,
-  position: u8,
-  samples: List<SampleLink>,
-) {
-  spellings = spellings_of(negation.text())
-  heading = heading_with(spellings[Int(spelling) % spellings.size], position)
-  footer: List<Text> = [link("More", "/a", [heading]), link("More", "/b", ["Parking"])]
-  var first = copy footer, second = copy footer
-  for sample in samples {
-    drawn = link("Details", "/{sample.place.name}", sample.sections.map(section => match section {
-      :negated => heading
-      :long => "How we pay for parental leave"
-      :short => "Forms"
-    }))
-
-    first.push(drawn)
-    if sample.is_on_both_pages { second.push(drawn) }
-  }
-
-  var site = Site.new()
-  site.add_line(page("first", first))
-  site.add_line(page("second", second))
-
-  // Punctuation at the end of a heading may be dropped, so this compares words.
-  words = speech.words(heading)
-  whole = words.join(" ")
-  labels = proposals(text_report.write(Audit.of(site)))
-    .map(line => speech.words(line.cut('"').1 else "").join(" "))
-  expect labels.count(label => label == "more {whole}") == 3  // once as shared, and on each page
-  for label in labels {
-    expect not speech.words(label.replace(whole, "")).any(w => words.has(w))
-  }
-}
-
-test "a heading with a band is proposed whole" with scenarios {
-  bands: List<Text> = [
-    "Fees for staff aged 18 – 25 years in London",
-    "Rates for members from 26 to 40 years old",
-    "Pay for staff with 5 or more years",
-    "Leave for staff with up to 2 years of service",
-    "Awards for staff with 30 years or longer",
-  ]
-  with_tool(() => expect_labels(bands, bands))
-}
-
-test "a number with no joiner by it doesn't stop a cut" with scenarios {
-  with_tool(
-    () => expect_labels(
-      [
-        "How to apply for the 2026 pay award",
-        "Minutes of the meeting of 12 March 2026",
-        "How to apply for parental leave",
-        "- 4 new fridges for the wet lab",
-        "Guide to the pension rules for 2027 –",
-      ],
-      ["2026 pay award", "12 March 2026", "parental leave", "4 new fridges", "pension rules"],
-    )
-  )
-}
-
-test "a name keeps its A, and an article is still dropped" with scenarios {
-  with_tool(
-    () => expect_labels(
-      [
-        "Vaccination against hepatitis A: how to book",
-        "Screening against hepatitis B: how to book",
-        "Guide to A level results for staff",
-        "A guide to the pay rates",
-        "Parking: A note for staff and site visitors",
-      ],
-      [
-        "Vaccination against hepatitis A",
-        "Screening against hepatitis B",
-        "A level results",
-        "pay rates",
-        "site visitors",
-      ],
-    )
-  )
-}
-
-test "a label keeps a minus sign, but not a bullet" with scenarios {
-  input = page("hr/", [
-    link("Details", "a", ["− 80 °C freezers"]),
-    link("Details", "b", ["− 20 °C freezers in the wet lab"]),
-    link("Details", "c", ["- 4 new fridges"]),
-    link("− 5 °C", "d", ["Stores"]),
-    link("− 5 °C", "e", ["Vans"]),
-    link("5 °C", "f", ["Cellars"]),
-  ])
-  with_tool(() => {
-    expect proposals(run_command("", input: input).stdout) == [
-      `Proposed label: "Details: − 80 °C freezers"`,
-      `Proposed label: "Details: − 20 °C freezers in the wet lab"`,
-      `Proposed label: "Details: 4 new fridges"`,
-      `Proposed label: "− 5 °C: Stores"`,
-      `Proposed label: "− 5 °C: Vans"`,
-      `Proposed label: "5 °C: Cellars"`,
-    ]
   })
 }
 
@@ -635,56 +444,6 @@ test "a shared problem counts the page that its link leads to, and a jump on eac
   with_tool(() => {
     expect run_command("", input: input) == CommandResult { exit_code: 1, stdout: expected }
   })
-}
-
-test "an arrow, a minus sign and a joiner each keep their number in a label" with scenarios {
-  input = page("hr/", [
-    link("Details", "a", ["Pay for staff with => 8 months of service"]),
-    link("Details", "b", ["•− 80 °C freezers"]),
-    link("Details", "c", ["Leave for staff with 5 and/or 6 children"]),
-    link("Details", "d", ["Guide to day-to-day claims for 2027"]),
-  ])
-  expected = """
-    Checked 4 links on 1 page. Found 1 conflict on 1 page.
-    Proposed 4 labels, and left 0 links for a person.
-
-    Page http://i.test/hr/
-      "Details" leads to 4 places:
-        the page http://i.test/hr/a
-          link 1, "Details", under "Pay for staff with => 8 months of service"
-            Proposed label: "Details: => 8 months"
-        the page http://i.test/hr/b
-          link 2, "Details", under "•− 80 °C freezers"
-            Proposed label: "Details: − 80 °C freezers"
-        the page http://i.test/hr/c
-          link 3, "Details", under "Leave for staff with 5 and/or 6 children"
-            Proposed label: "Details: Leave for staff with 5 and/or 6 children"
-        the page http://i.test/hr/d
-          link 4, "Details", under "Guide to day-to-day claims for 2027"
-            Proposed label: "Details: day-to-day claims"
-
-    """
-  with_tool(() => {
-    expect run_command("", input: input) == CommandResult { exit_code: 1, stdout: expected }
-  })
-}
-
-test "a superscript letter isn't a footnote mark, so it hides a negation" with scenarios {
-  with_tool(
-    () => expect_labels(
-      ["Do notᵃ attempt to reset tripped fire alarms", "Parking"],
-      ["reset tripped fire alarms", "Parking"],
-    )
-  )
-}
-
-test "two hyphens aren't a joiner, so they don't stop a cut" with scenarios {
-  with_tool(
-    () => expect_labels(
-      ["Fees for staff aged 18 -- 25 years in London", "Parking"],
-      ["staff aged 18", "Parking"],
-    )
-  )
 }
 
 test "a label keeps the < of <=>" with scenarios {
