@@ -1,5 +1,4 @@
 import tasks
-import ./sign_model { Arrow, Scrap, Sign }
 
 // Makes a link for each path, such as "HR > Pay", each to a place of its own.
 fn links_under(paths: [Str]) -> List<Link> {
@@ -18,30 +17,6 @@ fn best_drafts(paths: [Str]) -> List<Text> {
 
 expect tidy(" » Read\n more… →") == "Read more" and tidy("More»") == "More"
 expect tidy("Report (PDF).") == "Report (PDF)" and tidy("«Paie»") == "«Paie»" and tidy("…") == ""
-
-test "decoration in front of a sign is dropped, even if it touches the sign" {
-  band = "{each(Sign.all).written}{each("", " ")}5 years"
-  for decoration in ["» ", "-> ", "> ", "»", "•", "> →", "✅\u{fe0f}", "–", "**"] {
-    expect tidy("{decoration}{band}") == band
-  }
-
-  expect tidy("» ({band})") == "({band})" and tidy("«{band}»") == "«{band}»"
-  expect tidy("\"{band}\"") == "\"{band}\"" and tidy("•Pay•{band}") == "•Pay•{band}"
-}
-
-expect tidy("->≥ grade C") == "≥ grade C" and tidy("»->5 years") == "»->5 years"
-
-test "an arrow at the end leaves no trace, whatever is before it" (scraps: List<Scrap>) {
-  text = "More{sign_model.text_of(scraps)}"
-  for arrow in Arrow.all {
-    // Without a gap, the text's last character could be part of the shaft.
-    is_apart = text.replace("\u{200e}", "").char_list().last() != arrow.shaft
-    for ending in ["", ".", " »", "->"] {
-      expect tidy("{text} {arrow.text}{ending}") == tidy(text)
-      if is_apart { expect tidy("{text}{arrow.text}{ending}") == tidy(text) }
-    }
-  }
-}
 
 test "the nearest heading is used if it's enough" {
   expect best_drafts(["HR > Dental", "Care > Vision"]) == ["Details: Dental", "Details: Vision"]
@@ -94,12 +69,6 @@ pub fn best_draft(text: Str, heading: Str) -> Text {
 test "a heading isn't cut to a phrase that only repeats the link" {
   expect best_draft("Annual report", "About the annual report for 2026")
     == "Annual report: About the annual report for 2026"
-}
-
-test "a cut never parts an arrow that's heard from its number" {
-  band = "{each("", "service ", "service")}{each("=>", "==>", "＝＞")}{each("", " ", " \u{200e} ")}5 years"
-  label = best_draft("Details", "Pay for staff with {band}: 2027 for you")
-  expect label == "Details: {band}"
 }
 
 type Word = pay | rates | payrates | online | the

@@ -1,4 +1,8 @@
+import tasks
+import ./audit { Audit }
+import ./runs { benefits }
 import ./sample_addresses { Address, Host, Name, Speller }
+import ./text_report
 
 fn site_of(lines: [Str]) -> Site {
   var site = Site.new()
@@ -193,4 +197,17 @@ test "a path leads where a browser goes, from any page and base" (
     expect destinations(members, ["{start}{written(href)}?q"])
       == [:page(Url { address: "http://i.test{path}?q", fragment: "" })]
   }
+}
+
+// Changes one byte of a valid input, or truncates the input there.
+test "damaged input is refused or audited, with no panic or hang" (position: u16, new_byte: u8?) {
+  var input = benefits().into_bytes()
+  index = Int(position) % input.size
+  if new_byte is some(byte) { input[index] = byte } else { input.truncate(index) }
+  var site = Site.new()
+  site.add_line(input) catch _ { return }
+  _ = tasks.isolated(
+    limits: tasks.Limits { cpu: :total(1s), memory: 1 << 28 },
+    () => text_report.write(Audit.of(site)).size,
+  )
 }

@@ -1,6 +1,9 @@
 import json
+import server/scenarios { CommandResult, run_command }
 import ./pages { Site }
 import ./report_model { PageName }
+import ./runs { with_tool }
+import ./samples { link, page }
 import ./shared_model { Heading, Mention }
 import ./text_report
 
@@ -139,4 +142,75 @@ test "shared problems match a model, with their jumps, ties, labels and counts" 
 
   report = text_report.write(result)
   expect (report.cut_text("\nPage ").0.cut_text("\n\n").1 else "") == section
+}
+
+test "shared problems come before the pages, ranked" with scenarios {
+  footer = [link("More", "/jobs", ["Jobs"]), link("More", "/news", ["News"])]
+  input = page("a", footer + [link("More", "#top")])
+    + page("b", footer + [link("More", "#")])
+    + page("c", [link("More", "/news", ["News"]), link("More", "/pay", ["News"])])
+  expected = """
+    Checked 8 links on 3 pages. Found 3 conflicts on 3 pages.
+    Proposed 4 labels, and left 4 links for a person.
+
+    Shared problems, by how many pages one fix would help
+      1. 3 pages: "More", which leads to the page http://i.test/news
+        Proposed on 2 of them: "More: News". A person should check the rest.
+      2. 2 pages: "More", which leads to the page http://i.test/jobs
+        Proposed on all of them: "More: Jobs"
+      3. 2 pages: "More", which leads to the top of the same page
+        Needs a person: no label was proposed.
+
+    """
+  with_tool(() => {
+    expect run_command("", input: input).stdout.cut_text("\nPage ").0 == expected
+  })
+}
+
+test "a shared problem counts the page that its link leads to, and a jump on each page"
+    with scenarios {
+  input = page("hr/", [link("More", "/news", ["News"]), link("More", "#menu")])
+    + page("it/", [link("More", "/news", ["Latest"]), link("More", "#menu")])
+    + page("news", [link("More", "/news", ["News"]), link("More", "/jobs", ["Jobs"])])
+  expected = """
+    Checked 6 links on 3 pages. Found 3 conflicts on 3 pages.
+    Proposed 4 labels, and left 2 links for a person.
+
+    Shared problems, by how many pages one fix would help
+      1. 3 pages: "More", which leads to the page http://i.test/news
+        Proposed on 2 of them: "More: News". A person should check the rest.
+      2. 2 pages: "More", which leads to #menu within the same page
+        Needs a person: no label was proposed.
+
+    Page http://i.test/hr/
+      "More" leads to 2 places:
+        the page http://i.test/news
+          link 1, "More", under "News"
+            Proposed label: "More: News"
+        #menu within the same page
+          link 2, "More", under no heading
+            Needs a person: its headings don't set it apart.
+
+    Page http://i.test/it/
+      "More" leads to 2 places:
+        the page http://i.test/news
+          link 1, "More", under "Latest"
+            Proposed label: "More: Latest"
+        #menu within the same page
+          link 2, "More", under no heading
+            Needs a person: its headings don't set it apart.
+
+    Page http://i.test/news
+      "More" leads to 2 places:
+        the top of the same page
+          link 1, "More", under "News"
+            Proposed label: "More: News"
+        the page http://i.test/jobs
+          link 2, "More", under "Jobs"
+            Proposed label: "More: Jobs"
+
+    """
+  with_tool(() => {
+    expect run_command("", input: input) == CommandResult { exit_code: 1, stdout: expected }
+  })
 }

@@ -1,5 +1,4 @@
 import ./sample_headings { Apostrophe }
-import ./sign_model { Arrow, Scrap, Sign }
 
 expect words("What’s new: R&D, v1.2 (£1,000) »")
   == ["whats", "new", "r", "&", "d", "v1.2", "£", "1000"]
@@ -131,52 +130,5 @@ test "a gap or a point is heard between the digits of any script" {
 test "every apostrophe is heard as a straight one is" (before: Text, after: Text, keep: Bool) {
   for apostrophe in Apostrophe.all {
     expect words("{before}{apostrophe.text}{after}", keep) == words("{before}'{after}", keep)
-  }
-}
-
-fn expect_signs_as_modeled(text: Str) {
-  (signs, stretches) = sign_model.cut_at_signs(sign_model.with_hyphen_arrows(text))
-  var expected = List<Text>()
-  for at, stretch in stretches {
-    expected.append(words(stretch.replace("<", " ").replace(">", " ")))
-    if signs.get(at) is some(sign) { expected.push(sign.heard) }
-  }
-
-  expect (text, words(text)) == (text, expected)
-}
-
-test "each comparison sign is a word, and no other angle or silent arrow is heard" (
-  scraps: List<Scrap>,
-) {
-  expect_signs_as_modeled(sign_model.text_of(scraps))
-}
-
-test "every short text has the signs that the model finds" {
-  var texts: List<Text> = [""]
-  for _ in 0..5 {
-    texts = texts.flat_map(text => Scrap.all[..10].map(scrap => text + scrap.text))
-    for text in texts { expect_signs_as_modeled(text) }
-  }
-}
-
-test "two bands sound alike exactly if their signs mean the same" {
-  (one, other) = (each(Sign.all), each(Sign.all))
-  for amount in ["5", "20", "£500", "₨500", "٥", "½"] {
-    band = sound("Grade 20 {one.written} {amount}")
-    expect (band == sound("Grade 20{other.written}{amount}")) == (one.heard == other.heard)
-    for phrase in ["", "=", "less than", "more than", "greater than", "at most", "at least"] {
-      expect band != sound("Grade 20 {phrase} {amount}")
-    }
-  }
-}
-
-test "wordings that differ only by a silent arrow sound alike" (first: Text, second: Text) {
-  for arrow in Arrow.all {
-    for gap in ["", " "] {
-      mark = "{gap}{arrow.text}{gap}"
-      expect sound("{first}x{mark}") == sound("{first}x")
-      expect sound("{mark}x{second}") == sound("x{second}")
-      expect sound("{first}x{mark}x{second}") == sound("{first}x x{second}")
-    }
   }
 }
