@@ -3,12 +3,11 @@
 import server/scenarios { CommandResult, run_command }
 import ./fix_model { Drawn }
 import ./runs { benefits, run_with_fixes, with_tool }
-import ./samples { fix, link, page }
+import ./samples { fix, fix_as_written, link, page, read_fixes }
 import ./urls { Url }
 
-fn read_to(to: Str) -> Destination? {
-  line = json.object().text("text", "Help").text("to", to).text("label", "IT help").finish()
-  parse(line, 1)?.target.to
+fn read_to(to: Str) -> Destination {
+  read_fixes([fix_as_written("Help", to, "IT help")])[0].target.to
 }
 
 test "a fix is read with its line, and blank lines and unknown fields are skipped" {

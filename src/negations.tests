@@ -3,10 +3,9 @@
 import server/scenarios { run_command }
 import ./audit { Audit }
 import ./key_phrases { shortened }
-import ./pages { Site }
 import ./runs { expect_labels, proposals, with_tool }
 import ./sample_headings { Negation, heading_with, negative_words, spellings_of }
-import ./samples { link, page }
+import ./samples { link, page, read_site }
 import ./text_report
 
 type Footnote = u8 where it < 10
@@ -186,9 +185,7 @@ test "any label in the report has all of a heading with a negation, or none of i
     if sample.is_on_both_pages { second.push(drawn) }
   }
 
-  var site = Site.new()
-  site.add_line(page("first", first))
-  site.add_line(page("second", second))
+  site = read_site(page("first", first) + page("second", second))
 
   // Punctuation at the end of a heading may be dropped, so this compares words.
   words = speech.words(heading)

@@ -2,24 +2,17 @@ import tasks
 import ./audit { Audit }
 import ./runs { benefits }
 import ./sample_addresses { Address, Host, Name, Speller }
+import ./samples { link, page_at, read_site }
 import ./text_report
 
-fn site_of(lines: [Str]) -> Site {
-  var site = Site.new()
-  for line in lines { site.add_line(line) }
-  site
-}
-
-// `members` is the page's JSON apart from its links.
-fn destinations(members: Str, hrefs: [Str]) -> List<Destination> {
-  links = hrefs.map(href => "\{\"text\":\"Go\",\"headings\":[],\"href\":{json.quote(href)}}")
-  site = site_of(["\{{members},\"links\":[{links.join(",")}]}"])
-  site.pages.values()[0].links.map(link => link.destination)
+fn destinations(url: Str, hrefs: [Str], base: Str? = none) -> List<Destination> {
+  site = read_site(page_at(url, hrefs.map(href => link("Go", href)), base))
+  site.pages.values()[0].links.map(found => found.destination)
 }
 
 test "jumps are told apart from other pages, actions and invalid addresses" {
   hrefs = ["#pay", "/hr#pay", "", "/it#pay", "?page=2", "mailto:a@i.test", "http://["]
-  expect destinations(`"url":"http://I.test:80/hr#news"`, hrefs) == [
+  expect destinations("http://I.test:80/hr#news", hrefs) == [
     :jump("pay"),
     :jump("pay"),
     :jump(""),
@@ -31,25 +24,26 @@ test "jumps are told apart from other pages, actions and invalid addresses" {
 }
 
 test "under a base, a bare fragment leads to another page, as it does in a browser" {
-  expect destinations(`"url":"http://i.test/hr","base":"/it/"`, ["#pay", "../hr#pay"])
+  expect destinations("http://i.test/hr", ["#pay", "../hr#pay"], base: "/it/")
     == [:page(Url { address: "http://i.test/it/", fragment: "pay" }), :jump("pay")]
 }
 
 test "a .. cancels the gap between two slashes, in an href, a page's address or its base" {
   pay = Destination.page(Url { address: "http://i.test/hr/pay", fragment: "" })
-  expect destinations(`"url":"http://i.test/"`, ["/hr//../pay"]) == [pay]
-  expect destinations(`"url":"http://i.test/hr//leave"`, ["../pay"]) == [pay]
-  expect destinations(`"url":"http://i.test/","base":"hr//"`, ["../pay"]) == [pay]
+  expect destinations("http://i.test/", ["/hr//../pay"]) == [pay]
+  expect destinations("http://i.test/hr//leave", ["../pay"]) == [pay]
+  expect destinations("http://i.test/", ["../pay"], base: "hr//") == [pay]
 }
 
 test "lines for one page are merged, and blank lines and unknown fields are skipped" {
-  site = site_of([
+  lines = [
     `{"url":"http://i.test","links":[{"text":"A","href":"a","headings":["H"],"id":7}]}`,
     " ",
     `{"url":"http://i.test/#b","links":[{"text":"B","href":"b","headings":[]}]}`,
-  ])
+  ]
+  site = read_site(lines.join("\n"))
   expect site.pages.keys() == ["http://i.test/"]
-  expect site.pages.values()[0].links.map(link => link.text) == ["A", "B"]
+  expect site.pages.values()[0].links.map(found => found.text) == ["A", "B"]
 }
 
 test "a line that doesn't describe a page is refused" {
@@ -60,13 +54,13 @@ test "a line that doesn't describe a page is refused" {
     `{"url":"http://i.test","base":"http://[","links":[]}`,
     `{"url":"http://i.test","links":[{"text":"A","href":"a"}]}`,
   )
-  expect site_of([line]) fails InvalidLine { .. }
+  expect read_site(line) fails InvalidLine { .. }
 }
 
 // Expects the hrefs to lead to one valid place, however the page's own address is spelled.
 fn only_destination(edit speller: Speller, page: Address, hrefs: [Text]) -> Destination {
   url = speller.absolute(page)
-  found = destinations("\"url\":{json.quote(url)}", hrefs.map(href => href[..]))
+  found = destinations(url, hrefs.map(href => href[..]))
   for at, href in hrefs { expect (url, href, found[at]) == (url, href, found[0]) }
   expect found[0] is not :invalid(_)
   found[0]
@@ -187,14 +181,14 @@ test "a path leads where a browser goes, from any page and base" (
   base: Segments,
   href: Segments,
 ) {
-  members = "\"url\":\"http://i.test{written(page)}\",\"base\":\".{written(base)}\""
+  url = "http://i.test{written(page)}"
   for start in [".", "/.", "//i.test", "http://i.test"] {
     from_page = if start == "." { walk(walk([], page), base) } else { [] }
     var path = written(walk(from_page, href))
     while path.contains("//") { path = path.replace("//", "/") }
 
     // The query keeps the link from being a jump.
-    expect destinations(members, ["{start}{written(href)}?q"])
+    expect destinations(url, ["{start}{written(href)}?q"], base: ".{written(base)}")
       == [:page(Url { address: "http://i.test{path}?q", fragment: "" })]
   }
 }

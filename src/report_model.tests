@@ -1,6 +1,6 @@
 // A slow, plain version of the whole report. Like label_model, it calls none of the program's code.
-import json
 import ./label_model { ModelLink, Place }
+import ./samples
 
 pub type PageName = news | jobs | hr
 
@@ -8,27 +8,15 @@ pub type PageName = news | jobs | hr
 pub data Row { page: PageName, link: ModelLink? }
 pub type Rows = List<Row> where it.size <= 30
 
-pub fn extract(rows: [Row]) -> Text {
-  var lines = ""
-  for row in rows {
-    var links = List<Text>()
-    if row.link is some(link) {
-      real = link.real()
-      links.push(
-        json.object()
-          .text("text", real.text)
-          .text("href", link.place.href)
-          .texts("headings", real.headings)
-          .finish()
-      )
-    }
+// The pages' paths start with `folder`.
+pub fn extract(rows: [Row], folder: Str = "") -> Text {
+  rows.map(row => samples.page("{folder}{row.page}", row.links())).join("")
+}
 
-    lines.add(
-      json.object().text("url", "http://i.test/{row.page}").raw_list("links", links).finish() + "\n"
-    )
-  }
-
-  lines
+fn Row.links(self) -> List<Text> {
+  link = @link else return []
+  real = link.real()
+  [samples.link(real.text, link.place.href, real.headings)]
 }
 
 // A link that's in a conflict.

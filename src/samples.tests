@@ -20,8 +20,12 @@ pub fn page_at(url: Str, links: [Text], base: Str? = none) -> Text {
 // A `to` that starts with a slash stands for that page of the site.
 pub fn fix(text: Str, to: Str, label: Str, only_on: Str? = none) -> Text {
   address: Text = if to.starts_with("/") { "http://i.test{to}" } else { to }
-  var line = json.object().text("text", text).text("to", address).text("label", label)
-  if only_on is some(path) { line = line.text("page", "http://i.test/{path}") }
+  fix_as_written(text, address, label, only_on.map(path => "http://i.test/{path}"))
+}
+
+pub fn fix_as_written(text: Str, to: Str, label: Str, page_url: Text? = none) -> Text {
+  var line = json.object().text("text", text).text("to", to).text("label", label)
+  if page_url is some(url) { line = line.text("page", url) }
   line.finish() + "\n"
 }
 

@@ -15,7 +15,8 @@ fn path_of(address: Address) -> List<Name> {
   address.folders + [address.file].filter_map(name => name)
 }
 
-// The ticket's rule, on an address's parts.
+// A page is in the section if it has the same scheme, host and port, and its path starts with the
+// section's.
 fn is_in_by_model(section: Address, page: Address) -> Bool {
   path = path_of(section)
   page.scheme == section.scheme
@@ -330,7 +331,7 @@ test "a section's report is the one that its pages would get alone, whatever the
   others: Rows,
 ) with scenarios {
   // The others have the same names and links, so they'd share problems if they were counted.
-  inside = report_model.extract(own).replace(`"url":"http://i.test/`, `"url":"http://i.test/a/`)
+  inside = report_model.extract(own, folder: "a/")
   outside = report_model.extract(others)
   with_tool(() => {
     result = run_command("--section http://i.test/a", input: outside + inside + outside)

@@ -1,45 +1,27 @@
-import json
 import server/scenarios { CommandResult, run_command }
-import ./pages { Site }
 import ./report_model { PageName }
 import ./runs { with_tool }
-import ./samples { link, page }
+import ./samples { link, page, read_site }
 import ./shared_model { Heading, Mention }
 import ./text_report
 
-// A link on the page /`page`, under one heading.
-data Row { page: Text, text: Text, href: Text, heading: Text = "" }
+fn problems(lines: [Text]) -> List<SharedProblem> { ranked(Audit.of(read_site(lines.join("")))) }
 
-fn problems(rows: [Row]) -> List<SharedProblem> {
-  var site = Site.new()
-  for row in rows {
-    link = json.object()
-      .text("text", row.text)
-      .text("href", row.href)
-      .texts("headings", [row.heading])
-      .finish()
-    site.add_line(
-      json.object().text("url", "http://i.test/{row.page}").raw_list("links", [link]).finish()
-    )
-  }
-
-  ranked(Audit.of(site))
+// A line of the extract that has one link.
+fn more(path: Str, href: Str, heading: Str = "") -> Text {
+  page(path, [link("More", href, [heading])])
 }
 
-fn more(page: Str, href: Str, heading: Str = "") -> Row {
-  Row { page, text: "More", href, heading }
-}
-
-fn page_at(path: Str) -> Destination {
+fn to_page(path: Str) -> Destination {
   :page(Url { address: "http://i.test/{path}", fragment: "" })
 }
 
-fn reach(rows: [Row]) -> List<(Destination, Int)> {
-  problems(rows).map(problem => (problem.destination, problem.pages.size))
+fn reach(lines: [Text]) -> List<(Destination, Int)> {
+  problems(lines).map(problem => (problem.destination, problem.pages.size))
 }
 
 test "the link that conflicts on the most pages is first, and a page counts once" {
-  rows = [
+  lines = [
     more("a", "jobs"),
     more("a", "jobs"),
     more("a", "jobs"),
@@ -50,16 +32,16 @@ test "the link that conflicts on the most pages is first, and a page counts once
     more("c", "news"),
     more("d", "news"),
   ]
-  expect reach(rows) == [(page_at("news"), 3), (page_at("jobs"), 2)]
+  expect reach(lines) == [(to_page("news"), 3), (to_page("jobs"), 2)]
 }
 
 test "a menu's link counts on the page that it leads to, and a jump on each page that has it" {
-  rows = [more("a", "news"), more("a", "#menu"), more("news", "news"), more("news", "#menu")]
-  expect reach(rows) == [(page_at("news"), 2), (:jump("menu"), 2)]
+  lines = [more("a", "news"), more("a", "#menu"), more("news", "news"), more("news", "#menu")]
+  expect reach(lines) == [(to_page("news"), 2), (:jump("menu"), 2)]
 }
 
 test "the label that's proposed on the most pages is offered" {
-  rows = [
+  lines = [
     more("a", "news", "Latest"),
     more("a", "news", "Latest"),
     more("a", "news", "Latest"),
@@ -69,7 +51,7 @@ test "the label that's proposed on the most pages is offered" {
     more("c", "news", "News"),
     more("c", "jobs"),
   ]
-  expect problems(rows).map(problem => problem.favorite)
+  expect problems(lines).map(problem => problem.favorite)
     == [Favorite { label: "More: News", page_count: 2 }, none]
 }
 
@@ -78,10 +60,8 @@ type Wording = more | less
 data Sample { page: Name, text: Wording, target: Name }
 
 test "the pages that a fix helps match a simple model" (samples: List<Sample>) {
-  found = problems(samples.map(sample => Row {
-    page: sample.page.name,
-    text: sample.text.name,
-    href: "to-{sample.target}",
+  found = problems(samples.map(sample => {
+    page(sample.page.name, [link(sample.text.name, "to-{sample.target}", [""])])
   }))
 
   var expected_count = 0
@@ -98,7 +78,7 @@ test "the pages that a fix helps match a simple model" (samples: List<Sample>) {
       expected_count += 1
       expect found.any(problem => {
         problem.wording == text.name
-          and problem.destination == page_at("to-{target}")
+          and problem.destination == to_page("to-{target}")
           and problem.pages == Set.of(helped.map(page => "http://i.test/{page}"))
       })
     }
@@ -123,10 +103,7 @@ test "shared problems match a model, with their jumps, ties, labels and counts" 
     })
   )
 
-  var site = Site.new()
-  for mention in mentions { site.add_line(mention.line()) }
-  result = Audit.of(site)
-
+  result = Audit.of(read_site(mentions.map(mention => mention.line()).join("")))
   expected = shared_model.problems(mentions)
   expect ranked(result).map(problem => problem.pages)
     == expected.map(problem => Set.of(problem.pages.map(page => "http://i.test/{page}")))

@@ -1,7 +1,7 @@
 // A slow, plain version of the rules for shared problems in NOTES.md. It calls none of the
 // program's code.
-import json
 import ./report_model { PageName, each_once }
+import ./samples
 
 pub table Wording | text: Str | heard: Str {
   more            | "More"    | "more"
@@ -27,12 +27,7 @@ pub fn Mention.line(self) -> Text {
     :broken => "//["
   }
 
-  link = json.object()
-    .text("text", @wording.text)
-    .text("href", href)
-    .texts("headings", [@heading?.text else ""])
-    .finish()
-  json.object().text("url", "http://i.test/{@page}").raw_list("links", [link]).finish()
+  samples.page(@page.name, [samples.link(@wording.text, href, [@heading?.text else ""])])
 }
 
 // `lines` is what the report says after the problem's rank.

@@ -3,9 +3,8 @@
 import server/scenarios { CommandResult, run_command }
 import ./audit { Audit }
 import ./labels { best_draft, tidy }
-import ./pages { Site }
 import ./runs { expect_labels, proposals, with_tool }
-import ./samples { link, page }
+import ./samples { link, page, read_site }
 import ./sign_model { Scrap, signs_in }
 import ./speech { sound, words }
 import ./text_report
@@ -24,8 +23,7 @@ fn expect_signs_as_modeled(text: Str) {
 // Returns the printed label of a link that needs both of its headings.
 fn label_under(wording: Str, outer: Str, inner: Str) -> Text {
   links = [link(wording, "a", [outer, inner]), link(wording, "b", [inner]), link(wording, "c")]
-  var site = Site.new()
-  site.add_line(page("", links))
+  site = read_site(page("", links))
   [proposal] = proposals(text_report.write(Audit.of(site))) else panic("only it has a label")
   proposal.trim_prefix(`Proposed label: "`).trim_suffix(`"`)
 }

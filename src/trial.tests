@@ -29,7 +29,7 @@ test "a bare fragment is that jump on every page, and a page's fragment only on 
 }
 
 test "a bare fragment doesn't reach an href that a base sends to another page" {
-  based = `{"url":"http://i.test/hr","base":"/it","links":[` + link("Help", "#faq") + "]}"
+  based = page("hr", [link("Help", "#faq")], base: "/it")
   expect reach_of(based, fix("Help", "#faq", "Questions")) == (0, 0, 0)
   expect reach_of(based, fix("Help", "/it#faq", "Questions")) == (1, 1, 0)
 }

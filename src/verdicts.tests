@@ -64,19 +64,19 @@ test "the check on words refuses one from elsewhere, and part of one" {
   expect not has_only_words_of(more, "Read more 2")
 }
 
-// With so few phrases and places, generated links often collide.
-table Phrase | text: Str {
-  more       | "More"
-  more_pay   | "more pay"
-  pay        | "Pay"
-  rates      | "Rates"
-  pay_rates  | "Pay rates"
-  long       | "A guide to the pay rates"
-  silent     | "»"
+// With so few texts and places, generated links often collide.
+table SampleText | text: Str {
+  more           | "More"
+  more_pay       | "more pay"
+  pay            | "Pay"
+  rates          | "Rates"
+  pay_rates      | "Pay rates"
+  long           | "A guide to the pay rates"
+  silent         | "»"
 }
 
 type Place = a | b | c
-data Sample { text: Phrase, place: Place, headings: List<Phrase> }
+data Sample { text: SampleText, place: Place, headings: List<SampleText> }
 
 fn links_of(samples: [Sample]) -> List<Link> {
   samples.map(sample => {
@@ -187,7 +187,7 @@ test "a link goes to a person if another's headings sound like its own, with or 
 }
 
 test "a link gets a label if a heading of its own is the first that sets it apart" (
-  outer: List<Phrase>,
+  outer: List<SampleText>,
   common: FewTwins,
   samples: FewSamples,
   position: u8,
@@ -203,25 +203,25 @@ test "a link gets a label if a heading of its own is the first that sets it apar
 }
 
 // Cutting or joining these carelessly would make a word, such as "1000" or "1.1".
-table Scrap  | text: Str {
-  digit      | "1"
-  zeros      | "000"
-  point      | "."
-  comma      | ","
-  space      | " "
-  filler     | " for the "
-  word       | "pay"
-  apostrophe | "’"
-  invisible  | "\u{ad}"
-  arrow      | "»"
+table Snippet | text: Str {
+  digit       | "1"
+  zeros       | "000"
+  point       | "."
+  comma       | ","
+  space       | " "
+  filler      | " for the "
+  word        | "pay"
+  apostrophe  | "’"
+  invisible   | "\u{ad}"
+  arrow       | "»"
 }
 
 test "a label has only its own words, wherever the punctuation falls" (
-  wording: List<Scrap>,
-  outer: List<Scrap>,
-  inner: List<Scrap>,
+  wording: List<Snippet>,
+  outer: List<Snippet>,
+  inner: List<Snippet>,
 ) {
-  texts = [wording, outer, inner].map(scraps => scraps.map(scrap => scrap.text).join(""))
+  texts = [wording, outer, inner].map(snippets => snippets.map(snippet => snippet.text).join(""))
   (text, far, near) = ("Go {texts[0]}", "{texts[1]} far {texts[1]}", "{texts[2]} near {texts[2]}")
   links = [link(text, "a", [far, near]), link(text, "b", [near]), link(text, "c")]
   expect decide(links)[0] is some(:relabel(label)) and has_only_words_of(links[0], label)
