@@ -6,12 +6,9 @@ import subprocess
 import time
 from concurrent.futures import ThreadPoolExecutor
 
-SITE = "https://i.test"
+from sample_site import SITE, page
+
 PAGES = 2_000
-
-
-def link(text, href, *headings):
-    return {"text": text, "href": href, "headings": headings}
 
 
 def fix(text, path, label, **more):
@@ -30,10 +27,7 @@ def timed(args):
     return run.stdout.splitlines(), time.monotonic() - start
 
 
-menu = [link(f"Team {n}", f"/teams/{n}", "Menu") for n in range(88)]
-footer = [link("More", "/news", "News"), link("More", "/jobs", "Jobs")]
-body = [link("Details", f"grant-{n}", "Grants", f"Grant {n}") for n in range(10)]
-save("site", ({"url": f"{SITE}/{n}/", "links": menu + footer + body} for n in range(PAGES)))
+save("site", (page(f"{n}/") for n in range(PAGES)))
 
 refused = [fix("Team 0", "/teams/0", "Team 1")]
 one_page = [fix("Team 2", "/teams/2", "Payroll", page=f"{SITE}/{n}/") for n in range(PAGES)]
