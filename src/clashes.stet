@@ -1,5 +1,5 @@
 // Finds the wordings on a page that could send a listener to the wrong place.
-import ./pages { Destination }
+import ./pages { Destination, Link }
 import ./speech { Sound }
 
 // What a listener hears, and where choosing it takes them.
@@ -7,6 +7,20 @@ pub data Choice { sound: Sound, destination: Destination }
 
 pub spec fn clash(one: Choice, other: Choice) -> Bool {
   one.sound == other.sound and one.destination != other.destination
+}
+
+// Gives each link's choice, as the link is worded today.
+pub fn present_choices(links: [Link]) -> List<Choice> {
+  claim are_choices_of(result, links)
+
+  links.map(link => Choice { sound: speech.sound(link.text), destination: link.destination })
+}
+
+pub spec fn are_choices_of(choices: [Choice], links: [Link]) -> Bool {
+  choices.size == links.size and every at in 0..links.size {
+    choices[at].sound == speech.sound(links[at].text)
+      and choices[at].destination == links[at].destination
+  }
 }
 
 // Says for each choice whether it sounds like one that leads somewhere else.

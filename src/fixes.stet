@@ -57,23 +57,23 @@ fn destination_of(to: Str) -> Destination? {
 // looks up each link's few targets, so the time doesn't depend on how many fixes there are.
 pub fn links_by_target<T>(
   address: Str,
-  links: [Choice],
+  choices: [Choice],
   wanted: Map<Target, T>,
 ) -> Map<Target, List<Size>> {
-  claim is_grouped(result, address, links, wanted)
+  claim is_grouped(result, address, choices, wanted)
 
   var found = Map<Target, List<Size>>()
-  for at, link in links {
+  for at, choice in choices {
     invariant every target, _ in wanted {
       every done in 0..at {
-        if target.covers(address, links[done].sound, links[done].destination) {
+        if target.covers(address, choices[done].sound, choices[done].destination) {
           lists(found, target, done)
         }
       }
     }
 
     spec before = found
-    targets = targets_of(address, link)
+    targets = targets_of(address, choice)
     for index, target in targets {
       invariant every known, positions in before {
         every done in positions { lists(found, known, done) }
@@ -93,17 +93,17 @@ pub fn links_by_target<T>(
 pub spec fn is_grouped<T>(
   found: Map<Target, List<Size>>,
   address: Str,
-  links: [Choice],
+  choices: [Choice],
   wanted: Map<Target, T>,
 ) -> Bool {
   (every target, positions in found {
     wanted.has(target) and not positions.is_empty() and every at in positions {
-      at < links.size and target.covers(address, links[at].sound, links[at].destination)
+      at < choices.size and target.covers(address, choices[at].sound, choices[at].destination)
     }
   })
     and every target, _ in wanted {
-      every at, link in links {
-        if target.covers(address, link.sound, link.destination) { lists(found, target, at) }
+      every at, choice in choices {
+        if target.covers(address, choice.sound, choice.destination) { lists(found, target, at) }
       }
     }
 }
@@ -113,19 +113,19 @@ spec fn lists(found: Map<Target, List<Size>>, target: Target, at: Int) -> Bool {
 }
 
 // Returns every way that a fix could name this link.
-fn targets_of(address: Str, link: Choice) -> List<Target> {
+fn targets_of(address: Str, choice: Choice) -> List<Target> {
   claim every target: Target {
-    result.has(target) == target.covers(address, link.sound, link.destination)
+    result.has(target) == target.covers(address, choice.sound, choice.destination)
   }
 
-  places: List<Destination> = match link.destination {
-    :jump(fragment) => [link.destination, :page(Url { address, fragment })]
+  places: List<Destination> = match choice.destination {
+    :jump(fragment) => [choice.destination, :page(Url { address, fragment })]
     :page(url) if url.address == address => []  // An extract's link like this is read as a jump.
-    else => [link.destination]
+    else => [choice.destination]
   }
 
   places.flat_map(to => [
-    Target { sound: link.sound, to, page: none },
-    Target { sound: link.sound, to, page: address },
+    Target { sound: choice.sound, to, page: none },
+    Target { sound: choice.sound, to, page: address },
   ])
 }

@@ -1,4 +1,5 @@
 // Makes the accepted fixes on a page, so that what's left can be audited.
+import ./clashes
 import ./fixes { Fix, Target }
 import ./pages { Link, Page, Site }
 import ./speech { Sound }
@@ -61,7 +62,7 @@ pub fn Rewordings.made_on(self, page: Page) -> RewordedPage {
     }
   }
 
-  choices = verdicts.present_choices(page.links)
+  choices = clashes.present_choices(page.links)
   covered = fixes.links_by_target(page.address, choices, @by_target)
   var links = copy page.links, reserved = List<Reserved>()
   for target, positions in covered {

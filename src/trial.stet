@@ -4,7 +4,6 @@ import ./fixes { Fix, Target }
 import ./pages { Destination, Link, Page, Site }
 import ./sections { Scope }
 import ./speech { Sound }
-import ./verdicts
 
 part proofs/trial
 
@@ -26,9 +25,12 @@ pub type Verdict = accepted | refused | unused
 // The fix at position `at` would give its label to links that lead to one place on a page.
 data Offer { at: Size, choice: Choice }
 
+// Finds the fixes for a link without trying each one.
 type Index { tried: [Fix], by_target: Map<Target, Alternatives> }
 
-// The fixes for one target. A label is contested if a fix for another place sounds the same.
+// The fixes for one target, by how their labels sound. A label is contested if a fix for another
+// place sounds the same. `labels` repeats the keys of `positions` because two Sets intersect in the
+// time that the smaller takes, and either the labels or a page's wordings may number thousands.
 data Alternatives {
   positions: Map<Sound, List<Size>> = Map(),
   labels: Set<Sound> = Set(),
@@ -91,13 +93,13 @@ pub fn Trial.of(site: Site, tried: [Fix], scope: Scope = :whole_site) -> Trial {
       }
     }
 
-    links = verdicts.present_choices(page.links)
-    covered = fixes.links_by_target(page.address, links, index.by_target)
-    ambiguous = ambiguous_sounds(links)
+    choices = clashes.present_choices(page.links)
+    covered = fixes.links_by_target(page.address, choices, index.by_target)
+    ambiguous = ambiguous_sounds(choices)
     if scope.has(page.address) { conflicts_today += ambiguous.size }
-    proof covered_if_used(index, page, links, covered)
+    proof covered_if_used(index, page, choices, covered)
     add_reaches(edit reaches, covered, ambiguous)
-    add_clashes(edit found, page.address, index.rivals_on(page, links, covered))
+    add_clashes(edit found, page.address, index.rivals_on(page, choices, covered))
   }
 
   outcomes = List.filled_by(tried.size, at => {
@@ -156,10 +158,10 @@ fn add_clashes(edit found: [List<Clash>], address: Str, rivals: Map<Size, Rival>
 }
 
 // Each of these is one conflict.
-fn ambiguous_sounds(links: [Choice]) -> Set<Sound> {
+fn ambiguous_sounds(choices: [Choice]) -> Set<Sound> {
   var sounds = Set<Sound>()
-  for at, is_ambiguous in clashes.find(links) {
-    if is_ambiguous { sounds.add(links[at].sound) }
+  for at, is_ambiguous in clashes.find(choices) {
+    if is_ambiguous { sounds.add(choices[at].sound) }
   }
 
   sounds
@@ -189,57 +191,62 @@ fn Alternatives.add(edit self, at: Size, label: Sound, is_contested: Bool) {
   if is_contested { @contested.add(label) }
 }
 
+// Gives what each fix clashes with on the page, by the fix's position. `choices` are the page's
+// links as they sound today, and `covered` has the positions of those that each target reaches.
 fn Index.rivals_on(
   self,
   page: Page,
-  links: [Choice],
+  choices: [Choice],
   covered: Map<Target, List<Size>>,
 ) -> Map<Size, Rival> {
   proved require @has_only_fixes() and @has_every_fix()
-  proved require verdicts.are_choices_of(links, page.links)
-  proved require fixes.is_grouped(covered, page.address, links, @by_target)
+  proved require clashes.are_choices_of(choices, page.links)
+  proved require fixes.is_grouped(covered, page.address, choices, @by_target)
   claim every at in 0..@tried.size { result.has(at) == has_clash(@tried[at], @tried, page) }
 
-  @first_rivals(page, links, @offers(page, links, covered))
+  @judge_offers(page, choices, @offers_on(page, choices, covered))
 }
 
 // Returns the offers that could clash, in the fixes' order. It never visits the rest, since a
 // menu's link may have thousands of alternatives, on every page.
-fn Index.offers(
+fn Index.offers_on(
   self,
   page: Page,
-  links: [Choice],
+  choices: [Choice],
   covered: Map<Target, List<Size>>,
 ) -> List<Offer> {
   proved require @has_only_fixes() and @has_every_fix()
-  proved require fixes.is_grouped(covered, page.address, links, @by_target)
-  claim every offer in result { offer.is_from(@tried, page.address, links) }
+  proved require fixes.is_grouped(covered, page.address, choices, @by_target)
+  claim every offer in result { offer.is_from(@tried, page.address, choices) }
   claim every at, fix in @tried {
-    every link in links {
-      if fix.target.covers(page.address, link.sound, link.destination)
-          and could_clash(fix, @tried, links) {
+    every choice in choices {
+      if fix.target.covers(page.address, choice.sound, choice.destination)
+          and could_clash(fix, @tried, choices) {
         any offer in result { offer.at == at }
       }
     }
   }
 
-  wordings = Set.of(links.map(link => link.sound))
+  wordings = Set.of(choices.map(choice => choice.sound))
   var offers = List<Offer>()
   for target, positions in covered {
-    invariant every offer in offers { offer.is_from(@tried, page.address, links) }
+    invariant every offer in offers { offer.is_from(@tried, page.address, choices) }
     invariant every at, fix in @tried {
-      if covered.has(fix.target) and not _rest.has(fix.target) and could_clash(fix, @tried, links) {
+      if covered.has(fix.target)
+          and not _rest.has(fix.target)
+          and could_clash(fix, @tried, choices) {
         any offer in offers { offer.at == at }
       }
     }
 
-    offers.append(@by_target[target].offers(wordings, links[positions[0]].destination))
+    offers.append(@by_target[target].at_risk(wordings, choices[positions[0]].destination))
   }
 
   offers.sorted_by(offer => offer.at)
 }
 
-fn Alternatives.offers(self, wordings: Set<Sound>, destination: Destination) -> List<Offer> {
+// Returns an offer for each label that's contested, or that sounds like one of a page's wordings.
+fn Alternatives.at_risk(self, wordings: Set<Sound>, destination: Destination) -> List<Offer> {
   claim every offer in result {
     offer.choice.destination == destination
       and @positions.get(offer.choice.sound) is some(positions)
@@ -260,23 +267,23 @@ fn Alternatives.offers(self, wordings: Set<Sound>, destination: Destination) -> 
 }
 
 // Gives each clashing fix's first clashing link, or if there's none, its first clashing label.
-fn Index.first_rivals(self, page: Page, links: [Choice], offers: [Offer]) -> Map<Size, Rival> {
+fn Index.judge_offers(self, page: Page, choices: [Choice], offers: [Offer]) -> Map<Size, Rival> {
   claim every at, _ in result {
-    any offer in offers { offer.at == at and offer.has_rival(links, offers) }
+    any offer in offers { offer.at == at and offer.has_rival(choices, offers) }
   }
 
   claim every offer in offers {
-    if offer.has_rival(links, offers) { result.has(offer.at) }
+    if offer.has_rival(choices, offers) { result.has(offer.at) }
   }
 
-  positions = clashes.first_rivals(links + offers.map(offer => offer.choice))
+  positions = clashes.first_rivals(choices + offers.map(offer => offer.choice))
   var rivals = Map<Size, Rival>()
   for index, offer in offers {
-    position = positions[links.size + index] else continue
-    rivals[offer.at] = if position < links.size {
+    position = positions[choices.size + index] else continue
+    rivals[offer.at] = if position < choices.size {
       :link(position + 1, page.links[position].text)
     } else {
-      :label(@tried[offers[position - links.size].at].line)
+      :label(@tried[offers[position - choices.size].at].line)
     }
   }
 

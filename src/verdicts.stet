@@ -1,5 +1,5 @@
 // Decides what happens to each link on a page. The promises about conflicts and labels are here.
-import ./clashes { Choice }
+import ./clashes { Choice, present_choices }
 import ./labels { is_taken_from, is_true_to, keeps_signs }
 import ./pages { Destination, Link }
 import ./speech { Sound, sound }
@@ -182,21 +182,6 @@ fn reserved_like(drafts: [Choice], reserved: [Reserved]) -> List<Choice> {
   }
 
   choices
-}
-
-pub fn present_choices(links: [Link]) -> List<Choice> {
-  claim result.size == links.size
-  claim every at in 0..links.size {
-    result[at].sound == sound(links[at].text) and result[at].destination == links[at].destination
-  }
-
-  links.map(link => Choice { sound: sound(link.text), destination: link.destination })
-}
-
-pub spec fn are_choices_of(choices: [Choice], links: [Link]) -> Bool {
-  choices.size == links.size and every at in 0..links.size {
-    choices[at].sound == sound(links[at].text) and choices[at].destination == links[at].destination
-  }
 }
 
 // Returns each link's first label, if it has one.

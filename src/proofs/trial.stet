@@ -43,31 +43,33 @@ spec fn has_rival_label(fix: Fix, tried: [Fix]) -> Bool {
   }
 }
 
-spec fn could_clash(fix: Fix, tried: [Fix], links: [Choice]) -> Bool {
-  has_rival_label(fix, tried) or any link in links { link.sound == speech.sound(fix.label) }
+spec fn could_clash(fix: Fix, tried: [Fix], choices: [Choice]) -> Bool {
+  has_rival_label(fix, tried) or any choice in choices { choice.sound == speech.sound(fix.label) }
 }
 
-spec fn Offer.is_from(self, tried: [Fix], address: Str, links: [Choice]) -> Bool {
-  tried.get(@at) is some(fix) and @choice.sound == speech.sound(fix.label) and any link in links {
-    fix.target.covers(address, link.sound, link.destination)
-      and link.destination == @choice.destination
-  }
+spec fn Offer.is_from(self, tried: [Fix], address: Str, choices: [Choice]) -> Bool {
+  tried.get(@at) is some(fix)
+    and @choice.sound == speech.sound(fix.label)
+    and any present in choices {
+      fix.target.covers(address, present.sound, present.destination)
+        and present.destination == @choice.destination
+    }
 }
 
-spec fn Offer.has_rival(self, links: [Choice], offers: [Offer]) -> Bool {
-  (any link in links { clashes.clash(@choice, link) })
+spec fn Offer.has_rival(self, choices: [Choice], offers: [Offer]) -> Bool {
+  (any present in choices { clashes.clash(@choice, present) })
     or any other in offers { clashes.clash(@choice, other.choice) }
 }
 
 proof fn covered_if_used(
   index: Index,
   page: Page,
-  links: [Choice],
+  choices: [Choice],
   covered: Map<Target, List<Size>>,
 ) {
   require index.has_every_fix()
-  require verdicts.are_choices_of(links, page.links)
-  require fixes.is_grouped(covered, page.address, links, index.by_target)
+  require clashes.are_choices_of(choices, page.links)
+  require fixes.is_grouped(covered, page.address, choices, index.by_target)
   claim every fix in index.tried {
     ((covered.get(fix.target)?.size else 0) > 0) == is_used(fix, page)
   }
