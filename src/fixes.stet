@@ -4,7 +4,7 @@ import json { Json }
 import ./clashes { Choice }
 import ./pages { Destination, InvalidLine, Link, Page }
 import ./speech { Sound }
-import ./urls { Url }
+import ./urls
 
 pub data Fix { line: Int, target: Target, label: Text }
 
@@ -118,11 +118,11 @@ fn targets_of(address: Str, choice: Choice) -> List<Target> {
     result.has(target) == target.covers(address, choice.sound, choice.destination)
   }
 
-  places: List<Destination> = match choice.destination {
-    :jump(fragment) => [choice.destination, :page(Url { address, fragment })]
-    :page(url) if url.address == address => []  // An extract's link like this is read as a jump.
-    else => [choice.destination]
-  }
+  // No fix reaches a link like this, but an extract has none, since it's read as a jump.
+  if choice.destination is :page(url) and url.address == address { return [] }
+
+  var places: List<Destination> = [choice.destination]
+  if choice.destination.seen_from_elsewhere(address) is some(outside) { places.push(outside) }
 
   places.flat_map(to => [
     Target { sound: choice.sound, to, page: none },

@@ -62,3 +62,12 @@ pub fn Destination.at(take url: Url) -> Destination {
 pub fn Destination.seen_from(take self, address: Str) -> Destination {
   if self is :page(url) and url.address == address { :jump(url.fragment) } else { self }
 }
+
+// Undoes `seen_from`: gives the destination that other pages' links have for a jump within the page
+// at `address`. Returns none for any other destination, since that's the same from every page.
+pub fn Destination.seen_from_elsewhere(self, address: Str) -> Destination? {
+  claim if result is some(outside) { outside.seen_from(address) == self }
+
+  :jump(fragment) = self else return none
+  Destination.page(Url { address, fragment })
+}

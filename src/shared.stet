@@ -3,7 +3,6 @@
 import ./audit { Audit, Finding }
 import ./pages { Destination }
 import ./speech { Sound }
-import ./urls { Url }
 
 pub data SharedProblem {
   wording: Text,
@@ -48,12 +47,9 @@ fn sightings_in(audit: Audit) -> List<Sighting> {
 // A menu's link to a page is a jump on that page itself, but it's still the same link. Any other
 // jump, such as "#main", is the same link as that jump on other pages.
 fn shared_destination(seen: Sighting, known: Set<(Sound, Destination)>) -> Destination {
-  if seen.finding.link.destination is :jump(fragment) {
-    from_elsewhere = Destination.page(Url { address: seen.page, fragment })
-    if known.has((seen.sound, from_elsewhere)) { return from_elsewhere }
-  }
-
-  seen.finding.link.destination
+  own = seen.finding.link.destination
+  outside = own.seen_from_elsewhere(seen.page) else return own
+  if known.has((seen.sound, outside)) { outside } else { own }
 }
 
 fn problem_of(destination: Destination, repeats: [Sighting]) -> SharedProblem {

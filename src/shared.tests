@@ -4,6 +4,7 @@ import ./runs { with_tool }
 import ./samples { link, page, read_site }
 import ./shared_model { Heading, Mention }
 import ./text_report
+import ./urls { Url }
 
 fn problems(lines: [Text]) -> List<SharedProblem> { ranked(Audit.of(read_site(lines.join("")))) }
 
