@@ -83,7 +83,7 @@ fn conflicts_among(links: [Link], reserved: [Reserved]) -> List<Conflict> {
   spec remedies = verdicts.decide(links, reserved)
 
   // Each finding has the link with its number and that link's verdict, under its sound and place.
-  claim every conflict in result { conflict.is_true_to(links, remedies) }
+  claim every conflict in result { conflict.is_record_of(links, remedies) }
 
   // No verdict is left out.
   claim every at, link in links {
@@ -109,7 +109,7 @@ fn conflicts_among(links: [Link], reserved: [Reserved]) -> List<Conflict> {
   for sound, alike in by_sound {
     invariant every done in conflicts { not _rest.has(done.sound) }
     invariant conflicts.all_distinct(conflict => conflict.sound)
-    invariant every done in conflicts { done.is_true_to(links, remedies) }
+    invariant every done in conflicts { done.is_record_of(links, remedies) }
     invariant every done in conflicts { done.has_numbers_in_order() }
     invariant every finding in findings {
       _rest.has(speech.sound(finding.link.text))
@@ -119,7 +119,7 @@ fn conflicts_among(links: [Link], reserved: [Reserved]) -> List<Conflict> {
     // This step makes the next one quick to prove.
     prove every finding in alike { findings.has(finding) }
     prove every finding in alike {
-      finding.is_true_to(links, remedies) and speech.sound(finding.link.text) == sound
+      finding.is_record_of(links, remedies) and speech.sound(finding.link.text) == sound
     }
 
     prove every finding in findings {
@@ -134,17 +134,17 @@ fn conflicts_among(links: [Link], reserved: [Reserved]) -> List<Conflict> {
   conflicts
 }
 
-spec fn Conflict.is_true_to(self, links: [Link], remedies: [Remedy?]) -> Bool {
+spec fn Conflict.is_record_of(self, links: [Link], remedies: [Remedy?]) -> Bool {
   every place, findings in @places {
     every finding in findings {
-      finding.is_true_to(links, remedies)
+      finding.is_record_of(links, remedies)
         and speech.sound(finding.link.text) == @sound
         and finding.link.destination == place
     }
   }
 }
 
-spec fn Finding.is_true_to(self, links: [Link], remedies: [Remedy?]) -> Bool {
+spec fn Finding.is_record_of(self, links: [Link], remedies: [Remedy?]) -> Bool {
   links.get(@number - 1) == @link
     and remedies.get(@number - 1) is some(some(remedy))
     and remedy == @remedy
@@ -166,7 +166,7 @@ spec fn is_in_order(findings: [Finding]) -> Bool {
 
 fn findings_of(links: [Link], remedies: [Remedy?]) -> List<Finding> {
   claim is_in_order(result)
-  claim every finding in result { finding.is_true_to(links, remedies) }
+  claim every finding in result { finding.is_record_of(links, remedies) }
   claim every at in 0..remedies.size {
     if remedies[at] is not none {
       any finding in result { finding.number == at + 1 }

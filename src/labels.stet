@@ -1,5 +1,6 @@
 // Drafts labels for links that sound alike. A draft still has to be checked against the whole page.
 import ./key_phrases { Vocabulary }
+import ./label_promises { has_all_words, keeps_promises }
 import ./minus_signs { ends_in_minus, starts_with_minus }
 import ./pages { Destination, Link }
 import ./speech { Sound, has_sign, spoken, spoken_in }
@@ -13,32 +14,6 @@ type Trail = distinct Int
 // Counts the links that have one trail.
 type Tally { total: Int = 0, by_destination: Map<Destination, Int> = Map() }
 
-// Each of the text's tokens is written in the link or in one of its headings, apart from the
-// decoration at that token's start and the punctuation at its end.
-pub spec fn is_taken_from(text: Str, link: Link) -> Bool {
-  every stem in stems(text) {
-    stems(link.text).has(stem) or any heading in link.headings { stems(heading).has(stem) }
-  }
-}
-
-// The label has every word of the link's wording. Whatever else it has comes from a heading, and if
-// that heading has a comparison sign, the label has every word of that too.
-pub spec fn keeps_signs(label: Str, link: Link) -> Bool {
-  has_all_words(label, link.text) and every stem in stems(label) {
-    stems(link.text).has(stem) or any heading in link.headings {
-      stems(heading).has(stem) and (not has_sign(heading) or has_all_words(label, heading))
-    }
-  }
-}
-
-spec fn has_all_words(label: Str, text: Str) -> Bool {
-  every word in spoken(text) { spoken(label).has(word) }
-}
-
-pub spec fn is_true_to(label: Str, link: Link) -> Bool {
-  is_taken_from(label, link) and keeps_signs(label, link)
-}
-
 // The text is one of the link's headings, or an excerpt of one that has no sign.
 spec fn stands_for_heading(text: Str, link: Link) -> Bool {
   any heading in link.headings {
@@ -51,7 +26,7 @@ spec fn stands_for_heading(text: Str, link: Link) -> Bool {
 pub fn draft(alike: [Link]) -> List<List<Text>> {
   claim result.size == alike.size
   claim every at in 0..alike.size {
-    every text in result[at] { is_true_to(text, alike[at]) }
+    every text in result[at] { keeps_promises(text, alike[at]) }
   }
 
   contexts = alike.map(link => useful_headings(link))
@@ -62,12 +37,16 @@ pub fn draft(alike: [Link]) -> List<List<Text>> {
   var drafts = List<List<Text>>()
   for at, link in alike {
     invariant every done in 0..at {
-      every text in drafts[done] { is_true_to(text, alike[done]) }
+      every text in drafts[done] { keeps_promises(text, alike[done]) }
     }
 
     needed = needed_levels(trails[at], link.destination, tallies)
     drafts.push(
-      if needed is some(levels) { drafts_for(link, contexts[at], levels, vocabulary) } else { [] }
+      if needed is some(levels) {
+        drafts_for_link(link, contexts[at], levels, vocabulary)
+      } else {
+        []
+      }
     )
   }
 
@@ -130,14 +109,14 @@ fn needed_levels(trails: [Trail], own: Destination, tallies: Map<Trail, Tally>) 
 fn Tally.rivals_of(self, own: Destination) -> Int { @total - @by_destination[own] }
 
 // Each draft is longer than the one before, in case another link already has the shorter label.
-fn drafts_for(
+fn drafts_for_link(
   link: Link,
   context: [Heading],
   needed: [Size],
   vocabulary: Vocabulary,
 ) -> List<Text> {
   proved require every heading in context { stands_for_heading(heading.text, link) }
-  claim every text in result { is_true_to(text, link) }
+  claim every text in result { keeps_promises(text, link) }
 
   whole = needed.map(level => context[level].text)
   var drafts: List<Text> = [
@@ -156,7 +135,7 @@ fn drafts_for(
 // The link's own words come first, so that someone who uses voice control can still say them.
 fn label(link: Link, nearest_first: [Text]) -> Text {
   proved require every heading in nearest_first { stands_for_heading(heading, link) }
-  claim is_true_to(result, link)
+  claim keeps_promises(result, link)
 
   halves = [tidy(link.text), tokens.join(nearest_first.reversed(), ',')]
   joined = tokens.join(halves, ':')
@@ -167,6 +146,7 @@ fn label(link: Link, nearest_first: [Text]) -> Text {
     any heading in nearest_first { stems(heading).has(stem) }
   }
 
+  proof label_promises.taken_words_are_own(joined, link)
   joined
 }
 

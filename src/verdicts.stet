@@ -1,9 +1,9 @@
 // Decides what happens to each link on a page. The promises about conflicts and labels are here.
 import ./clashes { Choice, present_choices }
-import ./labels { is_taken_from, is_true_to, keeps_signs }
+import ./label_promises { has_only_words_of, is_taken_from, keeps_promises, keeps_signs }
+import ./labels
 import ./pages { Destination, Link }
 import ./speech { Sound, sound }
-import ./tokens
 
 // A link that's in no conflict has no Remedy.
 pub type Remedy = relabel(Text) | ask_person(Reason)
@@ -32,9 +32,10 @@ pub fn decide(links: [Link], reserved: [Reserved] = []) -> List<Remedy?> {
     }
   }
 
-  // A label has no word that its link and that link's headings don't.
+  // A label has no word that its link and that link's headings don't. label_promises.stet says how
+  // this claim and the next two differ.
   claim every at in 0..links.size {
-    if result[at] is some(:relabel(label)) { has_only_words_of(links[at], label) }
+    if result[at] is some(:relabel(label)) { has_only_words_of(label, links[at]) }
   }
 
   // Nor is any of its words respelled, or split, or run together with another.
@@ -65,7 +66,7 @@ pub fn decide(links: [Link], reserved: [Reserved] = []) -> List<Remedy?> {
   }
 
   is_ambiguous = ambiguous_links(links)
-  drafts = drafts_for(links, is_ambiguous)
+  drafts = drafts_for_page(links, is_ambiguous)
   chosen = first_labels(links, unambiguous(links, drafts, reserved))
   drafted = Set.of(drafts.map(draft => draft.at))
 
@@ -103,16 +104,16 @@ fn obstacle(link: Link) -> Reason? {
 }
 
 // Each link's drafts are in order of preference.
-fn drafts_for(links: [Link], is_ambiguous: [Bool]) -> List<Draft> {
+fn drafts_for_page(links: [Link], is_ambiguous: [Bool]) -> List<Draft> {
   claim every draft in result {
-    draft.at < links.size and is_true_to(draft.label, links[draft.at])
+    draft.at < links.size and keeps_promises(draft.label, links[draft.at])
   }
 
   ambiguous = List.filled_by(links.size, at => at).filter(at => is_ambiguous[at])
   var drafts = List<Draft>()
   for _, positions in ambiguous.group_by(at => sound(links[at].text)) {
     invariant every draft in drafts {
-      draft.at < links.size and is_true_to(draft.label, links[draft.at])
+      draft.at < links.size and keeps_promises(draft.label, links[draft.at])
     }
 
     for index, options in labels.draft(positions.map(at => links[at])) {
@@ -187,13 +188,13 @@ fn reserved_like(drafts: [Choice], reserved: [Reserved]) -> List<Choice> {
 // Returns each link's first label, if it has one.
 fn first_labels(links: [Link], drafts: [Draft]) -> List<Text?> {
   proved require every draft in drafts {
-    draft.at < links.size and is_true_to(draft.label, links[draft.at])
+    draft.at < links.size and keeps_promises(draft.label, links[draft.at])
   }
 
   claim result.size == links.size
   claim every at in 0..links.size {
     if result[at] is some(label) {
-      is_true_to(label, links[at])
+      keeps_promises(label, links[at])
         and any draft in drafts { draft.at == at and draft.label == label }
     }
   }
@@ -204,26 +205,4 @@ fn first_labels(links: [Link], drafts: [Draft]) -> List<Text?> {
   }
 
   chosen
-}
-
-// Only claims and tests call this, since it's true of every label by the way that labels are built.
-fn has_only_words_of(link: Link, label: Str) -> Bool {
-  claim if is_taken_from(label, link) { result }
-
-  var own = Set.of(speech.words(link.text))
-  for at, heading in link.headings {
-    invariant has_words_of(own, link.text)
-    invariant every done in 0..at { has_words_of(own, link.headings[done]) }
-
-    own.extend(speech.words(heading))
-  }
-
-  prove if is_taken_from(label, link) { has_words_of(own, label) }
-  speech.words(label).all(word => own.has(word))
-}
-
-spec fn has_words_of(words: Set<Text>, text: Str) -> Bool {
-  every stem in tokens.stems(text) {
-    every word in speech.stem_words(stem, false) { words.has(word) }
-  }
 }

@@ -1,4 +1,5 @@
 import ./label_model { Headings, ModelLink }
+import ./label_promises { says_only_words_of }
 
 fn link(text: Str, place: Str, headings: [Text] = []) -> Link {
   Link { text, headings, destination: :jump(place) }
@@ -54,14 +55,6 @@ test "a person gets the links that no label can mend" {
 
   broken = Link { text: "More", headings: ["Pay"], destination: :invalid("//[") }
   expect outcomes([broken, link("More", "b", ["Leave"])]) == ["invalid_address", "More: Leave"]
-}
-
-test "the check on words refuses one from elsewhere, and part of one" {
-  more = link("Read more", "a", ["HR", "Sick pay"])
-  expect has_only_words_of(more, "Read more: HR, PAY")
-  expect not has_only_words_of(more, "Read more about pay")
-  expect not has_only_words_of(more, "Read more: Sic")
-  expect not has_only_words_of(more, "Read more 2")
 }
 
 // With so few texts and places, generated links often collide.
@@ -224,5 +217,5 @@ test "a label has only its own words, wherever the punctuation falls" (
   texts = [wording, outer, inner].map(snippets => snippets.map(snippet => snippet.text).join(""))
   (text, far, near) = ("Go {texts[0]}", "{texts[1]} far {texts[1]}", "{texts[2]} near {texts[2]}")
   links = [link(text, "a", [far, near]), link(text, "b", [near]), link(text, "c")]
-  expect decide(links)[0] is some(:relabel(label)) and has_only_words_of(links[0], label)
+  expect decide(links)[0] is some(:relabel(label)) and says_only_words_of(label, links[0])
 }
