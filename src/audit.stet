@@ -107,10 +107,10 @@ fn conflicts_among(links: [Link], reserved: [Reserved]) -> List<Conflict> {
   by_sound = group_by_sound(findings)
   var conflicts = List<Conflict>()
   for sound, alike in by_sound {
-    invariant every done in conflicts { not _rest.has(done.sound) }
-    invariant conflicts.all_distinct(conflict => conflict.sound)
-    invariant every done in conflicts { done.is_record_of(links, remedies) }
-    invariant every done in conflicts { done.has_numbers_in_order() }
+    invariant every done in conflicts { not _rest.has(done.sound) }  // No sound comes up again.
+    invariant conflicts.all_distinct(conflict => conflict.sound)  // So none has two conflicts.
+    invariant every done in conflicts { done.is_record_of(links, remedies) }  // None is misfiled.
+    invariant every done in conflicts { done.has_numbers_in_order() }  // No link is repeated.
     invariant every finding in findings {
       _rest.has(speech.sound(finding.link.text))
         or any done in conflicts { done.lists(finding.number, finding.link.destination) }
@@ -126,8 +126,8 @@ fn conflicts_among(links: [Link], reserved: [Reserved]) -> List<Conflict> {
       if speech.sound(finding.link.text) == sound { alike.has(finding) }
     }
 
-    prove findings.has(alike[0])
-    prove any other in alike { other.link.destination != alike[0].link.destination }
+    prove findings.has(alike[0])  // So the first link has a rival with the same sound.
+    prove any other in alike { other.link.destination != alike[0].link.destination }  // It's here.
     conflicts.push(conflict_of(sound, alike))
   }
 

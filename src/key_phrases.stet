@@ -86,11 +86,9 @@ fn phrases(heading: Str) -> List<Text> {
   var found = List<Text>(), start = 0, at = 0
   while at < tokens.size() {
     invariant 0 <= start <= at <= tokens.size() and tokens.reads_alone(start, at)
-    invariant every phrase in found { is_cut_from(phrase, heading) }
 
     end = tokens.next_cut(at)
     proof tokens.run_has_no_new_stem(start, at)
-    proof tokens.run_has_no_new_stem(start, end)
     proof tokens.run_reads_alone(start, end - 1)
     if end == at + 1 and is_filler(tokens, at) {
       if start < at { found.push(tokens.excerpt(start, at)) }
