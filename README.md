@@ -146,17 +146,43 @@ It's proved that every conflict on a section's pages is recorded, and none from 
 Reading a section's address is only tested, and so is that the command passes it on to the proved code. Which pages are in it, and its numbers in "Conflicts go from 3 to 1", are compared with models. Its report is compared with the one that its pages would get alone.
 
 ## Limits
-- Check by hand any links that only a script tells apart. Several with `href="#"` count as one place, and aren't reported.
-- Pages whose addresses differ only after a `#`, such as `/#/hr` and `/#/it`, count as one page, so check those by hand too.
-- A comparison sign is heard, and a label keeps it, as in "More: ≤ 5 years". Since "More >" is common, `<` and `>` only count as signs before a digit or a currency sign. That's a guess: "< five years" and "< -5 °C" still lose their sign, and a decorative one before a number, as in "< 2026 archive", is heard and kept. Other symbols, such as ≠ and ⩽, are silent.
-- "=>" is a silent arrow, so "More =>" conflicts with "More". Before a digit or a currency sign it's heard and kept, since "=> 5 years" may mean "at least". That's a guess too: "=> five years" loses it, and "=> 2027 calendar" doesn't conflict with "2027 calendar". Nor does "<= Back" with "Back".
-- A long heading is cut to a short phrase unless it has a comparison sign, a spaced minus sign, a band or a negation, such as "not", "nobody" or "mustn't". That rule can't catch every negative meaning: a cut can still drop a word such as "avoid" or "cancelled".
-- A band, such as "18 – 25", "up to 2" or "5 or more", is guessed from a dash or a joining word by a number that has a digit. So a heading with "five or more" can still be cut to one end of its band.
-- A capital "A" is kept as a name, as in "hepatitis A", unless it opens the heading or directly follows punctuation that a heading can be cut at, as in "Parking: A note for staff". So "A level results for staff in Leeds" and "Exams: A level results for staff" still lose theirs, and a heading in capitals can keep an article.
-- A label keeps a minus sign (−) that has a space and a digit after it, as in "− 80 °C", and such a heading is never cut. But the sign isn't heard, so that wording conflicts with "80 °C". An opening hyphen or dash, as in "- 80 °C", is taken for a bullet and dropped.
-- ´, \` and ′ aren't apostrophes, so a heading with "mustn´t" can be cut. So can one with "notᵃ", since only superscript digits count as footnote marks.
-- A cut compares headings by their written words, so beside "Phase 2 for staff", "Guide to phase two for managers" is cut to "phase two", which describes both.
-- At most three labels are tried for a link, and another link's unused one counts as taken, so a link can go to a person though a longer label is free. That's better than a label that's easy to confuse.
-- Nothing checks that a label reads well, so read it before you adopt it.
-- A proposal is checked only on the pages that it's proposed on. Before you put one in a template, try it with `--fixes`.
-- Each label that fixes give to two different places is compared on every page that it reaches. So if thousands of those are alternatives for a link that's on every page, the run can take over twice as long as the audit: 5,000 of them took 1.6 times as long on 10,000 pages, and 3.6 times on 100,000.
+The limits that can mislead someone come first.
+
+### Labels
+Nothing checks that a label reads well, or means what its heading does.
+- **A cut can reverse a warning.** Negations are English only, so "Nicht erlaubt: Aufzug im Brandfall benutzen" (not allowed: using the lift in a fire) is cut to "Aufzug im Brandfall benutzen". In English, "Chemicals to avoid in the wet lab" is cut to "wet lab". A heading with "shouldnt" can be cut too. So can one with "mustn´t", since ´, \` and ′ aren't apostrophes, and one with "notᵃ", since only superscript digits count as footnote marks.
+- **A sign can be lost.** Since "More >" is common, `<`, `>` and "=>" are kept only before a digit or a currency sign. So "< GBP 500", "> US$900", "< .5 FTE", "< -5 °C", "< five years" and "=> five years" lose theirs, while "< 2026 archive" keeps a decorative one. Symbols such as "≦", "⩽", "≠" and "✗" are silent, so "✗ Eligible contractors" gives "Eligible contractors". The hyphen in "- 80 °C" is taken for a bullet, and dropped.
+- **A band can be cut to one of its ends.** A band is guessed from a lone dash or a joining word by a number that has a digit. So "Fees for staff aged 18 -- 25 years in London" is cut to "staff aged 18", and "five or more" can be cut too.
+- **A label can describe both links.** With one link under "Forms" and another under "Forms" > "Tax", the first gets "Details: Forms". With "HR" > "Forms" and "HR" > "Pay" > "Forms", the first gets "Details: HR". A cut compares written words, so beside "Phase 2 for staff", "Guide to phase two for managers" is cut to "phase two".
+- **A name can lose a part.** An "A" that opens a heading or follows a pause is taken for an article, so "A level results for staff in Leeds" and "Exams: A level results for staff" are cut to "level results". The other way round, a heading in capitals can keep an article. A name in single quotes can be cut, as "‘Cycle to Work scheme’" is to "Work scheme’".
+- Half of a pair of quotes or brackets can stay. "Politique « Congés »" gives "Politique « Congés", "[ Draft ] Pay" gives "Draft ] Pay", and "Pay <draft>" gives "Pay <draft". Likewise "More<=>" keeps its "<".
+- At most three labels are tried for a link, and another link's unused one counts as taken. So a link can go to a person though a longer label is free.
+
+### Runs
+- **An empty extract looks clean.** It gives "Found no conflicts" and exits with 0, so check the count of pages in case a crawl failed.
+- **A second `--fixes` or `--section` replaces the first,** with no warning. Fixes that are tried in separate runs aren't checked against each other, so if two departments have their own, put them in one file.
+- **A misspelled `page` widens a fix to the whole site,** since a field such as `"Page"` is skipped as unknown.
+- **A section can be wider or narrower than it looks.** Its `#` is ignored, so `--section https://intranet.example/#/it` reports on the whole host. The section `https://intranet.example/hr/` leaves out `/hr;jsessionid=1` and the `http:` pages under /hr.
+- **A proposal is checked only on the pages that it's proposed on.** Before you put one in a template, try it with `--fixes`.
+- One page with a `base` of `about:blank` stops the whole run, with exit 2 and no report.
+
+### Sound
+The program only guesses what a screen reader says, so it can miss a conflict or report a false one.
+- **Numbers can run together.** "1½" conflicts with "11/2" but not with "1 1/2", "Q1'26" with "Q126" but not with "Q1 '26", and "Band 5¹" with "Band 51".
+- **Case is heard in Turkish,** so "İLETİŞİM" doesn't conflict with "İletişim".
+- **Some arrows are heard.** "<= Back" doesn't conflict with "Back", nor "=> 2027 calendar" with "2027 calendar".
+- Some marks that matter aren't heard. ".5 FTE" conflicts with "5 FTE", "Grade A\*" and "Grade A-" with "Grade A", and "-20 °C" and "− 20 °C" with "20 °C".
+
+### Addresses
+- **Links that only a script tells apart aren't reported.** Several with `href="#"` count as one place, so check them by hand.
+- **Pages whose addresses differ only after a `#` count as one page,** as `/#/hr` and `/#/it` do, so check those by hand too.
+- **An encoded fragment is decoded.** `#/files/a%2Fb` and `#/files/a/b` count as one place, and `#/search?team=R%26D` is printed as `#/search?team=R&D`.
+- Drive letters and Windows paths aren't understood. `file:///S:/a` conflicts with `file://S:/a`, `file://localhost/S:/a` and `S:\a`, and `file://srv/a` with `file://///srv/a`. On a page that's on a drive, a link from the root, or with too many `..`, loses the drive.
+- Spaces count in `mailto:` and `smb:`. So `mailto:a@x,b@x` conflicts with `mailto:a@x, b@x`, and `smb://srv/HR Forms` with `smb://srv/HR%20Forms`. A phone number also conflicts with a copy that has invisible direction marks.
+- An action's run of spaces is printed as one space. So if you copy the report's `javascript:show(1, 2)` into a fix, it misses a link that has two spaces there.
+- Some addresses that a browser opens are called invalid, such as `https:///intranet.example/a`, or a Hebrew host name that ends in a digit. As a page's `url`, one stops the run.
+
+### Cost
+- A million links on 10,000 pages take about half a minute and 500 MB, but only when few of them conflict. Just 200,000 links, all in conflicts, took 19 s and 233 MB, and a million took 103 s and 1.2 GB.
+- Ten thousand fixes usually add a fifth or less to the time for a million links. But thousands of copies of one refused fix are slow: 10,000 took 165 s on 100,000 pages, against 31 s for the audit.
+- Each label that fixes give to two different places is compared on every page that it reaches. With 5,000 of those as alternatives for a link that's on every page, a run took 1.6 times as long as the audit on 10,000 pages, and 3.6 times on 100,000.
