@@ -17,9 +17,13 @@ None.
 With `--fixes`, rules 1 to 7 are about the site with the accepted fixes made. With `--section`, rules 2 and 6 are about the section's pages, and no conflict on another page is counted, but rules 4 and 8 are still about the whole site.
 
 ## Other rules
-The extract
-- Lines for the same page are merged, and its links are numbered from 1 in the order given. A fragment in a page's `url` is ignored.
-- Blank lines and unknown fields are skipped. Any other bad line stops the run, with its number and no report.
+These are the rules that neither SPEC.md nor README.md gives.
+
+Reading the input
+- Lines for the same page are merged, and its links are numbered from 1 in the order given.
+- A page's `url`, a fix's `page` and a section's address are all read alike, so a fragment or an empty query is ignored. A null `page` is the same as none.
+- In the extract and the fixes, blank lines and unknown fields are skipped, though a blank line counts in the line numbers. Any other bad line stops the run, with "line N" or "fixes line N" and no report.
+- A section's address is checked first, then the fixes, and then every line of the extract. Only then is a section refused for having no page. A page with no links counts as a page.
 
 Destinations
 - These don't make a different place: the case of a scheme, a host or a mail address, a default port, dot segments, repeated slashes in a path, backslashes for slashes, optional percent-encoding, an empty query, the zeros in an IPv6 host, and a phone number's punctuation.
@@ -27,13 +31,13 @@ Destinations
 - In a mail link, a header's name has no case, and a `+` isn't a space.
 - A phone number's punctuation is its spaces, dashes, dots, slashes and round brackets. Any action but mailto: and tel: is compared as it's written after its scheme.
 - These do: http or https, ß or ss in a host, a dot at its end, a path's case, a trailing slash, the order of a query, and a fragment. Redirects aren't followed.
-- A link to its own page is a jump, however it's spelled. No fragment, `#` and `#top` all mean the top of a page. So links that all have `href="#"` don't conflict, whatever a script does with them.
+- A link to its own page is a jump, however it's spelled. No fragment, `#` and `#top` all mean the top of a page.
 - An href that can't be resolved, such as one whose host has a stray `%` or an encoded `/`, is a place of its own. It's reported only if it's in a conflict, and then goes to a person.
 
 Sound
 - Wordings sound alike if they have the same spoken words. Homophones such as "mail" and "male" differ.
 - Case, spacing, invisible characters, Unicode compatibility forms, punctuation, arrows and emoji aren't heard. Accents, the gaps between numbers, decimal points, `& + # % @ =`, currency signs and comparison signs are. So is the digit on a keycap emoji.
-- "&" sounds like "and", and "zero" to "twelve" like their digits. Spacing isn't heard there either, so "D1", "D one" and "Done" sound alike. Those words, and the fillers, negations and joiners below, are English only.
+- "&" sounds like "and", and "zero" to "twelve" like their digits. Spacing isn't heard there either, so "D1", "D one" and "Done" sound alike. Those words, and the fillers and joiners below, are English only.
 - `≤` and `≥` are always comparison signs. `<`, `>`, `<=` and `>=` are if the next thing in the same wording or heading, after any spaces, is a digit or a currency sign, unless they come directly after `<`, `>`, `-` or `=`, as in "-> 2027". Any other `<` or `>` is silent.
 - "=>", with one "=" or several, is a silent arrow, unless the next thing after any spaces is a digit or a currency sign. Then each "=" is heard, and a cut never parts it from that number. Any other "=" is heard too, as in "<= Back".
 - Invisible characters and compatibility forms make no difference to signs or arrows either, so "＜５" has a sign, and so has "< ½ day".
@@ -57,26 +61,21 @@ Labels
 
 Shared problems
 - One fix is the rewording of one link that several pages repeat, as a menu or a footer does. Links with the same sound and destination count as one.
-- A problem is shared if the link is in a conflict on two or more pages. Ties are in the order that the pages' conflicts first list them.
+- Problems that tie on pages are in the order that the pages' conflicts first list them.
 - Jumps to the same fragment count as one link across pages. But if other pages' conflicts have that wording for that very page and fragment, the jump counts with those.
-- The label shown is the one proposed on the most pages, and the first listed if several tie. It has been checked against only those pages.
+- The label shown is the one proposed on the most pages, and the first listed if several tie.
 
 The office's fixes
 - A fix reaches every link whose present wording sounds like its `text` and that leads to its `to`, in a conflict or not. So one fix never reaches a link by way of another's label.
-- `to` is compared as destinations are. On the page that it names, it means the matching jump. A bare `#fragment` means that jump on every page, so it doesn't reach an href that a page's `base` sends elsewhere. No fix can reach an invalid address.
-- A fix's `page` is read like an extract's `url`, and a null one is the same as none.
-- A fix's label needs a spoken word. The rules on a label's words, negations and signs don't apply to it.
-- Blank lines and unknown fields are skipped, though a blank line counts in the line numbers. Any other bad line stops the run, with "fixes line N" and no report. The fixes are read before the extract.
-- A fix clashes on a page that it reaches if its label sounds like the present wording of a link there to another place, even one that a fix would reword, or like the label of any fix, accepted or not, that reaches such a link. One clash refuses it everywhere. A fix that reaches no link is unused, and any other is accepted.
+- `to` is compared as destinations are. On the page that it names, it means the matching jump. A bare `#fragment` doesn't reach an href that a page's `base` sends elsewhere. No fix can reach an invalid address.
+- Rules 3 and 7 don't apply to a fix's label.
+- A fix can clash with a wording that another fix would change, and with the label of a fix that's refused. One clash refuses it everywhere.
 - Each page that a fix clashes on is listed once, in the extract's order, with its first clashing link, or if there's none, its first clashing line.
 - A fix helps a page if a link that it reaches there is in a conflict today.
 - Several fixes may reach one link, as alternatives. The rest of the report is the same whichever accepted one is made.
-- A proposal avoids both the old wording and every accepted label of a link to another place on its page. A refused fix's label is still free.
+- A refused fix's label is still free for a proposal.
 - The fixes' counts have commas, as in "1,200 accepted". A line's number has none, like a link's.
 
 Sections
-- A section's address is read like an extract's `url`, so a fragment or an empty query is ignored. It names the same section with or without a final slash, and is shown with one.
+- An address names the same section with or without a final slash, and is shown with one.
 - A page is in the section if it has the same scheme, host and port, and its path is the section's or lies below it. Its query makes no difference, and nor does a user name in either address.
-- The totals, the shared problems, the pages with conflicts and both numbers in "Conflicts go from 3 to 1" cover only the section's pages. So a problem is shared if it's on two or more of those.
-- A fix is still tried on the whole site, since a template doesn't stop at a section's edge. Its verdict, its counts and the pages that it clashes on are the same as without `--section`. So a clash on another page refuses it and gives exit 1, though a conflict there doesn't.
-- The address is checked first, then the fixes, and then every line of the extract. Only then is a section refused for having no page. A page with no links counts as a page.

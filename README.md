@@ -99,7 +99,7 @@ The report names the section, and its totals, shared problems and conflicts cove
 
 That section has `/it`, `/it?p=2` and `/it/kit/laptops`, but not `/it-old/`, `/IT/`, or a page with another scheme, host or port. Conflicts on other pages don't give exit 1, but a bad line anywhere stops the run. An address that isn't a page's absolute address, that has a query, or that has no page in the extract gives exit 2 and no report.
 
-With `--fixes` too, "Conflicts go from 3 to 1" counts the section's conflicts. Each fix is still judged and counted on the whole site, so a clash on another department's page refuses it, and gives exit 1. To change just one page, give the fix a `page`.
+With `--fixes` too, "Conflicts go from 3 to 1" counts the section's conflicts. Each fix is still judged and counted on the whole site, so a clash on another department's page is listed too, and refuses the fix, which gives exit 1. To change just one page, give the fix a `page`.
 
 ## What's proved, and what's only tested
 A proof covers every input, and a test covers examples and generated inputs. Many tests compare the program with a *model*, which is a slow, plain version of the rules.

@@ -1,5 +1,5 @@
-// A slow, plain version of the rules for the office's fixes in NOTES.md. It calls none of the
-// program's code.
+// A slow, plain version of the rules for the office's fixes in README.md and NOTES.md. It calls
+// none of the program's code.
 import ./report_model { each_once }
 import ./samples
 

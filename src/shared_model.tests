@@ -1,5 +1,5 @@
-// A slow, plain version of the rules for shared problems in NOTES.md. It calls none of the
-// program's code.
+// A slow, plain version of the rules for shared problems in README.md and NOTES.md. It calls none
+// of the program's code.
 import ./report_model { PageName, each_once }
 import ./samples
 
